@@ -1,0 +1,20 @@
+# Notes
+
+## Open questions about the spec
+- **What if the caller doesn't follow the plan?** The spec promises nothing then, but every real
+  caller is a little late. We count the time past a step's end as lost, keep every promise that
+  still fits, and tell the caller which jobs are now short of time, and by how much.
+- **What if an outage is planned over a promise?** We refuse it, as we would a job, and name the
+  overloaded interval.
+- **What is spare time?** We take the strict reading: time in which no promised work can run. An
+  overrun never borrows another job's slack, since that would turn away later jobs.
+
+## Rules that must always hold
+1. If I follow the plan, a job that was accepted gets all its declared work between its earliest
+   start and its deadline, and none of it in an outage.
+2. Nothing that's accepted later, whether a job or an outage, takes that promise away.
+3. I'm only refused if the work really doesn't fit, and the interval that's named really is
+   overloaded. A refusal changes nothing.
+4. The deadline that I'm offered would be accepted, and no earlier one would.
+5. A job that overruns only runs when no promised work can.
+6. If I fall behind the plan, I'm told of every promise that this costs.
