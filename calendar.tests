@@ -1,0 +1,40 @@
+type Tick = Int where 0 <= it <= 20
+
+data Mark { from: Tick, to: Tick, is_down: Bool }
+
+fn at(tick: Int) -> Moment { Moment.epoch() + tick * 1us }
+
+test "a calendar agrees with a list that has a flag for each microsecond" (marks: List<Mark>) {
+  var calendar = Calendar.new(), is_down = List.filled(22, false)
+  for mark in marks {
+    (from, to) = (min(mark.from, mark.to), max(mark.from, mark.to))
+    calendar = calendar.marked(Interval { from: at(from), to: at(to) }, mark.is_down)
+    for tick in from..to { is_down[tick] = mark.is_down }
+  }
+
+  for tick in 0..is_down.size {
+    available = calendar.available(Interval { from: at(0), to: at(tick) })
+    expect available.micros() == is_down[..tick].count(flag => not flag)
+
+    next_down = is_down[tick..].find(true).map(ahead => at(tick + ahead))
+    expect calendar.next_outage(at(tick)).map(outage => max(outage.from, at(tick))) == next_down
+
+    if not is_down[tick] {
+      expect calendar.first_reaching(calendar.uptime(at(tick)) + 1) == at(tick + 1)
+    }
+  }
+}
+
+test "uptime covers the whole range of a Moment" {
+  calendar = Calendar.new()
+  expect beginning_of_time - 1us == beginning_of_time and end_of_time + 1us == end_of_time
+  expect calendar.uptime(beginning_of_time) == 0
+  expect calendar.first_reaching(calendar.uptime(end_of_time)) == end_of_time
+  expect calendar.first_reaching(calendar.uptime(end_of_time) + 1) is none
+}
+
+test "no uptime is gained after an outage that never ends" {
+  calendar = Calendar.new().marked(Interval { from: at(5), to: end_of_time }, true)
+  expect calendar.first_reaching(calendar.uptime(at(0)) + 5) == at(5)
+  expect calendar.first_reaching(calendar.uptime(at(0)) + 6) is none
+}
