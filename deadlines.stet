@@ -7,12 +7,15 @@ pub module
 
 import ./admission
 import ./calendar { Calendar }
+import ./dispatch
 import ./jobs { Promise }
 
+pub type Action = dispatch.Action
 pub type Interval = calendar.Interval
 pub type Job = jobs.Job
 pub type JobId = jobs.JobId
 pub type Overload = admission.Overload
+pub type Step = dispatch.Step
 pub type Work = jobs.Work
 
 // The last Moment there is, some 18,000 years from now. It stands for "never".
@@ -29,6 +32,13 @@ pub Refusal is Shown {
       none => "{@overload}; no deadline would do"
     }
   }
+}
+
+// `advance` was given a time before the queue's `now`.
+pub data ClockWentBack { by: Duration }
+
+pub ClockWentBack is Shown {
+  fn text(self) -> Text { "the clock went back by {@by}" }
 }
 
 pub type Queue {
@@ -61,6 +71,37 @@ pub fn Queue.submit(edit self, job: Job) -> JobId fails Refusal {
 // done by `end_of_time`. Nothing is reserved, so the answer may change when the queue does.
 pub fn Queue.earliest_deadline(self, start: Moment, work: Work) -> Moment? {
   @calendar.first_reaching(@bottleneck(start, work).finish)
+}
+
+// Says what to run now, and for how long. Ask again after any change to the queue.
+pub fn Queue.next_step(self) -> Step { dispatch.next_step(@promises, @calendar, @now) }
+
+// Moves the queue's clock on, and takes it that you've been following `next_step`. Call this before
+// any other change to the queue, so that the time is charged to the job that had it.
+pub fn Queue.advance(edit self, to: Moment) fails ClockWentBack {
+  require to <= @next_step().until
+
+  if to < @now { fail ClockWentBack { by: @now - to } }
+
+  if dispatch.first_ready(@promises, @now) is some(place) {
+    @promises[place].left -= @calendar.available(Interval { from: @now, to })
+  }
+
+  @now = to
+}
+
+// Removes a job that's done or no longer wanted, which frees the time that it didn't use. Returns
+// false if it isn't in the queue.
+pub fn Queue.remove(edit self, id: JobId) -> Bool {
+  place = @promises.find_where(promise => promise.id == id) else return false
+  _ = @promises.remove(place)
+  true
+}
+
+// Returns the work that a job is still promised, or none if it isn't in the queue. At 0s the job
+// only gets spare time.
+pub fn Queue.work_left(self, id: JobId) -> Duration? {
+  @promises.first_where(promise => promise.id == id)?.left
 }
 
 fn Queue.bottleneck(self, start: Moment, work: Work) -> admission.Bottleneck {
