@@ -57,6 +57,13 @@ pub fn Calendar.marked(self, interval: Interval, is_down: Bool) -> Calendar {
   marked
 }
 
+// Frees the memory of the outages that are over. It changes nothing from that moment on.
+pub fn Calendar.forget_before(edit self, moment: Moment) {
+  if @outages.first() is some(first) and first.to <= moment {
+    self = @marked(Interval { from: beginning_of_time, to: moment }, is_down: false)
+  }
+}
+
 // Adds an outage after all the others, unless it's empty.
 fn Calendar.append(edit self, from: Moment, to: Moment) {
   if from >= to { return }

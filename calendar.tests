@@ -38,3 +38,14 @@ test "no uptime is gained after an outage that never ends" {
   expect calendar.first_reaching(calendar.uptime(at(0)) + 5) == at(5)
   expect calendar.first_reaching(calendar.uptime(at(0)) + 6) is none
 }
+
+test "outages that are over are forgotten" {
+  var calendar = Calendar.new()
+  for tick in [0, 10, 20] {
+    calendar = calendar.marked(Interval { from: at(tick), to: at(tick + 5) }, true)
+  }
+
+  calendar.forget_before(at(22))
+  expect calendar.outages.size == 1
+  expect calendar.available(Interval { from: at(22), to: at(30) }) == 5us
+}

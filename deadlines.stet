@@ -73,6 +73,27 @@ pub fn Queue.earliest_deadline(self, start: Moment, work: Work) -> Moment? {
   @calendar.first_reaching(@bottleneck(start, work).finish)
 }
 
+// Plans an outage, unless it would make a job late. It may overlap others, and any part of it that
+// has passed is ignored.
+pub fn Queue.add_outage(edit self, outage: Interval) fails Overload {
+  if outage.to <= @now { return }
+
+  // An outage asks as much as a job that needs all the time in it.
+  ahead = Interval { from: max(outage.from, @now), to: outage.to }
+  lost = Work.of(@calendar.available(ahead)) else return
+  bottleneck = @bottleneck(ahead.from, lost)
+  if bottleneck.overload(@promises, @calendar, @now, lost, ahead.to) is some(overload) {
+    fail overload
+  }
+
+  @calendar = @calendar.marked(ahead, is_down: true)
+}
+
+// Makes the worker available for the whole of an interval, however many outages were planned in it.
+pub fn Queue.cancel_outages(edit self, interval: Interval) {
+  @calendar = @calendar.marked(interval, is_down: false)
+}
+
 // Says what to run now, and for how long. Ask again after any change to the queue.
 pub fn Queue.next_step(self) -> Step { dispatch.next_step(@promises, @calendar, @now) }
 
@@ -88,6 +109,7 @@ pub fn Queue.advance(edit self, to: Moment) fails ClockWentBack {
   }
 
   @now = to
+  @calendar.forget_before(to)
 }
 
 // Removes a job that's done or no longer wanted, which frees the time that it didn't use. Returns
