@@ -9,12 +9,14 @@ import ./admission
 import ./calendar { Calendar }
 import ./dispatch
 import ./jobs { Promise }
+import ./recovery
 
 pub type Action = dispatch.Action
 pub type Interval = calendar.Interval
 pub type Job = jobs.Job
 pub type JobId = jobs.JobId
 pub type Overload = admission.Overload
+pub type Shortfall = recovery.Shortfall
 pub type Step = dispatch.Step
 pub type Work = jobs.Work
 
@@ -99,17 +101,20 @@ pub fn Queue.next_step(self) -> Step { dispatch.next_step(@promises, @calendar, 
 
 // Moves the queue's clock on, and takes it that you've been following `next_step`. Call this before
 // any other change to the queue, so that the time is charged to the job that had it.
-pub fn Queue.advance(edit self, to: Moment) fails ClockWentBack {
-  require to <= @next_step().until
-
+//
+// Any time past the end of that step is lost, since you hadn't been told what to do with it. The
+// result lists the promises that no longer fit in full, and is empty if you weren't late.
+pub fn Queue.advance(edit self, to: Moment) -> List<Shortfall> fails ClockWentBack {
   if to < @now { fail ClockWentBack { by: @now - to } }
 
+  followed = Interval { from: @now, to: min(to, @next_step().until) }
   if dispatch.first_ready(@promises, @now) is some(place) {
-    @promises[place].left -= @calendar.available(Interval { from: @now, to })
+    @promises[place].left -= @calendar.available(followed)
   }
 
   @now = to
   @calendar.forget_before(to)
+  if to > followed.to { recovery.trim(edit @promises, @calendar, to) } else { [] }
 }
 
 // Removes a job that's done or no longer wanted, which frees the time that it didn't use. Returns

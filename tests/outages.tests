@@ -6,9 +6,9 @@ test "a job pauses for an outage" {
   queue.add_outage(hours(1, 3))
   id = queue.submit(job(0, 2h, 4))
   expect queue.next_step() == Step { action: :run(id), until: hour(1) }
-  queue.advance(hour(1))
+  expect queue.advance(hour(1)) == []
   expect queue.next_step() == Step { action: :outage, until: hour(3) }
-  queue.advance(hour(3))
+  expect queue.advance(hour(3)) == []
   expect queue.next_step() == Step { action: :run(id), until: hour(4) }
 }
 
@@ -16,7 +16,7 @@ test "an overrun doesn't run in an outage" {
   var queue = Queue.new(hour(0))
   queue.add_outage(hours(2, 3))
   id = queue.submit(job(0, 1h, 1))
-  queue.advance(hour(1))
+  expect queue.advance(hour(1)) == []
   expect queue.next_step() == Step { action: :run_spare(id), until: hour(2) }
 }
 

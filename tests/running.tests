@@ -9,7 +9,7 @@ test "a job waits for its start" {
   var queue = Queue.new(hour(0))
   id = queue.submit(job(2, 1h, 9))
   expect queue.next_step() == Step { action: :idle, until: hour(2) }
-  queue.advance(hour(2))
+  expect queue.advance(hour(2)) == []
   expect queue.next_step() == Step { action: :run(id), until: hour(3) }
 }
 
@@ -18,9 +18,9 @@ test "a more urgent job interrupts, and the other then resumes" {
   long = queue.submit(job(0, 5h, 10))
   urgent = queue.submit(job(2, 1h, 4))
   expect queue.next_step() == Step { action: :run(long), until: hour(2) }
-  queue.advance(hour(2))
+  expect queue.advance(hour(2)) == []
   expect queue.next_step() == Step { action: :run(urgent), until: hour(3) }
-  queue.advance(hour(3))
+  expect queue.advance(hour(3)) == []
   expect queue.remove(urgent)
   expect queue.next_step() == Step { action: :run(long), until: hour(6) }
   expect queue.work_left(long) == 3h
@@ -36,7 +36,7 @@ test "of two jobs with one deadline, the one that was accepted first goes first"
 test "finishing early frees the rest of a job's time" {
   var queue = Queue.new(hour(0))
   id = queue.submit(job(0, 4h, 4))
-  queue.advance(hour(1))
+  expect queue.advance(hour(1)) == []
   expect queue.earliest_deadline(hour(1), 1h) == hour(5)
   expect queue.remove(id)
   expect queue.earliest_deadline(hour(1), 1h) == hour(2)
@@ -48,17 +48,17 @@ test "an overrun yields to promised work, however much slack that has" {
   var queue = Queue.new(hour(0))
   runaway = queue.submit(job(0, 1h, 2))
   relaxed = queue.submit(job(3, 1h, 99))
-  queue.advance(hour(1))
+  expect queue.advance(hour(1)) == []
   expect queue.work_left(runaway) == 0s
   expect queue.next_step() == Step { action: :run_spare(runaway), until: hour(3) }
-  queue.advance(hour(3))
+  expect queue.advance(hour(3)) == []
   expect queue.next_step() == Step { action: :run(relaxed), until: hour(4) }
 }
 
 test "an overrun holds no time against new jobs" {
   var queue = Queue.new(hour(0))
   _ = queue.submit(job(0, 1h, 9))
-  queue.advance(hour(1))
+  expect queue.advance(hour(1)) == []
   id = queue.submit(job(1, 8h, 9))
   expect queue.next_step() == Step { action: :run(id), until: hour(9) }
 }
