@@ -1,0 +1,200 @@
+// Compares the queue with a model that knows nothing of intervals. The model decides whether jobs
+// fit by running them a microsecond at a time, and finds a deadline by trying each in turn.
+
+import deadlines { Action, Interval, Job, JobId, Overload, Queue, Shortfall }
+import random
+
+data ModelJob { id: JobId, start: Int, deadline: Int, left: Int }
+
+data Model { now: Int = 0, jobs: List<ModelJob> = [], down: Set<Int> = Set() }
+
+fn at(tick: Int) -> Moment { Moment.epoch() + tick * 1us }
+
+fn ticks(from: Int, to: Int) -> Interval { Interval { from: at(from), to: at(to) } }
+
+fn Model.action(self) -> Action {
+  if @down.has(@now) { return :outage }
+  started = @jobs.filter(job => job.start <= @now)
+  job = started.min_by(each => (each.left == 0, each.deadline)) else return :idle
+  if job.left > 0 { :run(job.id) } else { :run_spare(job.id) }
+}
+
+fn Model.tick(edit self) {
+  if @action() is :run(id) {
+    for edit job in @jobs {
+      if job.id == id { job.left -= 1 }
+    }
+  }
+
+  @now += 1
+}
+
+fn Model.is_on_time(self) -> Bool {
+  var future = copy self
+  while future.jobs.any(job => job.left > 0) {
+    if future.jobs.any(job => job.left > 0 and job.deadline <= future.now) { return false }
+    future.tick()
+  }
+
+  true
+}
+
+fn Model.accepts(self, start: Int, work: Int, deadline: Int) -> Bool {
+  var trial = copy self
+  trial.jobs.push(ModelJob { id: JobId(0), start, deadline, left: work })
+  trial.is_on_time()
+}
+
+fn Model.earliest_deadline(self, start: Int, work: Int) -> Int {
+  var deadline = @now
+  while not @accepts(start, work, deadline) { deadline += 1 }
+  deadline
+}
+
+fn Model.available(self, from: Int, to: Int) -> Int {
+  to - from - @down.count(tick => from <= tick < to)
+}
+
+// Gives each job in turn, the most urgent first, as much of its work as can still be on time.
+fn Model.trim(edit self) -> List<Shortfall> {
+  var shortfalls = List<Shortfall>()
+  waiting = @jobs.sorted_by(job => job.deadline)
+  @jobs.clear()
+  for job in waiting {
+    var left = job.left
+    while not @accepts(job.start, left, job.deadline) { left -= 1 }
+    @jobs.push(ModelJob { ..job, left })
+    if left < job.left {
+      shortfalls.push(Shortfall { id: job.id, work: (job.left - left) * 1us })
+    }
+  }
+
+  shortfalls
+}
+
+// The interval has to hold the refused work, and its figures have to be true.
+fn Model.check_overload(self, overload: Overload, start: Int, work: Int, deadline: Int) {
+  (from, to) = (overload.interval.from.micros(), overload.interval.to.micros())
+  inside = @jobs.filter(job => from <= max(job.start, @now) and job.deadline <= to)
+  expect @now <= from <= max(start, @now) and deadline <= to
+  expect overload.promised.micros() == inside.sum(job => job.left)
+  expect overload.requested.micros() == work
+  expect overload.available.micros() == @available(from, to)
+  expect overload.promised + overload.requested > overload.available
+}
+
+// Times are counted from now, so that a long run stays as crowded as a short one.
+type Offset = Int where -2 <= it <= 16
+type Length = Int where 1 <= it <= 5
+type Slack = Int where -2 <= it <= 12
+
+type Call =
+  | submit(Offset, Length, Slack)
+  | take_offer(Offset, Length)
+  | add_outage(Offset, Length)
+  | cancel_outages(Offset, Length)
+  | remove(u8)
+  | follow(Length)
+  | fall_behind(Length)
+
+type Pair { queue: Queue = Queue.new(at(0)), model: Model = Model {} }
+
+fn Pair.submit(edit self, start: Int, work: Int, deadline: Int) {
+  offer = at(@model.earliest_deadline(start, work))
+  expect @queue.earliest_deadline(at(start), work * 1us) == offer
+
+  fits = @model.accepts(start, work, deadline)
+  job = Job { start: at(start), work: work * 1us, deadline: at(deadline) }
+  id = @queue.submit(job) catch refusal {
+    expect not fits and refusal.earliest_deadline == offer
+    @model.check_overload(refusal.overload, start, work, deadline)
+    return
+  }
+
+  expect fits and @model.jobs.all(other => other.id != id)
+  @model.jobs.push(ModelJob { id, start, deadline, left: work })
+}
+
+fn Pair.add_outage(edit self, from: Int, to: Int) {
+  var trial = copy @model
+  for tick in from..to { trial.down.add(tick) }
+  @queue.add_outage(ticks(from, to)) catch overload {
+    expect not trial.is_on_time()
+    @model.check_overload(overload, from, @model.available(max(from, @model.now), to), to)
+    return
+  }
+
+  expect trial.is_on_time()
+  @model = trial
+}
+
+// Moves on by `length`, and does nothing once the step has ended.
+fn Pair.advance(edit self, length: Int) {
+  step = @queue.next_step()
+  for _ in 0..length {
+    if at(@model.now) < step.until {
+      expect step.action == @model.action()
+      @model.tick()
+    } else {
+      @model.now += 1
+    }
+  }
+
+  expect @queue.advance(at(@model.now)) == @model.trim()
+}
+
+fn Pair.call(edit self, call: Call) {
+  now = @model.now
+  match call {
+    :submit(offset, work, slack) => @submit(now + offset, work, now + offset + work + slack)
+    :take_offer(offset, work) =>
+      @submit(now + offset, work, @model.earliest_deadline(now + offset, work))
+    :add_outage(offset, length) => @add_outage(now + offset, now + offset + length)
+    :cancel_outages(offset, length) => {
+      @queue.cancel_outages(ticks(now + offset, now + offset + length))
+      @model.down.retain(tick => not now + offset <= tick < now + offset + length)
+    }
+    :remove(pick) => if not @model.jobs.is_empty() {
+      expect @queue.remove(@model.jobs.remove(Int(pick) % @model.jobs.size).id)
+    }
+    :follow(length) => @advance(min(length, (@queue.next_step().until - at(now)).micros()))
+    :fall_behind(length) => @advance(length)
+  }
+
+  expect @model.is_on_time()
+  step = @queue.next_step()
+  expect step.action == @model.action() and step.until > @queue.now
+  expect @model.jobs.all(job => @queue.work_left(job.id) == job.left * 1us)
+}
+
+// The model is slow, so a run is kept short.
+type Calls = List<Call> where it.size <= 64
+
+test "the queue agrees with the model" (calls: Calls) {
+  var pair = Pair {}
+  for call in calls { pair.call(call) }
+}
+
+// Most of these calls submit a job, so the queue fills up with many different starts.
+test "the queue agrees with the model when it's crowded" {
+  var rng = random.new(u64(each(0..40))), pair = Pair {}
+  for _ in 0..40 {
+    (offset, length) = (rng.below(19) - 2, rng.below(3) + 1)
+    pair.call(match rng.below(12) {
+      0 => :take_offer(offset, length)
+      1 => :add_outage(offset, length)
+      2 => :remove(u8(rng.below(256)))
+      3 | 4 => :follow(length)
+      5 => :fall_behind(length)
+      else => :submit(offset, length, rng.below(15) - 2)
+    })
+  }
+}
+
+test "every three jobs in a small world get the model's answers" {
+  var pair = Pair {}
+  pair.add_outage(3, 4)
+  pair.submit(each(0, 1, 3), each(1, 2), each(2, 5, 6))
+  pair.submit(each(0, 2, 4), each(1, 2), each(3, 5, 7))
+  pair.submit(each(0..5), each(1, 2), 6)
+}
