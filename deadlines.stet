@@ -36,6 +36,9 @@ pub Refusal is Shown {
   }
 }
 
+// A stretch of time that the plan gives to one job.
+pub data Slot { id: JobId, interval: Interval }
+
 // `advance` was given a time before the queue's `now`.
 pub data ClockWentBack { by: Duration }
 
@@ -99,6 +102,24 @@ pub fn Queue.cancel_outages(edit self, interval: Interval) {
 // Says what to run now, and for how long. Ask again after any change to the queue.
 pub fn Queue.next_step(self) -> Step { dispatch.next_step(@promises, @calendar, @now) }
 
+// Returns when each job will run, in order, if they all take their declared work and nothing else
+// changes. It leaves out spare time.
+pub fn Queue.plan(self) -> List<Slot> {
+  var future = copy self, slots = List<Slot>()
+  future.promises.retain(promise => promise.left > 0s)
+  while not future.promises.is_empty() {
+    step = future.next_step()
+    interval = Interval { from: future.now, to: step.until }
+    future.follow(step.until)
+    if step.action is :run(id) {
+      slots.push(Slot { id, interval })
+      if future.work_left(id) == 0s { _ = future.remove(id) }
+    }
+  }
+
+  slots
+}
+
 // Moves the queue's clock on, and takes it that you've been following `next_step`. Call this before
 // any other change to the queue, so that the time is charged to the job that had it.
 //
@@ -107,14 +128,22 @@ pub fn Queue.next_step(self) -> Step { dispatch.next_step(@promises, @calendar, 
 pub fn Queue.advance(edit self, to: Moment) -> List<Shortfall> fails ClockWentBack {
   if to < @now { fail ClockWentBack { by: @now - to } }
 
-  followed = Interval { from: @now, to: min(to, @next_step().until) }
+  @follow(min(to, @next_step().until))
+  if to == @now { return [] }
+
+  @now = to
+  @calendar.forget_before(to)
+  recovery.trim(edit @promises, @calendar, to)
+}
+
+// Moves on to a moment within the current step, and charges the job that it runs.
+fn Queue.follow(edit self, to: Moment) {
   if dispatch.first_ready(@promises, @now) is some(place) {
-    @promises[place].left -= @calendar.available(followed)
+    @promises[place].left -= @calendar.available(Interval { from: @now, to })
   }
 
   @now = to
   @calendar.forget_before(to)
-  if to > followed.to { recovery.trim(edit @promises, @calendar, to) } else { [] }
 }
 
 // Removes a job that's done or no longer wanted, which frees the time that it didn't use. Returns

@@ -143,6 +143,22 @@ fn Pair.advance(edit self, length: Int) {
   expect @queue.advance(at(@model.now)) == @model.trim()
 }
 
+fn Pair.check_plan(self) {
+  var planned = List<(Int, JobId)>(), expected = List<(Int, JobId)>(), future = copy @model
+  for slot in @queue.plan() {
+    for tick in slot.interval.from.micros()..slot.interval.to.micros() {
+      planned.push((tick, slot.id))
+    }
+  }
+
+  while future.jobs.any(job => job.left > 0) {
+    if future.action() is :run(id) { expected.push((future.now, id)) }
+    future.tick()
+  }
+
+  expect planned == expected
+}
+
 fn Pair.call(edit self, call: Call) {
   now = @model.now
   match call {
@@ -165,6 +181,7 @@ fn Pair.call(edit self, call: Call) {
   step = @queue.next_step()
   expect step.action == @model.action() and step.until > @queue.now
   expect @model.jobs.all(job => @queue.work_left(job.id) == job.left * 1us)
+  @check_plan()
 }
 
 // The model is slow, so a run is kept short.
