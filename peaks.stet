@@ -4,48 +4,112 @@
 // second half of the list holds the leaves. A raise is only recorded at the last leaf that it
 // covers, so it changes one path to the root.
 
+part proofs/peaks
+
 pub data Peak { index: Size, height: Int }
 
 // Sums up a run of leaves. `peak` leaves out the raises that were recorded beyond that run.
 data Node { raised: Int, peak: Peak }
 
 pub type Peaks { nodes: List<Node>, pub readonly size: Size }
+  claim is_power_of_two(@nodes.size / 2) and @nodes.size % 2 == 0 and 1 <= @size <= @nodes.size / 2
+  claim every at in 1..@nodes.size / 2 { is_joined(@nodes[at], @nodes[2 * at], @nodes[2 * at + 1]) }
+  claim every at in @nodes.size / 2..@nodes.size {
+    is_leaf(@nodes[at], at - @nodes.size / 2, @size)
+  }
 
 // Fills out the leaves to a power of two. It's lower than any real height, and is never raised.
 const padding = -1
 
+// A height is that of its leaf, plus the raises that were recorded at later leaves.
+pub spec fn Peaks.height(self, index: Int) -> Int {
+  height_within(@nodes, @nodes.size / 2 + index, @nodes.size)
+}
+
 pub fn Peaks.new(heights: [Int]) -> Peaks {
   require heights.size > 0, heights.all(height => height >= 0)
+  claim result.size == heights.size
+  claim every index, height in heights { result.height(index) == height }
 
   var width = 1
-  while width < heights.size { width *= 2 }
+  while width < heights.size {
+    invariant is_power_of_two(width)
+
+    width *= 2
+  }
 
   var nodes = List.filled(2 * width, Node { raised: 0, peak: Peak { index: 0, height: padding } })
   for index in 0..width {
+    invariant every node in nodes { node.raised == 0 }
+    invariant every at in width..width + index {
+      nodes[at].peak.index == at - width
+        and nodes[at].peak.height == (heights.get(at - width) else padding)
+    }
+
     nodes[width + index].peak = Peak { index, height: heights.get(index) else padding }
   }
 
-  for at in reverse 1..width { nodes[at] = joined(nodes[2 * at], nodes[2 * at + 1]) }
+  spec leaves = nodes
+  for at in reverse 1..width {
+    invariant every leaf in width..2 * width { nodes[leaf] == leaves[leaf] }
+    invariant every done in at..width {
+      done < 1 or is_joined(nodes[done], nodes[2 * done], nodes[2 * done + 1])
+    }
+
+    nodes[at] = joined(nodes[2 * at], nodes[2 * at + 1])
+  }
+
+  prove every at in width..2 * width { raised_in(nodes, at + 1, 2 * width) == 0 } by {
+    none_raised(nodes, at + 1, 2 * width)
+  }
+
   Peaks { nodes, size: heights.size }
 }
 
 // Raises each height from the first to the one at `last`.
 pub fn Peaks.raise_through(edit self, last: Int, amount: Int) {
   require 0 <= last < @size, amount >= 0
+  claim @size == old @size
+  claim every index in 0..@size {
+    @height(index) == (old self).height(index) + if index <= last { amount } else { 0 }
+  }
 
-  var at = @nodes.size / 2 + last
+  width = @nodes.size / 2
+  var at = width + last
   @nodes[at].raised += amount
   @nodes[at].peak.height += amount
+  spec leaves = @nodes
   while at > 1 {
+    invariant 1 <= at < 2 * width and @nodes.size == 2 * width
+    invariant every leaf in width..2 * width { @nodes[leaf] == leaves[leaf] }
+    invariant every other in 1..width {
+      other == at / 2 or is_joined(@nodes[other], @nodes[2 * other], @nodes[2 * other + 1])
+    }
+
     at /= 2
     @nodes[at] = joined(@nodes[2 * at], @nodes[2 * at + 1])
+  }
+
+  prove every from in width..=2 * width {
+    raised_in(@nodes, from, 2 * width)
+      == raised_in(old @nodes, from, 2 * width) + if from <= width + last { amount } else { 0 }
+  } by {
+    one_raised(old @nodes, @nodes, from, width + last, amount)
   }
 }
 
 // If several are equally high, this returns the last of them.
-pub fn Peaks.highest(self) -> Peak { @nodes[1].peak }
+pub fn Peaks.highest(self) -> Peak {
+  claim result.index < @size and result.height == @height(result.index)
+  claim every index in 0..@size { @height(index) <= result.height }
+
+  proof root_is_highest(self)
+  @nodes[1].peak
+}
 
 fn joined(left: Node, right: Node) -> Node {
+  claim is_joined(result, left, right)
+
   lifted = Peak { index: left.peak.index, height: left.peak.height + right.raised }
   Node {
     raised: left.raised + right.raised,
