@@ -1,10 +1,11 @@
 // Decides whether more work fits beside the promises that have been made.
-//
-// On one worker, with interruptions allowed, a set of jobs can all be on time exactly if no
-// interval is overloaded: the jobs that must both start and end inside it need no more time than it
-// has.
 
-import ./calendar { Calendar, Interval }
+part proofs/admission
+
+import ./calendar { Calendar, Interval, end_of_time, uptime_never_falls }
+import ./demand {
+  demand, demand_is_at_most, demand_of_one_more, has_room, fits, in_deadline_order, prefix_is_due,
+}
 import ./jobs { Promise, Work }
 import ./peaks { Peaks }
 
@@ -14,6 +15,20 @@ pub data Overload {
   promised: Duration,   // To the accepted jobs that can't run outside the interval.
   requested: Duration,  // By the job or the outage that was refused.
   available: Duration,  // The interval's length, less its outages.
+}
+
+// Whether the figures are those of the interval, and show that the work won't fit in it.
+pub spec fn is_real(
+  overload: Overload,
+  promises: [Promise],
+  calendar: Calendar,
+  now: Moment,
+) -> Bool {
+  (from, to) = (overload.interval.from, overload.interval.to)
+  now <= from
+    and overload.promised.micros() == demand(promises, now, from, to)
+    and overload.available.micros() == calendar.supply(from, to)
+    and overload.promised.micros() + overload.requested.micros() > overload.available.micros()
 }
 
 pub Overload is Shown {
@@ -27,8 +42,19 @@ pub Overload is Shown {
 // it can't end until the uptime has reached `finish`.
 pub data Bottleneck { from: Moment, to: Moment, finish: Int }
 
-// Finds the bottleneck for new work that may begin at `start`. The promises have to be in order of
-// their deadlines. It takes O(n log n) time.
+pub spec fn Bottleneck.is_right(
+  self,
+  promises: [Promise],
+  calendar: Calendar,
+  now: Moment,
+  start: Moment,
+  work: Work,
+) -> Bool {
+  is_needed(self, promises, calendar, now, start, work)
+    and is_enough(@finish, promises, calendar, now, start, work)
+}
+
+// Finds the bottleneck for new work that may begin at `start`. It takes O(n log n) time.
 //
 // Only an interval that begins by `start` can hold the new work. So for each moment at which one
 // might begin, we keep the uptime at which its promises would end if they ran back to back, and add
@@ -42,16 +68,43 @@ pub fn find_bottleneck(
   work: Work,
 ) -> Bottleneck {
   require now <= start
+  proved require in_deadline_order(promises)
+  claim result.is_right(promises, calendar, now, start, work)
 
+  proof uptime_never_falls(calendar)
   beginnings = possible_beginnings(promises, now, start)
   var ends = Peaks.new(beginnings.map(moment => Int(calendar.uptime(moment))))
   var worst = Bottleneck { from: start, to: start, finish: calendar.uptime(start) + work.micros() }
-  for promise in promises {
+  for done, promise in promises {
+    invariant ends.size == beginnings.size
+    invariant every i, from in beginnings {
+      ends.height(i) == calendar.counted(from) + demand(promises[..done], now, from, end_of_time)
+    }
+
+    invariant is_needed(worst, promises, calendar, now, start, work)
+    invariant is_enough(worst.finish, promises[..done], calendar, now, start, work)
+
+    proof demand_of_one_more(promises, done, now)
     begun = beginnings.partition_point(moment => moment <= max(promise.start, now))
     ends.raise_through(begun - 1, promise.left.micros())
 
     latest = ends.highest()
     finish = latest.height + work.micros()
+    proof peak_covers_every_interval(
+      promises[..done + 1],
+      calendar,
+      now,
+      start,
+      beginnings,
+      latest.height,
+    )
+    proof prefix_is_due(
+      promises,
+      done + 1,
+      now,
+      beginnings[latest.index],
+      max(promise.deadline, start),
+    )
     if finish > calendar.uptime(promise.deadline) and finish > worst.finish {
       worst = Bottleneck {
         from: beginnings[latest.index],
@@ -66,8 +119,18 @@ pub fn find_bottleneck(
 
 // An interval that begins at any other moment can be shortened without losing any of its work.
 fn possible_beginnings(promises: [Promise], now: Moment, start: Moment) -> List<Moment> {
+  require now <= start
+  claim are_beginnings(result, promises, now, start)
+  claim result.size > 0 and result[0] == now and every moment in result { now <= moment <= start }
+
   var moments: List<Moment> = [now, start]
-  for promise in promises {
+  for done, promise in promises {
+    invariant moments.has(now) and moments.has(start)
+    invariant every moment in moments { now <= moment <= start }
+    invariant every each in promises[..done] {
+      if now < each.start < start { moments.has(each.start) }
+    }
+
     if now < promise.start < start { moments.push(promise.start) }
   }
 
@@ -85,11 +148,28 @@ pub fn Bottleneck.overload(
   work: Work,
   deadline: Moment,
 ) -> Overload? {
+  proved require now <= @from <= @to
+  proved require calendar.counted(@to) < @finish
+  proved require @finish
+    <= calendar.counted(@from) + demand(promises, now, @from, @to) + work.micros()
+  claim (result is none) == (calendar.counted(deadline) >= @finish)
+  claim if result is some(overload) and fits(promises, calendar, now) {
+    is_real(overload, promises, calendar, now)
+      and overload.requested == work
+      and overload.interval.from == @from
+      and overload.interval.to >= deadline
+  }
+
   if calendar.uptime(deadline) >= @finish { return none }
 
   interval = Interval { from: @from, to: max(@to, deadline) }
+  proof demand_is_at_most(promises, now, @from, @to, @from, interval.to)
   var promised = 0s
-  for promise in promises {
+  for done, promise in promises {
+    invariant promised.micros()
+      == min(demand(promises[..done], now, interval.from, interval.to), 1 << 60)
+
+    proof demand_of_one_more(promises, done, now)
     if interval.from <= max(promise.start, now) and promise.deadline <= interval.to {
       promised += promise.left
     }

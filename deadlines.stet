@@ -7,6 +7,7 @@ pub module
 
 import ./admission
 import ./calendar { Calendar }
+import ./demand { in_deadline_order }
 import ./dispatch
 import ./jobs { Promise }
 import ./recovery
@@ -52,6 +53,7 @@ pub type Queue {
   promises: List<Promise>,  // In order of deadline, and then of acceptance.
   accepted: Int,
 }
+  claim in_deadline_order(@promises)
 
 pub fn Queue.new(now: Moment) -> Queue {
   Queue { now, calendar: Calendar.new(), promises: [], accepted: 0 }
@@ -161,5 +163,7 @@ pub fn Queue.work_left(self, id: JobId) -> Duration? {
 }
 
 fn Queue.bottleneck(self, start: Moment, work: Work) -> admission.Bottleneck {
+  claim result.is_right(@promises, @calendar, @now, max(start, @now), work)
+
   admission.find_bottleneck(@promises, @calendar, @now, max(start, @now), work)
 }

@@ -1,0 +1,54 @@
+// Defines what it means for promises to fit. Only claims use this module.
+//
+// On one worker, with interruptions allowed, a set of jobs can all be on time exactly if no
+// interval is overloaded: the jobs that must both start and end inside it need no more time than it
+// has.
+
+part proofs/demand
+
+import ./calendar { Calendar, end_of_time }
+import ./jobs { Promise }
+
+// The microseconds that a promise has to have between `from` and `to`.
+pub spec fn share(promise: Promise, now: Moment, from: Moment, to: Moment) -> Int {
+  if from <= max(promise.start, now) and promise.deadline <= to { promise.left.micros() } else { 0 }
+}
+
+pub spec fn demand(promises: [Promise], now: Moment, from: Moment, to: Moment) -> Int {
+  claim result >= 0
+
+  promises.sum(promise => share(promise, now, from, to))
+}
+
+// No interval from now on is overloaded.
+pub spec fn fits(promises: [Promise], calendar: Calendar, now: Moment) -> Bool {
+  every from: Moment {
+    every to: Moment {
+      if now <= from <= to { demand(promises, now, from, to) <= calendar.supply(from, to) }
+    }
+  }
+}
+
+// Every interval that holds the window from `start` to `deadline` has `work` to spare.
+pub spec fn has_room(
+  promises: [Promise],
+  calendar: Calendar,
+  now: Moment,
+  start: Moment,
+  work: Duration,
+  deadline: Moment,
+) -> Bool {
+  every from: Moment {
+    every to: Moment {
+      if now <= from <= max(start, now) and max(deadline, from) <= to {
+        demand(promises, now, from, to) + work.micros() <= calendar.supply(from, to)
+      }
+    }
+  }
+}
+
+pub spec fn in_deadline_order(promises: [Promise]) -> Bool {
+  every i, promise in promises {
+    every j in 0..i { promises[j].deadline <= promise.deadline }
+  }
+}

@@ -1,0 +1,39 @@
+part of demand
+
+pub proof fn demand_of_one_more(promises: [Promise], done: Int, now: Moment) {
+  require 0 <= done < promises.size
+  claim every from: Moment {
+    every to: Moment {
+      demand(promises[..done + 1], now, from, to)
+        == demand(promises[..done], now, from, to) + share(promises[done], now, from, to)
+    }
+  }
+}
+
+// Compares two intervals' demands, promise by promise.
+pub proof fn demand_is_at_most(
+  promises: [Promise],
+  now: Moment,
+  from: Moment,
+  to: Moment,
+  other_from: Moment,
+  other_to: Moment,
+) {
+  require every promise in promises {
+    share(promise, now, from, to) <= share(promise, now, other_from, other_to)
+  }
+
+  claim demand(promises, now, from, to) <= demand(promises, now, other_from, other_to)
+}
+
+// The promises up to one that's due by `to` are all due by then.
+pub proof fn prefix_is_due(promises: [Promise], count: Int, now: Moment, from: Moment, to: Moment) {
+  require 0 < count <= promises.size,
+    in_deadline_order(promises),
+    promises[count - 1].deadline <= to
+  claim demand(promises[..count], now, from, end_of_time) <= demand(promises, now, from, to)
+
+  demand_is_at_most(promises[..count], now, from, end_of_time, from, to)
+  prove demand(promises, now, from, to)
+    == demand(promises[..count], now, from, to) + demand(promises[count..], now, from, to)
+}
