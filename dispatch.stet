@@ -12,13 +12,51 @@ pub type Action =
 // What to do from now on. It holds until `until`, or until you change the queue.
 pub data Step { action: Action, until: Moment }
 
+// Whether some of the promised work could be done at that moment.
+pub spec fn is_ready(promise: Promise, moment: Moment) -> Bool {
+  promise.start <= moment and promise.left > 0s
+}
+
+// Whether the worker is down, or up, for all of the time from `from` up to `to`.
+pub spec fn stays(calendar: Calendar, from: Moment, to: Moment, is_down: Bool) -> Bool {
+  every moment: Moment {
+    if from <= moment < to { calendar.is_down(moment) == is_down }
+  }
+}
+
+// Whether none of these promises is ready at any time before `until`.
+pub spec fn all_wait(promises: [Promise], until: Moment) -> Bool {
+  every promise in promises { promise.left == 0s or until <= promise.start }
+}
+
 // Returns the position of the most urgent promise that can be worked on.
 pub fn first_ready(promises: [Promise], now: Moment) -> Int? {
+  claim if result is some(place) {
+    0 <= place < promises.size and is_ready(promises[place], now)
+  }
+
+  claim every i in 0..(result else promises.size) { not is_ready(promises[i], now) }
+
   promises.find_where(promise => promise.start <= now and promise.left > 0s)
 }
 
 // The promises have to be in order of their deadlines.
 pub fn next_step(promises: [Promise], calendar: Calendar, now: Moment) -> Step {
+  claim result.until > now or result.until == end_of_time
+  claim stays(calendar, now, result.until, result.action == :outage)
+  claim match result.action {
+    :run(id) => first_ready(promises, now) is some(place)
+      and promises[place].id == id
+      and result.until - now <= promises[place].left
+      and all_wait(promises[..place], result.until)
+    :run_spare(id) => all_wait(promises, result.until)
+      and first_ready(promises, now) is none
+      and promises.any(promise => promise.id == id and promise.start <= now and promise.left == 0s)
+    :idle =>
+      first_ready(promises, now) is none and promises.all(promise => result.until <= promise.start)
+    :outage => true
+  }
+
   var limit = end_of_time
   if calendar.next_outage(now) is some(outage) {
     if outage.from <= now { return Step { action: :outage, until: outage.to } }
@@ -41,6 +79,9 @@ pub fn next_step(promises: [Promise], calendar: Calendar, now: Moment) -> Step {
 
 // Returns the next moment at which one of these jobs may start, or `limit` if that's sooner.
 fn next_start(promises: [Promise], now: Moment, limit: Moment) -> Moment {
+  claim result <= limit and (result > now or result == limit)
+  claim every promise in promises { promise.start <= now or result <= promise.start }
+
   var soonest = limit
   for promise in promises {
     if now < promise.start < soonest { soonest = promise.start }
