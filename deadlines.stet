@@ -5,9 +5,13 @@
 
 pub module
 
+part proofs/deadlines
+
 import ./admission
 import ./calendar { Calendar }
-import ./demand { in_deadline_order }
+import ./demand {
+  demand, demand_is_at_most, demand_shrinks, fits, has_room, in_deadline_order, share,
+}
 import ./dispatch
 import ./jobs { Promise }
 import ./recovery
@@ -53,15 +57,87 @@ pub type Queue {
   promises: List<Promise>,  // In order of deadline, and then of acceptance.
   accepted: Int,
 }
+  claim fits(@promises, @calendar, @now)
   claim in_deadline_order(@promises)
+  claim every i, promise in @promises {
+    Int(promise.id) <= @accepted and every j in 0..i { @promises[j].id != promise.id }
+  }
+
+// Whether this work could be added without overloading any interval.
+spec fn Queue.has_room_for(self, start: Moment, work: Work, deadline: Moment) -> Bool {
+  has_room(@promises, @calendar, @now, start, work, deadline)
+}
+
+// Whether the offer is the earliest deadline that there's room for, or none if there's no such one.
+spec fn Queue.is_best_offer(self, offer: Moment?, start: Moment, work: Work) -> Bool {
+  every deadline: Moment {
+    @has_room_for(start, work, deadline) == (offer is some(earliest) and earliest <= deadline)
+  }
+}
+
+// Whether the overload is real, and its interval holds all that's left of a window.
+spec fn Queue.is_cause(self, overload: Overload, start: Moment, end: Moment) -> Bool {
+  admission.is_real(overload, @promises, @calendar, @now)
+    and overload.interval.from <= max(start, @now)
+    and end <= overload.interval.to
+}
+
+// Whether the only change from now on is that the worker is down, or up, throughout an interval.
+spec fn Queue.is_marked(self, before: Queue, interval: Interval, is_down: Bool) -> Bool {
+  @promises == before.promises and @now == before.now and every moment: Moment {
+    moment < @now
+      or @calendar.is_down(moment)
+        == if interval.from <= moment < interval.to {
+          is_down
+        } else {
+          before.calendar.is_down(moment)
+        }
+  }
+}
+
+// Whether the same outages are planned from now on.
+spec fn Queue.keeps_outages(self, before: Queue) -> Bool {
+  every moment: Moment {
+    moment < @now or @calendar.is_down(moment) == before.calendar.is_down(moment)
+  }
+}
+
+// What's left of a promise if the next step is followed as far as `to`.
+spec fn Queue.charged(self, promise: Promise, to: Moment) -> Promise {
+  step = @next_step()
+  ran = if step.action == :run(promise.id) { max(min(to, step.until) - @now, 0s) } else { 0s }
+  Promise { ..promise, left: max(promise.left - ran, 0s) }
+}
 
 pub fn Queue.new(now: Moment) -> Queue {
-  Queue { now, calendar: Calendar.new(), promises: [], accepted: 0 }
+  claim result.now == now and result.promises.is_empty()
+  claim every moment: Moment { not result.calendar.is_down(moment) }
+
+  no_outages = Calendar.new()
+  proof calendar.uptime_never_falls(no_outages)
+  Queue { now, calendar: no_outages, promises: [], accepted: 0 }
 }
 
 // Accepts a job if it can be on time without making any other late. A start that has passed counts
 // as now.
 pub fn Queue.submit(edit self, job: Job) -> JobId fails Refusal {
+  claim succeeds == (old self).has_room_for(job.start, job.work, job.deadline)
+  claim if fails Refusal(refusal) {
+    identical(self, old self)
+      and @is_cause(refusal.overload, job.start, job.deadline)
+      and refusal.overload.requested == job.work
+      and @is_best_offer(refusal.earliest_deadline, job.start, job.work)
+  }
+
+  claim if succeeds {
+    @promises.has(Promise { id: result, start: job.start, deadline: job.deadline, left: job.work })
+      and Int(result) > old @accepted
+  }
+
+  claim if succeeds { @promises.size == old @promises.size + 1 }
+  claim every promise in old @promises { @promises.has(promise) }
+  claim @now == old @now and identical(@calendar, old @calendar)
+
   bottleneck = @bottleneck(job.start, job.work)
   if bottleneck.overload(@promises, @calendar, @now, job.work, job.deadline) is some(overload) {
     fail Refusal { overload, earliest_deadline: @calendar.first_reaching(bottleneck.finish) }
@@ -71,34 +147,53 @@ pub fn Queue.submit(edit self, job: Job) -> JobId fails Refusal {
   place = @promises.partition_point(promise => promise.deadline <= job.deadline)
   @promises.insert(place, Promise { id, start: job.start, deadline: job.deadline, left: job.work })
   @accepted += 1
+  proof fits_with_job(old @promises, @promises, place, @calendar, @now)
   id
 }
 
 // Returns the earliest deadline with which `submit` would accept this work, or none if it can't be
 // done by `end_of_time`. Nothing is reserved, so the answer may change when the queue does.
 pub fn Queue.earliest_deadline(self, start: Moment, work: Work) -> Moment? {
+  claim @is_best_offer(result, start, work)
+
   @calendar.first_reaching(@bottleneck(start, work).finish)
 }
 
 // Plans an outage, unless it would make a job late. It may overlap others, and any part of it that
 // has passed is ignored.
 pub fn Queue.add_outage(edit self, outage: Interval) fails Overload {
+  claim if fails Overload(overload) {
+    identical(self, old self)
+      and @is_cause(overload, outage.from, outage.to)
+      and overload.requested.micros() == @calendar.supply(max(outage.from, @now), outage.to)
+  }
+
+  claim if succeeds { @is_marked(old self, outage, true) }
+
   if outage.to <= @now { return }
 
   // An outage asks as much as a job that needs all the time in it.
   ahead = Interval { from: max(outage.from, @now), to: outage.to }
-  lost = Work.of(@calendar.available(ahead)) else return
+  lost = Work.of(@calendar.available(ahead)) else {
+    proof calendar.down_without_supply(@calendar, ahead.from, ahead.to)
+    return
+  }
+
   bottleneck = @bottleneck(ahead.from, lost)
   if bottleneck.overload(@promises, @calendar, @now, lost, ahead.to) is some(overload) {
     fail overload
   }
 
   @calendar = @calendar.marked(ahead, is_down: true)
+  proof fits_with_outage(@promises, old @calendar, @calendar, @now, ahead, lost)
 }
 
 // Makes the worker available for the whole of an interval, however many outages were planned in it.
 pub fn Queue.cancel_outages(edit self, interval: Interval) {
+  claim @is_marked(old self, interval, false)
+
   @calendar = @calendar.marked(interval, is_down: false)
+  proof fits_with_more_time(@promises, old @calendar, @calendar, @now)
 }
 
 // Says what to run now, and for how long. Ask again after any change to the queue.
@@ -128,42 +223,78 @@ pub fn Queue.plan(self) -> List<Slot> {
 // Any time past the end of that step is lost, since you hadn't been told what to do with it. The
 // result lists the promises that no longer fit in full, and is empty if you weren't late.
 pub fn Queue.advance(edit self, to: Moment) -> List<Shortfall> fails ClockWentBack {
+  claim fails == (to < old @now)
+  claim if fails { identical(self, old self) } else { @now == to and @keeps_outages(old self) }
+  claim if succeeds and to <= (old self).next_step().until { result.is_empty() }
+  claim @promises.size == old @promises.size
+  claim if succeeds {
+    every i, promise in old @promises {
+      recovery.is_accounted_for((old self).charged(promise, to), @promises[i], result)
+    }
+  }
+
   if to < @now { fail ClockWentBack { by: @now - to } }
 
   @follow(min(to, @next_step().until))
   if to == @now { return [] }
 
+  spec followed = self
   @now = to
   @calendar.forget_before(to)
-  recovery.trim(edit @promises, @calendar, to)
+  shortfalls = recovery.trim(edit @promises, @calendar, to)
+  proof fits_after_trim(
+    followed.promises, @promises, followed.calendar, @calendar, followed.now, to,
+  )
+  shortfalls
 }
 
 // Moves on to a moment within the current step, and charges the job that it runs.
 fn Queue.follow(edit self, to: Moment) {
+  proved require @now <= to <= @next_step().until
+  claim @now == to and @keeps_outages(old self) and @promises.size == old @promises.size
+  claim every i, promise in old @promises { @promises[i] == (old self).charged(promise, to) }
+
+  proof step_supply(self, to)
   if dispatch.first_ready(@promises, @now) is some(place) {
     @promises[place].left -= @calendar.available(Interval { from: @now, to })
   }
 
+  proof fits_after_step(old self, @promises, to)
+  spec planned = @calendar
   @now = to
   @calendar.forget_before(to)
+  proof fits_with_more_time(@promises, planned, @calendar, to)
 }
 
 // Removes a job that's done or no longer wanted, which frees the time that it didn't use. Returns
 // false if it isn't in the queue.
 pub fn Queue.remove(edit self, id: JobId) -> Bool {
+  claim result == ((old self).work_left(id) is not none) and @work_left(id) is none
+  claim every promise in old @promises { promise.id == id or @promises.has(promise) }
+  claim @now == old @now and identical(@calendar, old @calendar)
+
   place = @promises.find_where(promise => promise.id == id) else return false
   _ = @promises.remove(place)
+  proof fits_without_job(old @promises, place, @calendar, @now)
   true
 }
 
 // Returns the work that a job is still promised, or none if it isn't in the queue. At 0s the job
 // only gets spare time.
 pub fn Queue.work_left(self, id: JobId) -> Duration? {
+  claim (result is none) == @promises.all(promise => promise.id != id)
+  claim every promise in @promises { promise.id != id or result == promise.left }
+
   @promises.first_where(promise => promise.id == id)?.left
 }
 
 fn Queue.bottleneck(self, start: Moment, work: Work) -> admission.Bottleneck {
   claim result.is_right(@promises, @calendar, @now, max(start, @now), work)
+  claim every deadline: Moment {
+    @has_room_for(start, work, deadline) == (@calendar.counted(deadline) >= result.finish)
+  } by {
+    admission.finish_decides(result, @promises, @calendar, @now, start, work, deadline)
+  }
 
   admission.find_bottleneck(@promises, @calendar, @now, max(start, @now), work)
 }

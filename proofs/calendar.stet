@@ -88,3 +88,26 @@ proof fn reached_between_outages(calendar: Calendar, passed: Int, uptime: Int) {
   uptime_between_outages(calendar, passed, first)
   uptime_between_outages(calendar, passed, first - 1us)
 }
+
+pub proof fn down_without_supply(calendar: Calendar, from: Moment, to: Moment) {
+  require from <= to, calendar.supply(from, to) <= 0
+  claim every moment: Moment {
+    if from <= moment < to { calendar.is_down(moment) }
+  } by {
+    supply_is_bounded(calendar, from, moment)
+    supply_is_bounded(calendar, moment + 1us, to)
+  }
+}
+
+// A calendar that's only down when another is has at least as much time.
+pub proof fn supply_is_at_most(less: Calendar, more: Calendar, from: Moment, to: Moment) {
+  require from <= to
+  require every moment: Moment {
+    if from <= moment < to and more.is_down(moment) { less.is_down(moment) }
+  }
+
+  decreases (to - from).micros()
+  claim less.supply(from, to) <= more.supply(from, to)
+
+  if from < to { supply_is_at_most(less, more, from, to - 1us) }
+}

@@ -37,3 +37,25 @@ pub proof fn prefix_is_due(promises: [Promise], count: Int, now: Moment, from: M
   prove demand(promises, now, from, to)
     == demand(promises[..count], now, from, to) + demand(promises[count..], now, from, to)
 }
+
+// Compares an interval's demand at two times, promise by promise.
+pub proof fn demand_shrinks(
+  before: [Promise],
+  after: [Promise],
+  now: Moment,
+  later: Moment,
+  from: Moment,
+  to: Moment,
+) {
+  require after.size == before.size
+  require every i, promise in before {
+    share(after[i], later, from, to) <= share(promise, now, from, to)
+  }
+
+  decreases before.size
+  claim demand(after, later, from, to) <= demand(before, now, from, to)
+
+  if before.size > 0 {
+    demand_shrinks(before[..before.size - 1], after[..after.size - 1], now, later, from, to)
+  }
+}

@@ -1,0 +1,186 @@
+// Each way of changing a queue leaves no interval overloaded.
+
+part of deadlines
+
+proof fn fits_with_job(
+  before: [Promise],
+  after: [Promise],
+  place: Int,
+  shifts: Calendar,
+  now: Moment,
+) {
+  require 0 <= place < after.size,
+    after == before[..place] + [after[place]] + before[place..],
+    after.size == before.size + 1
+  require fits(before, shifts, now)
+  require has_room(
+    before,
+    shifts,
+    now,
+    after[place].start,
+    after[place].left,
+    after[place].deadline,
+  )
+  claim fits(after, shifts, now)
+
+  prove every from: Moment {
+    every to: Moment {
+      demand(after, now, from, to)
+        == demand(before, now, from, to) + share(after[place], now, from, to)
+    }
+  }
+}
+
+proof fn fits_without_job(promises: [Promise], place: Int, shifts: Calendar, now: Moment) {
+  require 0 <= place < promises.size, fits(promises, shifts, now)
+  claim fits(promises.without(place), shifts, now)
+
+  prove every from: Moment {
+    every to: Moment {
+      demand(promises.without(place), now, from, to) <= demand(promises, now, from, to)
+    }
+  }
+}
+
+proof fn fits_with_more_time(promises: [Promise], before: Calendar, after: Calendar, now: Moment) {
+  require fits(promises, before, now)
+  require every moment: Moment {
+    if now <= moment and after.is_down(moment) { before.is_down(moment) }
+  }
+
+  claim fits(promises, after, now)
+
+  prove every from: Moment {
+    every to: Moment {
+      if now <= from <= to { before.supply(from, to) <= after.supply(from, to) }
+    }
+  } by {
+    calendar.supply_is_at_most(before, after, from, to)
+  }
+}
+
+// An interval that meets the outage gains no time by being stretched over the rest of it, and the
+// stretched one had room for the whole outage.
+proof fn fits_with_outage(
+  promises: [Promise],
+  before: Calendar,
+  after: Calendar,
+  now: Moment,
+  outage: Interval,
+  lost: Duration,
+) {
+  require fits(promises, before, now), now <= outage.from
+  require lost.micros() == before.supply(outage.from, outage.to)
+  require has_room(promises, before, now, outage.from, lost, outage.to)
+  require every moment: Moment {
+    after.is_down(moment) == (outage.from <= moment < outage.to or before.is_down(moment))
+  }
+
+  claim fits(promises, after, now)
+
+  prove every from: Moment {
+    every to: Moment {
+      if now <= from <= to { demand(promises, now, from, to) <= after.supply(from, to) }
+    }
+  } by {
+    if to <= outage.from or outage.to <= from {
+      calendar.supply_is_at_most(before, after, from, to)
+    } else {
+      (first, last) = (min(from, outage.from), max(to, outage.to))
+      demand_is_at_most(promises, now, from, to, first, last)
+      calendar.supply_is_at_most(before, after, first, outage.from)
+      calendar.supply_is_at_most(before, after, outage.to, last)
+      calendar.supply_while_down(after, outage.from, outage.to)
+      calendar.supply_while_down(after, first, from)
+      calendar.supply_while_down(after, to, last)
+    }
+  }
+}
+
+proof fn step_supply(queue: Queue, to: Moment) {
+  require queue.now <= to <= queue.next_step().until
+  claim queue.calendar.supply(queue.now, to)
+    == if queue.next_step().action == :outage { 0 } else { (to - queue.now).micros() }
+
+  if queue.next_step().action == :outage {
+    calendar.supply_while_down(queue.calendar, queue.now, to)
+  } else {
+    calendar.supply_while_up(queue.calendar, queue.now, to)
+  }
+}
+
+// This is why the earliest deadline goes first. Take an interval that begins as the step ends. If
+// the job that ran is due in it, its demand fell as fast as its time did. If not, no job that's due
+// in it had started, so its demand is what it always was.
+proof fn fits_after_step(queue: Queue, after: [Promise], later: Moment) {
+  require queue.now <= later <= queue.next_step().until
+  require after.size == queue.promises.size
+  require every i, promise in queue.promises { after[i] == queue.charged(promise, later) }
+  claim fits(after, queue.calendar, later)
+
+  (before, now, action) = (queue.promises, queue.now, queue.next_step().action)
+  step_supply(queue, later)
+  prove every from: Moment {
+    every to: Moment {
+      if later <= from <= to {
+        demand(after, later, from, to) <= queue.calendar.supply(from, to)
+      }
+    }
+  } by {
+    if from > later {
+      demand_shrinks(before, after, now, later, from, to)
+    } else if action == :outage {
+      prove after == before
+      demand_from_now(before, now, later, to)
+    } else if action is :run(_)
+        and dispatch.first_ready(before, now) is some(place)
+        and before[place].deadline <= to {
+      prove after == before.with_item_at(place, after[place])
+      demand_from_now(before, now, later, to)
+      prove demand(after, later, later, to)
+        == demand(before, later, later, to) - (later - now).micros()
+    } else {
+      demand_shrinks(before, after, now, later, from, to)
+    }
+  }
+}
+
+// Whenever it's asked, an interval that begins then holds every promise that's due in it.
+proof fn demand_from_now(promises: [Promise], now: Moment, later: Moment, to: Moment) {
+  claim demand(promises, later, later, to) == demand(promises, now, now, to)
+}
+
+proof fn fits_after_trim(
+  before: [Promise],
+  after: [Promise],
+  planned: Calendar,
+  kept: Calendar,
+  now: Moment,
+  later: Moment,
+) {
+  require fits(before, planned, now), now <= later, after.size == before.size
+  require every i, promise in before {
+    after[i].start == promise.start
+      and after[i].deadline == promise.deadline
+      and after[i].left <= promise.left
+  }
+
+  require every moment: Moment {
+    if later <= moment and kept.is_down(moment) { planned.is_down(moment) }
+  }
+
+  require every to: Moment {
+    if later <= to { demand(after, later, later, to) <= kept.supply(later, to) }
+  }
+
+  claim fits(after, kept, later)
+
+  prove every from: Moment {
+    every to: Moment {
+      if later < from <= to { demand(after, later, from, to) <= kept.supply(from, to) }
+    }
+  } by {
+    demand_shrinks(before, after, now, later, from, to)
+    calendar.supply_is_at_most(planned, kept, from, to)
+  }
+}
