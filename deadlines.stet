@@ -63,6 +63,16 @@ pub type Queue {
     Int(promise.id) <= @accepted and every j in 0..i { @promises[j].id != promise.id }
   }
 
+// Whether the queue has accepted this job, and still promises it `left`.
+pub spec fn Queue.owes(self, id: JobId, job: Job, left: Duration) -> Bool {
+  @promises.any(
+    promise => promise.id == id
+      and promise.start == job.start
+      and promise.deadline == job.deadline
+      and promise.left == left
+  )
+}
+
 // Whether this work could be added without overloading any interval.
 spec fn Queue.has_room_for(self, start: Moment, work: Work, deadline: Moment) -> Bool {
   has_room(@promises, @calendar, @now, start, work, deadline)
@@ -129,10 +139,7 @@ pub fn Queue.submit(edit self, job: Job) -> JobId fails Refusal {
       and @is_best_offer(refusal.earliest_deadline, job.start, job.work)
   }
 
-  claim if succeeds {
-    @promises.has(Promise { id: result, start: job.start, deadline: job.deadline, left: job.work })
-      and Int(result) > old @accepted
-  }
+  claim if succeeds { @owes(result, job, job.work) and Int(result) > old @accepted }
 
   claim if succeeds { @promises.size == old @promises.size + 1 }
   claim every promise in old @promises { @promises.has(promise) }
@@ -197,7 +204,30 @@ pub fn Queue.cancel_outages(edit self, interval: Interval) {
 }
 
 // Says what to run now, and for how long. Ask again after any change to the queue.
-pub fn Queue.next_step(self) -> Step { dispatch.next_step(@promises, @calendar, @now) }
+pub fn Queue.next_step(self) -> Step {
+  claim result.until > @now or result.until == end_of_time
+  claim dispatch.stays(@calendar, @now, result.until, result.action == :outage)
+  claim every promise in @promises {
+    match result.action {
+      :run(id) => promise.id != id
+        or (promise.start <= @now
+          and result.until <= promise.deadline
+          and promise.left > 0s
+          and result.until - @now <= promise.left)
+      :run_spare(id) => if promise.id == id {
+        promise.start <= @now and promise.left == 0s
+      } else {
+        promise.left == 0s or result.until <= promise.start
+      }
+      :idle => result.until <= promise.start
+      :outage => true
+    }
+  } by {
+    can_be_on_time(self, promise)
+  }
+
+  dispatch.next_step(@promises, @calendar, @now)
+}
 
 // Returns when each job will run, in order, if they all take their declared work and nothing else
 // changes. It leaves out spare time.

@@ -184,3 +184,21 @@ proof fn fits_after_trim(
     calendar.supply_is_at_most(planned, kept, from, to)
   }
 }
+
+// A promise's own window is one of the intervals that aren't overloaded.
+proof fn can_be_on_time(queue: Queue, promise: Promise) {
+  require queue.promises.has(promise)
+  claim promise.left == 0s or promise.left <= promise.deadline - max(promise.start, queue.now)
+
+  from = max(promise.start, queue.now)
+  to = max(promise.deadline, from)
+  calendar.supply_is_bounded(queue.calendar, from, to)
+  prove share(promise, queue.now, from, to) <= demand(queue.promises, queue.now, from, to)
+}
+
+pub proof fn nothing_is_owed_late(queue: Queue, id: JobId, job: Job, left: Duration) {
+  require queue.owes(id, job, left)
+  claim left == 0s or queue.now < job.deadline
+
+  can_be_on_time(queue, Promise { id, start: job.start, deadline: job.deadline, left })
+}
