@@ -68,15 +68,16 @@ pub fn find_bottleneck(
   work: Work,
 ) -> Bottleneck {
   require now <= start
-  proved require in_deadline_order(promises)
+  proved require in_deadline_order(promises), fits(promises, calendar, now)
   claim result.is_right(promises, calendar, now, start, work)
 
   proof uptime_never_falls(calendar)
   beginnings = possible_beginnings(promises, now, start)
-  var ends = Peaks.new(beginnings.map(moment => Int(calendar.uptime(moment))))
+  var ends = Peaks.new(beginnings.map(moment => calendar.uptime(moment)))
   var worst = Bottleneck { from: start, to: start, finish: calendar.uptime(start) + work.micros() }
   for done, promise in promises {
     invariant ends.size == beginnings.size
+    invariant ends.total_raised == demand(promises[..done], now, now, end_of_time)
     invariant every i, from in beginnings {
       ends.height(i) == calendar.counted(from) + demand(promises[..done], now, from, end_of_time)
     }
@@ -85,6 +86,7 @@ pub fn find_bottleneck(
     invariant is_enough(worst.finish, promises[..done], calendar, now, start, work)
 
     proof demand_of_one_more(promises, done, now)
+    proof prefix_is_due(promises, done + 1, now, now, end_of_time)
     begun = beginnings.partition_point(moment => moment <= max(promise.start, now))
     ends.raise_through(begun - 1, promise.left.micros())
 

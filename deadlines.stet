@@ -5,6 +5,8 @@
 
 pub module
 
+must only panic explicitly
+
 part proofs/deadlines
 
 import ./admission
@@ -55,7 +57,7 @@ pub type Queue {
   pub readonly now: Moment,
   calendar: Calendar,
   promises: List<Promise>,  // In order of deadline, and then of acceptance.
-  accepted: Int,
+  accepted: Size,
 }
   claim fits(@promises, @calendar, @now)
   claim in_deadline_order(@promises)

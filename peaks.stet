@@ -11,7 +11,11 @@ pub data Peak { index: Size, height: Int }
 // Sums up a run of leaves. `peak` leaves out the raises that were recorded beyond that run.
 data Node { raised: Int, peak: Peak }
 
-pub type Peaks { nodes: List<Node>, pub readonly size: Size }
+// The limit on a starting height, and on the total of all raises. It's the length of all time.
+pub type Amount = Int where 0 <= it <= 1 << 60
+
+pub type Peaks { nodes: List<Node>, pub readonly size: Size, pub readonly total_raised: Amount }
+  claim every node in @nodes { is_within(node, @total_raised) }
   claim is_power_of_two(@nodes.size / 2) and @nodes.size % 2 == 0 and 1 <= @size <= @nodes.size / 2
   claim every at in 1..@nodes.size / 2 { is_joined(@nodes[at], @nodes[2 * at], @nodes[2 * at + 1]) }
   claim every at in @nodes.size / 2..@nodes.size {
@@ -26,9 +30,9 @@ pub spec fn Peaks.height(self, index: Int) -> Int {
   height_within(@nodes, @nodes.size / 2 + index, @nodes.size)
 }
 
-pub fn Peaks.new(heights: [Int]) -> Peaks {
-  require heights.size > 0, heights.all(height => height >= 0)
-  claim result.size == heights.size
+pub fn Peaks.new(heights: [Amount]) -> Peaks {
+  require heights.size > 0
+  claim result.size == heights.size and result.total_raised == 0
   claim every index, height in heights { result.height(index) == height }
 
   var width = 1
@@ -40,7 +44,7 @@ pub fn Peaks.new(heights: [Int]) -> Peaks {
 
   var nodes = List.filled(2 * width, Node { raised: 0, peak: Peak { index: 0, height: padding } })
   for index in 0..width {
-    invariant every node in nodes { node.raised == 0 }
+    invariant every node in nodes { is_within(node, 0) }
     invariant every at in width..width + index {
       nodes[at].peak.index == at - width
         and nodes[at].peak.height == (heights.get(at - width) else padding)
@@ -51,6 +55,7 @@ pub fn Peaks.new(heights: [Int]) -> Peaks {
 
   spec leaves = nodes
   for at in reverse 1..width {
+    invariant every node in nodes { is_within(node, 0) }
     invariant every leaf in width..2 * width { nodes[leaf] == leaves[leaf] }
     invariant every done in at..width {
       done < 1 or is_joined(nodes[done], nodes[2 * done], nodes[2 * done + 1])
@@ -63,17 +68,18 @@ pub fn Peaks.new(heights: [Int]) -> Peaks {
     none_raised(nodes, at + 1, 2 * width)
   }
 
-  Peaks { nodes, size: heights.size }
+  Peaks { nodes, size: heights.size, total_raised: 0 }
 }
 
 // Raises each height from the first to the one at `last`.
-pub fn Peaks.raise_through(edit self, last: Int, amount: Int) {
-  require 0 <= last < @size, amount >= 0
-  claim @size == old @size
+pub fn Peaks.raise_through(edit self, last: Int, amount: Amount) {
+  require 0 <= last < @size, @total_raised + amount <= 1 << 60
+  claim @size == old @size and @total_raised == old @total_raised + amount
   claim every index in 0..@size {
     @height(index) == (old self).height(index) + if index <= last { amount } else { 0 }
   }
 
+  @total_raised += amount
   width = @nodes.size / 2
   var at = width + last
   @nodes[at].raised += amount
@@ -81,6 +87,13 @@ pub fn Peaks.raise_through(edit self, last: Int, amount: Int) {
   spec leaves = @nodes
   while at > 1 {
     invariant 1 <= at < 2 * width and @nodes.size == 2 * width
+    invariant every node in @nodes { is_within(node, @total_raised) }
+    invariant @nodes[at].raised == (old @nodes)[at].raised + amount
+    invariant @nodes[at].peak.height <= (old @nodes)[at].peak.height + amount
+    invariant every other in 1..min(2 * at, 2 * width) {
+      other == at or @nodes[other] == (old @nodes)[other]
+    }
+
     invariant every leaf in width..2 * width { @nodes[leaf] == leaves[leaf] }
     invariant every other in 1..width {
       other == at / 2 or is_joined(@nodes[other], @nodes[2 * other], @nodes[2 * other + 1])
@@ -102,12 +115,14 @@ pub fn Peaks.raise_through(edit self, last: Int, amount: Int) {
 pub fn Peaks.highest(self) -> Peak {
   claim result.index < @size and result.height == @height(result.index)
   claim every index in 0..@size { @height(index) <= result.height }
+  claim result.height <= 1 << 61
 
   proof root_is_highest(self)
   @nodes[1].peak
 }
 
 fn joined(left: Node, right: Node) -> Node {
+  proved require is_within(left, 1 << 60), is_within(right, 1 << 60)
   claim is_joined(result, left, right)
 
   lifted = Peak { index: left.peak.index, height: left.peak.height + right.raised }

@@ -6,7 +6,7 @@ test "the peak is that of a plain list" (
   rest: List<Small>,
   raises: List<(u8, Small)>,
 ) {
-  var heights: List<Int> = [first]
+  var heights: List<Amount> = [first]
   for height in rest { heights.push(height) }
 
   var peaks = Peaks.new(heights)
@@ -19,7 +19,7 @@ test "the peak is that of a plain list" (
   }
 }
 
-fn last_highest(heights: [Int]) -> Peak {
+fn last_highest(heights: [Amount]) -> Peak {
   var best = Peak { index: 0, height: heights[0] }
   for index, height in heights {
     if height >= best.height { best = Peak { index, height } }
@@ -30,5 +30,5 @@ fn last_highest(heights: [Int]) -> Peak {
 
 test "padding is never the peak" {
   size = each(1..10)
-  expect Peaks.new(List.filled(size, 0)).highest() == Peak { index: size - 1, height: 0 }
+  expect Peaks.new(List<Amount>.filled(size, 0)).highest() == Peak { index: size - 1, height: 0 }
 }

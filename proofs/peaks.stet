@@ -4,6 +4,11 @@ spec fn is_power_of_two(number: Int) -> Bool {
   number == 1 or (number > 1 and number % 2 == 0 and is_power_of_two(number / 2))
 }
 
+// Keeps a node's sums far from overflow.
+spec fn is_within(node: Node, total_raised: Int) -> Bool {
+  0 <= node.raised <= total_raised and padding <= node.peak.height <= (1 << 60) + total_raised
+}
+
 spec fn is_leaf(node: Node, index: Int, size: Int) -> Bool {
   node.peak.index == index
     and if index < size {
