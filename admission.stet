@@ -127,7 +127,6 @@ fn possible_beginnings(promises: [Promise], now: Moment, start: Moment) -> List<
 
   var moments: List<Moment> = [now, start]
   for done, promise in promises {
-    invariant moments.has(now) and moments.has(start)
     invariant every moment in moments { now <= moment <= start }
     invariant every each in promises[..done] {
       if now < each.start < start { moments.has(each.start) }
@@ -171,7 +170,6 @@ pub fn Bottleneck.overload(
     invariant promised.micros()
       == min(demand(promises[..done], now, interval.from, interval.to), 1 << 60)
 
-    proof demand_of_one_more(promises, done, now)
     if interval.from <= max(promise.start, now) and promise.deadline <= interval.to {
       promised += promise.left
     }

@@ -112,10 +112,6 @@ pub fn Calendar.marked(self, interval: Interval, is_down: Bool) -> Calendar {
       marked.is_down(moment) == (moment < interval.from and covers(@outages, done, moment))
     }
 
-    invariant every kept in marked.outages {
-      kept.to <= interval.from and (done == @outages.size or kept.to <= @outages[done].from)
-    }
-
     marked.append(outage.from, min(outage.to, interval.from))
   }
 

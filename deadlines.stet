@@ -156,7 +156,6 @@ pub fn Queue.submit(edit self, job: Job) -> JobId fails Refusal {
   place = @promises.partition_point(promise => promise.deadline <= job.deadline)
   @promises.insert(place, Promise { id, start: job.start, deadline: job.deadline, left: job.work })
   @accepted += 1
-  proof fits_with_job(old @promises, @promises, place, @calendar, @now)
   id
 }
 
@@ -307,7 +306,6 @@ pub fn Queue.remove(edit self, id: JobId) -> Bool {
 
   place = @promises.find_where(promise => promise.id == id) else return false
   _ = @promises.remove(place)
-  proof fits_without_job(old @promises, place, @calendar, @now)
   true
 }
 

@@ -44,28 +44,16 @@ pub fn Peaks.new(heights: [Amount]) -> Peaks {
 
   var nodes = List.filled(2 * width, Node { raised: 0, peak: Peak { index: 0, height: padding } })
   for index in 0..width {
-    invariant every node in nodes { is_within(node, 0) }
-    invariant every at in width..width + index {
-      nodes[at].peak.index == at - width
-        and nodes[at].peak.height == (heights.get(at - width) else padding)
-    }
-
     nodes[width + index].peak = Peak { index, height: heights.get(index) else padding }
   }
 
-  spec leaves = nodes
   for at in reverse 1..width {
     invariant every node in nodes { is_within(node, 0) }
-    invariant every leaf in width..2 * width { nodes[leaf] == leaves[leaf] }
     invariant every done in at..width {
       done < 1 or is_joined(nodes[done], nodes[2 * done], nodes[2 * done + 1])
     }
 
     nodes[at] = joined(nodes[2 * at], nodes[2 * at + 1])
-  }
-
-  prove every at in width..2 * width { raised_in(nodes, at + 1, 2 * width) == 0 } by {
-    none_raised(nodes, at + 1, 2 * width)
   }
 
   Peaks { nodes, size: heights.size, total_raised: 0 }
@@ -86,7 +74,6 @@ pub fn Peaks.raise_through(edit self, last: Int, amount: Amount) {
   @nodes[at].peak.height += amount
   spec leaves = @nodes
   while at > 1 {
-    invariant 1 <= at < 2 * width and @nodes.size == 2 * width
     invariant every node in @nodes { is_within(node, @total_raised) }
     invariant @nodes[at].raised == (old @nodes)[at].raised + amount
     invariant @nodes[at].peak.height <= (old @nodes)[at].peak.height + amount

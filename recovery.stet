@@ -29,9 +29,6 @@ pub fn trim(edit promises: List<Promise>, calendar: Calendar, now: Moment) -> Li
   proof uptime_never_falls(calendar)
   var shortfalls = List<Shortfall>(), kept = 0s
   for done in 0..promises.size {
-    invariant promises.size == old promises.size
-    invariant every i in done..promises.size { promises[i] == (old promises)[i] }
-    invariant every i in 0..done { is_accounted_for((old promises)[i], promises[i], shortfalls) }
     invariant every to: Moment {
       if now <= to {
         demand(promises[..done], now, now, to) <= min(kept.micros(), calendar.supply(now, to))
@@ -42,7 +39,6 @@ pub fn trim(edit promises: List<Promise>, calendar: Calendar, now: Moment) -> Li
       <= kept.micros()
       <= if done == 0 { 0 } else { calendar.supply(now, max(promises[done - 1].deadline, now)) }
 
-    spec ahead = promises[..done]
     edit promise = promises[done]
     room = calendar.available(Interval { from: now, to: max(promise.deadline, now) }) - kept
     if promise.left > room {
@@ -51,8 +47,6 @@ pub fn trim(edit promises: List<Promise>, calendar: Calendar, now: Moment) -> Li
     }
 
     kept += promise.left
-    prove promises[..done] == ahead
-    proof demand_of_one_more(promises, done, now)
   }
 
   shortfalls

@@ -84,9 +84,7 @@ proof fn reached_between_outages(calendar: Calendar, passed: Int, uptime: Int) {
 
   claim calendar.counted(first) == uptime and calendar.counted(first - 1us) == uptime - 1
 
-  if passed == calendar.outages.size { uptime_between_outages(calendar, passed, end_of_time) }
   uptime_between_outages(calendar, passed, first)
-  uptime_between_outages(calendar, passed, first - 1us)
 }
 
 pub proof fn down_without_supply(calendar: Calendar, from: Moment, to: Moment) {

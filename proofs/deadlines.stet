@@ -2,46 +2,6 @@
 
 part of deadlines
 
-proof fn fits_with_job(
-  before: [Promise],
-  after: [Promise],
-  place: Int,
-  shifts: Calendar,
-  now: Moment,
-) {
-  require 0 <= place < after.size,
-    after == before[..place] + [after[place]] + before[place..],
-    after.size == before.size + 1
-  require fits(before, shifts, now)
-  require has_room(
-    before,
-    shifts,
-    now,
-    after[place].start,
-    after[place].left,
-    after[place].deadline,
-  )
-  claim fits(after, shifts, now)
-
-  prove every from: Moment {
-    every to: Moment {
-      demand(after, now, from, to)
-        == demand(before, now, from, to) + share(after[place], now, from, to)
-    }
-  }
-}
-
-proof fn fits_without_job(promises: [Promise], place: Int, shifts: Calendar, now: Moment) {
-  require 0 <= place < promises.size, fits(promises, shifts, now)
-  claim fits(promises.without(place), shifts, now)
-
-  prove every from: Moment {
-    every to: Moment {
-      demand(promises.without(place), now, from, to) <= demand(promises, now, from, to)
-    }
-  }
-}
-
 proof fn fits_with_more_time(promises: [Promise], before: Calendar, after: Calendar, now: Moment) {
   require fits(promises, before, now)
   require every moment: Moment {
@@ -88,7 +48,6 @@ proof fn fits_with_outage(
     } else {
       (first, last) = (min(from, outage.from), max(to, outage.to))
       demand_is_at_most(promises, now, from, to, first, last)
-      calendar.supply_is_at_most(before, after, first, outage.from)
       calendar.supply_is_at_most(before, after, outage.to, last)
       calendar.supply_while_down(after, outage.from, outage.to)
       calendar.supply_while_down(after, first, from)
@@ -200,5 +159,6 @@ pub proof fn nothing_is_owed_late(queue: Queue, id: JobId, job: Job, left: Durat
   require queue.owes(id, job, left)
   claim left == 0s or queue.now < job.deadline
 
+  // What's left has to fit between now and the deadline.
   can_be_on_time(queue, Promise { id, start: job.start, deadline: job.deadline, left })
 }

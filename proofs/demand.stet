@@ -32,10 +32,6 @@ pub proof fn prefix_is_due(promises: [Promise], count: Int, now: Moment, from: M
     in_deadline_order(promises),
     promises[count - 1].deadline <= to
   claim demand(promises[..count], now, from, end_of_time) <= demand(promises, now, from, to)
-
-  demand_is_at_most(promises[..count], now, from, end_of_time, from, to)
-  prove demand(promises, now, from, to)
-    == demand(promises[..count], now, from, to) + demand(promises[count..], now, from, to)
 }
 
 // Compares an interval's demand at two times, promise by promise.

@@ -37,14 +37,6 @@ spec fn height_within(nodes: [Node], leaf: Int, end: Int) -> Int {
   if 0 <= leaf < nodes.size { nodes[leaf].peak.height + raised_in(nodes, leaf + 1, end) } else { 0 }
 }
 
-proof fn raised_splits(nodes: [Node], from: Int, middle: Int, to: Int) {
-  require 0 <= from <= middle <= to <= nodes.size
-  decreases middle - from
-  claim raised_in(nodes, from, to) == raised_in(nodes, from, middle) + raised_in(nodes, middle, to)
-
-  if from < middle { raised_splits(nodes, from + 1, middle, to) }
-}
-
 proof fn none_raised(nodes: [Node], from: Int, to: Int) {
   require 0 <= from <= to <= nodes.size, every at in from..to { nodes[at].raised == 0 }
   decreases to - from
@@ -95,13 +87,6 @@ proof fn joined_sums_up(
   require 0 <= from < middle < to <= nodes.size, is_joined(node, left, right)
   require sums_up(nodes, left, from, middle), sums_up(nodes, right, middle, to)
   claim sums_up(nodes, node, from, to)
-
-  raised_splits(nodes, from, middle, to)
-  prove every leaf in from..middle {
-    height_within(nodes, leaf, to) == height_within(nodes, leaf, middle) + right.raised
-  } by {
-    raised_splits(nodes, leaf + 1, middle, to)
-  }
 }
 
 // A node that has `span` leaves below it has those from `at * span` on.
@@ -114,7 +99,6 @@ proof fn node_sums_up(peaks: Peaks, at: Int, span: Int, from: Int) {
   if span > 1 {
     half = span / 2
     nodes = peaks.nodes
-    prove from == 2 * at * half and 2 * at <= from
     node_sums_up(peaks, 2 * at, half, from)
     node_sums_up(peaks, 2 * at + 1, half, from + half)
     joined_sums_up(
@@ -137,6 +121,5 @@ proof fn root_is_highest(peaks: Peaks) {
   width = peaks.nodes.size / 2
   node_sums_up(peaks, 1, width, width)
   none_lowered(peaks.nodes, width + 1, 2 * width)
-  prove peaks.height(0) >= 0
   if peak.index >= peaks.size { none_raised(peaks.nodes, width + peak.index + 1, 2 * width) }
 }
