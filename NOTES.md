@@ -18,3 +18,16 @@
 4. The deadline that I'm offered would be accepted, and no earlier one would.
 5. A job that overruns only runs when no promised work can.
 6. If I fall behind the plan, I'm told of every promise that this costs.
+
+## Other rules
+- Of two jobs with the same deadline, the one that was accepted first runs first.
+- Spare time goes to the overrun with the earliest deadline. It isn't shared out, so one that never
+  ends keeps it from the others until it's removed.
+- A start that has passed counts as now. A deadline that has passed, or is before the start, gets an
+  ordinary refusal with an offer.
+- If several intervals would be overloaded, a refusal names the one that sets the offer, stretched to
+  the deadline that was asked for if it ends sooner.
+- After lost time, promises are kept in order of deadline, so the cut falls on the first job that
+  would be late. A job that's cut stays in the queue, and can still use spare time.
+- Outages may overlap, and any part of one that has passed is ignored.
+- A queue numbers the jobs that it accepts from 1, and never reuses a number.
