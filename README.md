@@ -93,11 +93,11 @@ demo/main.stet is a longer example, with an interruption and an overrun. Build i
   idle while no job in the queue may start.
 - If you're late, no job loses any of its promise without a `Shortfall` for that amount, and what's
   still promised fits.
-- No index or sum in the package goes out of range, short of accepting 2^56 jobs.
+- Every call ends, and no index or sum goes out of range, short of accepting 2^56 jobs.
 
-These are only tested, against a model that runs a microsecond at a time: `plan()`, the order of ties
-and of overruns, and that a `Shortfall` is real and no larger than it has to be. That each call ends,
-and the wording of refusals, are only tested too.
+These are only tested, against a model that runs a microsecond at a time: the slots in `plan()`, the
+order of ties and of overruns, and that a `Shortfall` is real and no larger than it has to be. The
+wording of a refusal is tested by example.
 
 ## Speed
 

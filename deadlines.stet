@@ -133,6 +133,7 @@ pub fn Queue.new(now: Moment) -> Queue {
 // Accepts a job if it can be on time without making any other late. A start that has passed counts
 // as now.
 pub fn Queue.submit(edit self, job: Job) -> JobId fails Refusal {
+  claim terminates
   claim succeeds == (old self).has_room_for(job.start, job.work, job.deadline)
   claim if fails Refusal(refusal) {
     identical(self, old self)
@@ -162,6 +163,7 @@ pub fn Queue.submit(edit self, job: Job) -> JobId fails Refusal {
 // Returns the earliest deadline with which `submit` would accept this work, or none if it can't be
 // done by `end_of_time`. Nothing is reserved, so the answer may change when the queue does.
 pub fn Queue.earliest_deadline(self, start: Moment, work: Work) -> Moment? {
+  claim terminates
   claim @is_best_offer(result, start, work)
 
   @calendar.first_reaching(@bottleneck(start, work).finish)
@@ -170,6 +172,7 @@ pub fn Queue.earliest_deadline(self, start: Moment, work: Work) -> Moment? {
 // Plans an outage, unless it would make a job late. It may overlap others, and any part of it that
 // has passed is ignored.
 pub fn Queue.add_outage(edit self, outage: Interval) fails Overload {
+  claim terminates
   claim if fails Overload(overload) {
     identical(self, old self)
       and @is_cause(overload, outage.from, outage.to)
@@ -198,6 +201,7 @@ pub fn Queue.add_outage(edit self, outage: Interval) fails Overload {
 
 // Makes the worker available for the whole of an interval, however many outages were planned in it.
 pub fn Queue.cancel_outages(edit self, interval: Interval) {
+  claim terminates
   claim @is_marked(old self, interval, false)
 
   @calendar = @calendar.marked(interval, is_down: false)
@@ -206,6 +210,7 @@ pub fn Queue.cancel_outages(edit self, interval: Interval) {
 
 // Says what to run now, and for how long. Ask again after any change to the queue.
 pub fn Queue.next_step(self) -> Step {
+  claim terminates
   claim result.until > @now or result.until == end_of_time
   claim dispatch.stays(@calendar, @now, result.until, result.action == :outage)
   claim every promise in @promises {
@@ -233,9 +238,15 @@ pub fn Queue.next_step(self) -> Step {
 // Returns when each job will run, in order, if they all take their declared work and nothing else
 // changes. It leaves out spare time.
 pub fn Queue.plan(self) -> List<Slot> {
+  claim terminates
+
   var future = copy self, slots = List<Slot>()
   future.promises.retain(promise => promise.left > 0s)
   while not future.promises.is_empty() {
+    decreases (end_of_time - future.now).micros()
+    invariant every promise in future.promises { promise.left > 0s }
+
+    proof can_be_on_time(future, future.promises[0])
     step = future.next_step()
     interval = Interval { from: future.now, to: step.until }
     future.follow(step.until)
@@ -254,6 +265,7 @@ pub fn Queue.plan(self) -> List<Slot> {
 // Any time past the end of that step is lost, since you hadn't been told what to do with it. The
 // result lists the promises that no longer fit in full, and is empty if you weren't late.
 pub fn Queue.advance(edit self, to: Moment) -> List<Shortfall> fails ClockWentBack {
+  claim terminates
   claim fails == (to < old @now)
   claim if fails { identical(self, old self) } else { @now == to and @keeps_outages(old self) }
   claim if succeeds and to <= (old self).next_step().until { result.is_empty() }
@@ -300,8 +312,10 @@ fn Queue.follow(edit self, to: Moment) {
 // Removes a job that's done or no longer wanted, which frees the time that it didn't use. Returns
 // false if it isn't in the queue.
 pub fn Queue.remove(edit self, id: JobId) -> Bool {
+  claim terminates
   claim result == ((old self).work_left(id) is not none) and @work_left(id) is none
   claim every promise in old @promises { promise.id == id or @promises.has(promise) }
+  claim every promise in @promises { (old @promises).has(promise) }
   claim @now == old @now and identical(@calendar, old @calendar)
 
   place = @promises.find_where(promise => promise.id == id) else return false
@@ -312,6 +326,7 @@ pub fn Queue.remove(edit self, id: JobId) -> Bool {
 // Returns the work that a job is still promised, or none if it isn't in the queue. At 0s the job
 // only gets spare time.
 pub fn Queue.work_left(self, id: JobId) -> Duration? {
+  claim terminates
   claim (result is none) == @promises.all(promise => promise.id != id)
   claim every promise in @promises { promise.id != id or result == promise.left }
 
