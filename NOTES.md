@@ -25,8 +25,8 @@
   ends keeps it from the others until it's removed.
 - A start that has passed counts as now. A deadline that has passed, or is before the start, gets an
   ordinary refusal with an offer.
-- If several intervals would be overloaded, a refusal names the one that sets the offer, stretched to
-  the deadline that was asked for if it ends sooner.
+- If several intervals would be overloaded, a refusal names the one that sets the offer, stretched
+  to the deadline that was asked for if it ends sooner.
 - After lost time, promises are kept in order of deadline, so the cut falls on the first job that
   would be late. A job that's cut stays in the queue, and can still use spare time.
 - Outages may overlap, and any part of one that has passed is ignored.

@@ -70,10 +70,11 @@ demo/main.stet is a longer example, with an interruption and an overrun. Build i
 | `work_left(id)` | Returns the work that a job is still promised. |
 | `plan()` | Lists when each job will run, if they all take their declared work. |
 
-- **To follow the plan,** do what `next_step` says, and call `advance` when the step ends, and before
-  any other change to the queue. Every other call happens at `queue.now`.
+- **To follow the plan,** do what `next_step` says, and call `advance` when the step ends, and
+  before any other change to the queue. Every other call happens at `queue.now`.
 - **An offer reserves nothing,** and leaves no slack. It holds until the queue or its clock changes.
-- **A job stays until you remove it.** Once it has had its declared work, it's only given spare time.
+- **A job stays until you remove it.** Once it has had its declared work, it's only given spare
+  time.
 - **If you're late,** the time past the step's end is lost. Slack absorbs what it can, and `advance`
   returns a `Shortfall` for each job that's now promised less work. Switching jobs takes time too,
   so declare a little more work than a job needs.
@@ -83,12 +84,13 @@ demo/main.stet is a longer example, with an interruption and an overrun. Build i
 ## What's proved
 
 - If you follow the plan, an accepted job has been run for all its declared work, between its start
-  and its deadline, by the time that deadline comes. That holds whatever outages and other jobs
-  come and go meanwhile, and however long those jobs overrun. No job is run in an outage.
+  and its deadline, by the time that deadline comes. That holds whatever outages and other jobs come
+  and go meanwhile, and however long those jobs overrun. No job is run in an outage.
 - A job is refused exactly when it would overload some interval, and an outage only when it would.
-  The interval that's named holds the refused work, its figures are true, and the queue is unchanged.
-- The offered deadline is accepted, as is any later one, and no earlier one is. There's no offer only
-  if no deadline up to `end_of_time` would do.
+  The interval that's named holds the refused work, its figures are true, and the queue is
+  unchanged.
+- The offered deadline is accepted, as is any later one, and no earlier one is. There's no offer
+  only if no deadline up to `end_of_time` would do.
 - A job that has had its declared work only runs while no promised work could. The worker is only
   idle while no job in the queue may start.
 - If you're late, no job loses any of its promise without a `Shortfall` for that amount, and what's
