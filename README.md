@@ -95,6 +95,8 @@ demo/main.stet is a longer example, with an interruption and an overrun. Build i
   idle while no job in the queue may start.
 - If you're late, no job loses any of its promise without a `Shortfall` for that amount, and what's
   still promised fits.
+- A queue numbers its jobs 1, 2, 3 and so on, whatever calls come in between. The id of a job that
+  was removed never finds or removes another.
 - Every call ends, and no index or sum goes out of range, short of accepting 2^56 jobs.
 
 These are only tested, against a model that runs a microsecond at a time: the slots in `plan()`, the

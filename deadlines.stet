@@ -62,8 +62,17 @@ pub type Queue {
   claim fits(@promises, @calendar, @now)
   claim in_deadline_order(@promises)
   claim every i, promise in @promises {
-    Int(promise.id) <= @accepted and every j in 0..i { @promises[j].id != promise.id }
+    @has_issued(promise.id) and every j in 0..i { @promises[j].id != promise.id }
   }
+  // Only `submit` gives out a number, and nothing takes one back or brings a job in.
+  claim every method except [submit] {
+    @accepted == old @accepted and every promise in @promises { (old self).holds(promise.id) }
+  }
+
+// Whether the queue has ever given out this number.
+pub spec fn Queue.has_issued(self, id: JobId) -> Bool { 1 <= Int(id) <= @accepted }
+
+pub spec fn Queue.holds(self, id: JobId) -> Bool { @promises.any(promise => promise.id == id) }
 
 // Whether the queue has accepted this job, and still promises it `left`.
 pub spec fn Queue.owes(self, id: JobId, job: Job, left: Duration) -> Bool {
@@ -122,7 +131,7 @@ spec fn Queue.charged(self, promise: Promise, to: Moment) -> Promise {
 }
 
 pub fn Queue.new(now: Moment) -> Queue {
-  claim result.now == now and result.promises.is_empty()
+  claim result.now == now and result.promises.is_empty() and result.accepted == 0
   claim every moment: Moment { not result.calendar.is_down(moment) }
 
   no_outages = Calendar.new()
@@ -142,9 +151,15 @@ pub fn Queue.submit(edit self, job: Job) -> JobId fails Refusal {
       and @is_best_offer(refusal.earliest_deadline, job.start, job.work)
   }
 
-  claim if succeeds { @owes(result, job, job.work) and Int(result) > old @accepted }
+  claim if succeeds { Int(result) == @accepted and @accepted == old @accepted + 1 }
+  claim if succeeds {
+    @owes(result, job, job.work) and @promises.size == old @promises.size + 1
+  }
 
-  claim if succeeds { @promises.size == old @promises.size + 1 }
+  claim if succeeds {
+    every promise in @promises { promise.id == result or (old @promises).has(promise) }
+  }
+
   claim every promise in old @promises { @promises.has(promise) }
   claim @now == old @now and identical(@calendar, old @calendar)
 

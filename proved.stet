@@ -8,7 +8,17 @@ pub type Call =
   | add_outage(Interval)
   | cancel_outages(Interval)
   | remove(JobId)
-  | follow_until(Moment)
+  | advance(Moment)
+
+fn make(edit queue: Queue, call: Call) {
+  match call {
+    :submit(job) => _ = queue.submit(job) catch _ { return }
+    :add_outage(outage) => queue.add_outage(outage) catch _ { return }
+    :cancel_outages(interval) => queue.cancel_outages(interval)
+    :remove(id) => _ = queue.remove(id)
+    :advance(to) => _ = queue.advance(to) catch _ { return }
+  }
+}
 
 // Submits a job, makes any calls that keep to the plan and leave the job in the queue, and returns
 // the time that it was run for between its start and its deadline. Once the deadline has come,
@@ -26,7 +36,7 @@ pub fn time_given(edit queue: Queue, job: Job, calls: [Call]) -> Duration? {
       :add_outage(outage) => queue.add_outage(outage) catch _ { continue }
       :cancel_outages(interval) => queue.cancel_outages(interval)
       :remove(other) => if other != id { _ = queue.remove(other) }
-      :follow_until(moment) => {
+      :advance(moment) => {
         (from, step) = (queue.now, queue.next_step())
         to = min(moment, step.until)
         _ = queue.advance(to) catch _ { continue }
@@ -53,4 +63,34 @@ pub fn retry_agrees_with_offer(edit queue: Queue, job: Job, deadline: Moment) ->
   }
 
   true
+}
+
+// Submits two jobs, with any calls in between. The second has the higher number.
+pub fn numbers_only_rise(edit queue: Queue, first: Job, calls: [Call], second: Job) -> Bool {
+  claim result
+
+  earlier = queue.submit(first) catch _ { return true }
+  for call in calls {
+    invariant queue.has_issued(earlier)
+
+    make(edit queue, call)
+  }
+
+  later = queue.submit(second) catch _ { return true }
+  Int(later) > Int(earlier)
+}
+
+// Keeps the id of a job that has left the queue, makes any calls, and then tries the id again. It
+// never finds or removes someone else's job.
+pub fn old_id_is_harmless(edit queue: Queue, id: JobId, calls: [Call]) -> Bool {
+  claim result
+
+  if not queue.remove(id) { return true }
+  for call in calls {
+    invariant queue.has_issued(id) and not queue.holds(id)
+
+    make(edit queue, call)
+  }
+
+  queue.work_left(id) is none and not queue.remove(id)
 }

@@ -6,7 +6,7 @@ import random
 
 data ModelJob { id: JobId, start: Int, deadline: Int, left: Int }
 
-data Model { now: Int = 0, jobs: List<ModelJob> = [], down: Set<Int> = Set() }
+data Model { now: Int = 0, jobs: List<ModelJob> = [], down: Set<Int> = Set(), accepted: Int = 0 }
 
 fn at(tick: Int) -> Moment { Moment.epoch() + tick * 1us }
 
@@ -111,7 +111,8 @@ fn Pair.submit(edit self, start: Int, work: Int, deadline: Int) {
     return
   }
 
-  expect fits and @model.jobs.all(other => other.id != id)
+  @model.accepted += 1
+  expect fits and id == JobId(@model.accepted)
   @model.jobs.push(ModelJob { id, start, deadline, left: work })
 }
 

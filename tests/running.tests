@@ -44,6 +44,16 @@ test "finishing early frees the rest of a job's time" {
   expect queue.submit(job(1, 1h, 2)) == JobId(2)
 }
 
+test "an old id finds nothing, though the queue has stood empty since" {
+  var queue = Queue.new(hour(0))
+  gone = queue.submit(job(0, 1h, 1))
+  expect queue.remove(gone)
+  expect queue.advance(hour(each(0, 5))) == []
+  id = queue.submit(job(5, 1h, 9))
+  expect id == JobId(2)
+  expect not queue.remove(gone) and queue.work_left(id) == 1h
+}
+
 test "an overrun yields to promised work, however much slack that has" {
   var queue = Queue.new(hour(0))
   runaway = queue.submit(job(0, 1h, 2))
