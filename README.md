@@ -93,15 +93,17 @@ demo/main.stet is a longer example, with an interruption and an overrun. Build i
   only if no deadline up to `end_of_time` would do.
 - A job that has had its declared work only runs while no promised work could. The worker is only
   idle while no job in the queue may start.
+- Of the promised work that could run, the earliest deadline goes first, and in a tie, the job that
+  was accepted first. Spare time goes to the overruns in the same order.
 - If you're late, no job loses any of its promise without a `Shortfall` for that amount, and what's
   still promised fits.
 - A queue numbers its jobs 1, 2, 3 and so on, whatever calls come in between. The id of a job that
   was removed never finds or removes another.
 - Every call ends, and no index or sum goes out of range, short of accepting 2^56 jobs.
 
-These are only tested, against a model that runs a microsecond at a time: the slots in `plan()`, the
-order of ties and of overruns, and that a `Shortfall` is real and no larger than it has to be. The
-wording of a refusal is tested by example.
+These are only tested, against a model that runs a microsecond at a time: the slots in `plan()`, and
+that a `Shortfall` is real and no larger than it has to be. The wording of a refusal is tested by
+example.
 
 ## Speed
 

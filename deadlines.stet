@@ -14,7 +14,7 @@ import ./calendar { Calendar }
 import ./demand {
   demand, demand_is_at_most, demand_shrinks, fits, has_room, in_deadline_order, share,
 }
-import ./dispatch
+import ./dispatch { goes_before }
 import ./jobs { Promise }
 import ./recovery
 
@@ -61,6 +61,9 @@ pub type Queue {
 }
   claim fits(@promises, @calendar, @now)
   claim in_deadline_order(@promises)
+  claim every i, promise in @promises {
+    every j in 0..i { goes_before(@promises[j], promise) }
+  }
   claim every i, promise in @promises {
     @has_issued(promise.id) and every j in 0..i { @promises[j].id != promise.id }
   }
@@ -245,6 +248,17 @@ pub fn Queue.next_step(self) -> Step {
     }
   } by {
     can_be_on_time(self, promise)
+  }
+
+  // The job that runs is in the queue, and no job that could have had its turn goes before it.
+  claim if result.action is :run(id) | :run_spare(id) { @holds(id) }
+  claim every chosen in @promises {
+    every other in @promises {
+      if goes_before(other, chosen) and other.start < result.until {
+        result.action != :run_spare(chosen.id)
+          and (result.action != :run(chosen.id) or other.left == 0s)
+      }
+    }
   }
 
   dispatch.next_step(@promises, @calendar, @now)

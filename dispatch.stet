@@ -17,6 +17,12 @@ pub spec fn is_ready(promise: Promise, moment: Moment) -> Bool {
   promise.start <= moment and promise.left > 0s
 }
 
+// The earlier deadline goes first, and in a tie, the job that was accepted first.
+pub spec fn goes_before(first: Promise, second: Promise) -> Bool {
+  first.deadline < second.deadline
+    or (first.deadline == second.deadline and Int(first.id) < Int(second.id))
+}
+
 // Whether the worker is down, or up, for all of the time from `from` up to `to`.
 pub spec fn stays(calendar: Calendar, from: Moment, to: Moment, is_down: Bool) -> Bool {
   every moment: Moment {
@@ -51,7 +57,12 @@ pub fn next_step(promises: [Promise], calendar: Calendar, now: Moment) -> Step {
       and all_wait(promises[..place], result.until)
     :run_spare(id) => all_wait(promises, result.until)
       and first_ready(promises, now) is none
-      and promises.any(promise => promise.id == id and promise.start <= now and promise.left == 0s)
+      and any place, promise in promises {
+        promise.id == id
+          and promise.start <= now
+          and promise.left == 0s
+          and every earlier in promises[..place] { result.until <= earlier.start }
+      }
     :idle =>
       first_ready(promises, now) is none and promises.all(promise => result.until <= promise.start)
     :outage => true
