@@ -97,13 +97,15 @@ demo/main.stet is a longer example, with an interruption and an overrun. Build i
   was accepted first. Spare time goes to the overruns in the same order.
 - If you're late, no job loses any of its promise without a `Shortfall` for that amount, and what's
   still promised fits.
+- Each `Shortfall` is for a job that really lost that much. Together they're no more than the time
+  that you were late by, and no smaller total would fit. A job is only cut if it and the jobs that
+  go before it still fill all the time up to its deadline.
 - A queue numbers its jobs 1, 2, 3 and so on, whatever calls come in between. The id of a job that
   was removed never finds or removes another.
 - Every call ends, and no index or sum goes out of range, short of accepting 2^56 jobs.
 
-These are only tested, against a model that runs a microsecond at a time: the slots in `plan()`, and
-that a `Shortfall` is real and no larger than it has to be. The wording of a refusal is tested by
-example.
+The slots in `plan()` are only tested, against a model that runs a microsecond at a time. The
+wording of a refusal is tested by example.
 
 ## Speed
 

@@ -305,6 +305,20 @@ pub fn Queue.advance(edit self, to: Moment) -> List<Shortfall> fails ClockWentBa
     }
   }
 
+  spec owed = (old @promises).map(promise => (old self).charged(promise, to))
+  claim if succeeds {
+    recovery.are_real(result, owed, @promises)
+      and recovery.is_least(result, owed, @calendar, to)
+      and every i, promise in owed {
+        @promises[i].left == promise.left or recovery.has_all_it_can(@promises, i, @calendar, to)
+      }
+  }
+
+  // Being late never costs the jobs more, between them, than the time that was lost.
+  claim if succeeds {
+    recovery.total_cut(result) <= max(to - (old self).next_step().until, 0s).micros()
+  }
+
   if to < @now { fail ClockWentBack { by: @now - to } }
 
   @follow(min(to, @next_step().until))
@@ -317,6 +331,8 @@ pub fn Queue.advance(edit self, to: Moment) -> List<Shortfall> fails ClockWentBa
   proof fits_after_trim(
     followed.promises, @promises, followed.calendar, @calendar, followed.now, to,
   )
+  prove followed.promises == owed
+  proof cut_is_at_most_time_lost(followed, @calendar, to, shortfalls)
   shortfalls
 }
 

@@ -1,7 +1,7 @@
 // Brings the promises back within the time that's left, after the caller has fallen behind.
 
-import ./calendar { Calendar, Interval, uptime_never_falls }
-import ./demand { demand, demand_of_one_more, in_deadline_order }
+import ./calendar { Calendar, Interval, end_of_time, uptime_never_falls }
+import ./demand { demand, demand_of_one_more, in_deadline_order, prefix_is_due }
 import ./jobs { JobId, Promise }
 
 // A job is promised this much less work than it was. It's still on time if it doesn't need it.
@@ -15,19 +15,74 @@ pub spec fn is_accounted_for(before: Promise, after: Promise, shortfalls: [Short
       or shortfalls.has(Shortfall { id: before.id, work: before.left - after.left }))
 }
 
+// Whether each of these shortfalls is for a different job, which did lose that much.
+pub spec fn are_real(shortfalls: [Shortfall], before: [Promise], after: [Promise]) -> Bool {
+  before.size == after.size and every at, shortfall in shortfalls {
+    shortfall.work > 0s
+      and (every earlier in 0..at { shortfalls[earlier].id != shortfall.id })
+      and any i, promise in before {
+        promise.id == shortfall.id and shortfall.work == promise.left - after[i].left
+      }
+  }
+}
+
+// Whether a promise and those before it take all the time that there is until its deadline.
+pub spec fn has_all_it_can(
+  promises: [Promise],
+  place: Int,
+  calendar: Calendar,
+  now: Moment,
+) -> Bool {
+  0 <= place < promises.size
+    and total_left(promises[..place + 1])
+      == calendar.supply(now, max(promises[place].deadline, now))
+}
+
+pub spec fn total_left(promises: [Promise]) -> Int {
+  promises.sum(promise => promise.left.micros())
+}
+
+pub spec fn total_cut(shortfalls: [Shortfall]) -> Int {
+  shortfalls.sum(shortfall => shortfall.work.micros())
+}
+
+// Whether some interval was overloaded by all that was cut, so that no smaller cut could have done,
+// however it was shared out.
+pub spec fn is_least(
+  shortfalls: [Shortfall],
+  before: [Promise],
+  calendar: Calendar,
+  now: Moment,
+) -> Bool {
+  any to: Moment {
+    now <= to and total_cut(shortfalls) <= demand(before, now, now, to) - calendar.supply(now, to)
+  }
+}
+
 // Cuts each promise down to what fits before its deadline, after those that come before it.
 //
 // Lost time only adds to the load on intervals that begin now, so no others need to be checked.
 pub fn trim(edit promises: List<Promise>, calendar: Calendar, now: Moment) -> List<Shortfall> {
   proved require in_deadline_order(promises)
+  proved require every i, promise in promises {
+    every j in 0..i { promises[j].id != promise.id }
+  }
+
   claim promises.size == old promises.size
   claim every i, before in old promises { is_accounted_for(before, promises[i], result) }
+  claim are_real(result, old promises, promises)
+  claim is_least(result, old promises, calendar, now)
+  claim every i, before in old promises {
+    promises[i].left == before.left or has_all_it_can(promises, i, calendar, now)
+  }
+
   claim every to: Moment {
     if now <= to { demand(promises, now, now, to) <= calendar.supply(now, to) }
   }
 
   proof uptime_never_falls(calendar)
   var shortfalls = List<Shortfall>(), kept = 0s
+  spec var tightest = now
   for done in 0..promises.size {
     invariant every to: Moment {
       if now <= to {
@@ -39,11 +94,25 @@ pub fn trim(edit promises: List<Promise>, calendar: Calendar, now: Moment) -> Li
       <= kept.micros()
       <= if done == 0 { 0 } else { calendar.supply(now, max(promises[done - 1].deadline, now)) }
 
+    invariant kept.micros() == total_left(promises[..done])
+    invariant kept.micros() + total_cut(shortfalls) == total_left((old promises)[..done])
+    invariant now <= tightest
+      and total_cut(shortfalls)
+        <= demand(old promises, now, now, tightest) - calendar.supply(now, tightest)
+    invariant are_real(shortfalls, (old promises)[..done], promises[..done])
+    invariant every i in 0..done {
+      promises[i].left == (old promises)[i].left or has_all_it_can(promises, i, calendar, now)
+    }
+
     edit promise = promises[done]
     room = calendar.available(Interval { from: now, to: max(promise.deadline, now) }) - kept
     if promise.left > room {
       shortfalls.push(Shortfall { id: promise.id, work: promise.left - room })
       promise.left = room
+      spec tightest = max(promise.deadline, now)
+      proof prefix_is_due(old promises, done + 1, now, now, tightest)
+      prove demand((old promises)[..done + 1], now, now, end_of_time)
+        == total_left((old promises)[..done + 1])
     }
 
     kept += promise.left

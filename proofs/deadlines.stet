@@ -144,6 +144,32 @@ proof fn fits_after_trim(
   }
 }
 
+// The overloaded interval wasn't overloaded when it began at the end of the step.
+proof fn cut_is_at_most_time_lost(
+  queue: Queue,
+  kept: Calendar,
+  later: Moment,
+  shortfalls: [Shortfall],
+) {
+  require queue.now <= later, recovery.is_least(shortfalls, queue.promises, kept, later)
+  require every moment: Moment {
+    if later <= moment and kept.is_down(moment) { queue.calendar.is_down(moment) }
+  }
+
+  claim recovery.total_cut(shortfalls) <= (later - queue.now).micros()
+
+  prove every to: Moment {
+    if later <= to {
+      demand(queue.promises, later, later, to) - kept.supply(later, to)
+        <= (later - queue.now).micros()
+    }
+  } by {
+    demand_from_now(queue.promises, queue.now, later, to)
+    calendar.supply_is_at_most(queue.calendar, kept, later, to)
+    calendar.supply_is_bounded(queue.calendar, queue.now, later)
+  }
+}
+
 // A promise's own window is one of the intervals that aren't overloaded.
 proof fn can_be_on_time(queue: Queue, promise: Promise) {
   require queue.promises.has(promise)
