@@ -100,6 +100,8 @@ demo/main.stet is a longer example, with an interruption and an overrun. Build i
 - Each `Shortfall` is for a job that really lost that much. Together they're no more than the time
   that you were late by, and no smaller total would fit. A job is only cut if it and the jobs that
   go before it still fill all the time up to its deadline.
+- However often you're late, by its deadline a job has been run for its declared work less its
+  shortfalls.
 - A queue numbers its jobs 1, 2, 3 and so on, whatever calls come in between. The id of a job that
   was removed never finds or removes another.
 - Every call ends, and no index or sum goes out of range, short of accepting 2^56 jobs.

@@ -20,35 +20,49 @@ fn make(edit queue: Queue, call: Call) {
   }
 }
 
-// Submits a job, makes any calls that keep to the plan and leave the job in the queue, and returns
-// the time that it was run for between its start and its deadline. Once the deadline has come,
-// that's all of its declared work, whatever the other jobs did.
-pub fn time_given(edit queue: Queue, job: Job, calls: [Call]) -> Duration? {
-  claim if result is some(given) and queue.now >= job.deadline { given == job.work }
+// What became of one job's declared work.
+pub data Account {
+  given: Duration = 0s,  // The time that it was run for, between its start and its deadline.
+  cut: Duration = 0s,    // The total of its shortfalls.
+  late: Duration = 0s,   // The time that the caller lost, past the ends of steps.
+}
+
+// Submits a job, and makes any calls that leave it in the queue. Once its deadline has come, it has
+// had all of its declared work, whatever the other jobs did, less what the caller was told of. That
+// is no more than the caller was late by, so it's nothing if the plan was followed.
+pub fn time_given(edit queue: Queue, job: Job, calls: [Call]) -> Account? {
+  claim if result is some(account) {
+    0s <= account.cut <= account.late
+      and (queue.now < job.deadline or account.given == job.work - account.cut)
+  }
 
   id = queue.submit(job) catch _ { return none }
-  var given = 0s
+  var account = Account {}
   for call in calls {
-    invariant 0s <= given <= job.work and queue.owes(id, job, job.work - given)
+    invariant 0s <= account.given and 0s <= account.cut <= account.late
+    invariant account.given.micros() + account.cut.micros() <= job.work.micros()
+    invariant queue.owes(id, job, job.work - account.given - account.cut)
 
     match call {
-      :submit(other) => _ = queue.submit(other) catch _ { continue }
-      :add_outage(outage) => queue.add_outage(outage) catch _ { continue }
-      :cancel_outages(interval) => queue.cancel_outages(interval)
-      :remove(other) => if other != id { _ = queue.remove(other) }
-      :advance(moment) => {
+      :advance(to) => {
         (from, step) = (queue.now, queue.next_step())
-        to = min(moment, step.until)
-        _ = queue.advance(to) catch _ { continue }
-        if step.action == :run(id) and job.start <= from and to <= job.deadline {
-          given += to - from
+        shortfalls = queue.advance(to) catch _ { continue }
+        stopped = min(to, step.until)
+        if step.action == :run(id) and job.start <= from and stopped <= job.deadline {
+          account.given += stopped - from
+        }
+
+        account.late += to - stopped
+        if shortfalls.first_where(each => each.id == id) is some(shortfall) {
+          account.cut += shortfall.work
         }
       }
+      else => if call != :remove(id) { make(edit queue, call) }
     }
   }
 
-  proof nothing_is_owed_late(queue, id, job, job.work - given)
-  given
+  proof nothing_is_owed_late(queue, id, job, job.work - account.given - account.cut)
+  account
 }
 
 // Submits a job, and if it's refused, submits it again with another deadline. That's accepted
