@@ -106,8 +106,8 @@ demo/main.stet is a longer example, with an interruption and an overrun. Build i
   was removed never finds or removes another.
 - Every call ends, and no index or sum goes out of range, short of accepting 2^56 jobs.
 
-The slots in `plan()` are only tested, against a model that runs a microsecond at a time. The
-wording of a refusal is tested by example.
+The slots in `plan()` are only tested, against a model that runs a tick at a time, with ticks from
+a microsecond to 50 years. The wording of a refusal is tested by example.
 
 ## Speed
 

@@ -1,16 +1,35 @@
 // Compares the queue with a model that knows nothing of intervals. The model decides whether jobs
-// fit by running them a microsecond at a time, and finds a deadline by trying each in turn.
+// fit by running them a tick at a time, and finds a deadline by trying each in turn.
 
-import deadlines { Action, Interval, Job, JobId, Overload, Queue, Shortfall }
+import deadlines { Action, Interval, Job, JobId, Overload, Queue, Shortfall, Work, end_of_time }
 import random
 
 data ModelJob { id: JobId, start: Int, deadline: Int, left: Int }
 
 data Model { now: Int = 0, jobs: List<ModelJob> = [], down: Set<Int> = Set(), accepted: Int = 0 }
 
-fn at(tick: Int) -> Moment { Moment.epoch() + tick * 1us }
+// Lays the model's ticks on the queue's clock.
+data Scale { origin: Moment, tick: Work }
 
-fn ticks(from: Int, to: Int) -> Interval { Interval { from: at(from), to: at(to) } }
+const year = 365 * 24h
+
+const scales: List<Scale> = [
+  Scale { origin: Moment.epoch(), tick: 1us },
+  Scale { origin: Moment.epoch() + 57 * year + 1us, tick: 1ms + 1us },
+  Scale { origin: Moment.epoch() + 57 * year, tick: 1h },
+  Scale { origin: Moment.epoch() - 18_000 * year, tick: 50 * year },
+  Scale { origin: end_of_time - 1000 * 7s, tick: 7s },
+]
+
+fn Scale.at(self, tick: Int) -> Moment { @origin + tick * @tick }
+
+fn Scale.ticks(self, from: Int, to: Int) -> Interval { Interval { from: @at(from), to: @at(to) } }
+
+fn Scale.tick_at(self, moment: Moment) -> Int {
+  tick = (moment - @origin) / @tick
+  expect @at(tick) == moment
+  tick
+}
 
 fn Model.action(self) -> Action {
   if @down.has(@now) { return :outage }
@@ -56,7 +75,7 @@ fn Model.available(self, from: Int, to: Int) -> Int {
 }
 
 // Gives each job in turn, the most urgent first, as much of its work as can still be on time.
-fn Model.trim(edit self) -> List<Shortfall> {
+fn Model.trim(edit self, tick: Duration) -> List<Shortfall> {
   var shortfalls = List<Shortfall>()
   waiting = @jobs.sorted_by(job => job.deadline)
   @jobs.clear()
@@ -65,22 +84,11 @@ fn Model.trim(edit self) -> List<Shortfall> {
     while not @accepts(job.start, left, job.deadline) { left -= 1 }
     @jobs.push(ModelJob { ..job, left })
     if left < job.left {
-      shortfalls.push(Shortfall { id: job.id, work: (job.left - left) * 1us })
+      shortfalls.push(Shortfall { id: job.id, work: (job.left - left) * tick })
     }
   }
 
   shortfalls
-}
-
-// The interval has to hold the refused work, and its figures have to be true.
-fn Model.check_overload(self, overload: Overload, start: Int, work: Int, deadline: Int) {
-  (from, to) = (overload.interval.from.micros(), overload.interval.to.micros())
-  inside = @jobs.filter(job => from <= max(job.start, @now) and job.deadline <= to)
-  expect @now <= from <= max(start, @now) and deadline <= to
-  expect overload.promised.micros() == inside.sum(job => job.left)
-  expect overload.requested.micros() == work
-  expect overload.available.micros() == @available(from, to)
-  expect overload.promised + overload.requested > overload.available
 }
 
 // Times are counted from now, so that a long run stays as crowded as a short one.
@@ -97,17 +105,31 @@ type Call =
   | follow(Length)
   | fall_behind(Length)
 
-type Pair { queue: Queue = Queue.new(at(0)), model: Model = Model {} }
+type Pair { scale: Scale, queue: Queue, model: Model = Model {} }
+
+fn Pair.new(scale: Scale) -> Pair { Pair { scale, queue: Queue.new(scale.origin) } }
+
+// The interval has to hold the refused work, and its figures have to be true.
+fn Pair.check_overload(self, overload: Overload, start: Int, work: Int, deadline: Int) {
+  (from, to) = (@scale.tick_at(overload.interval.from), @scale.tick_at(overload.interval.to))
+  now = @model.now
+  inside = @model.jobs.filter(job => from <= max(job.start, now) and job.deadline <= to)
+  expect now <= from <= max(start, now) and deadline <= to
+  expect overload.promised == inside.sum(job => job.left) * @scale.tick
+  expect overload.requested == work * @scale.tick
+  expect overload.available == @model.available(from, to) * @scale.tick
+  expect overload.promised + overload.requested > overload.available
+}
 
 fn Pair.submit(edit self, start: Int, work: Int, deadline: Int) {
-  offer = at(@model.earliest_deadline(start, work))
-  expect @queue.earliest_deadline(at(start), work * 1us) == offer
+  offer = @scale.at(@model.earliest_deadline(start, work))
+  expect @queue.earliest_deadline(@scale.at(start), work * @scale.tick) == offer
 
   fits = @model.accepts(start, work, deadline)
-  job = Job { start: at(start), work: work * 1us, deadline: at(deadline) }
+  job = Job { start: @scale.at(start), work: work * @scale.tick, deadline: @scale.at(deadline) }
   id = @queue.submit(job) catch refusal {
     expect not fits and refusal.earliest_deadline == offer
-    @model.check_overload(refusal.overload, start, work, deadline)
+    @check_overload(refusal.overload, start, work, deadline)
     return
   }
 
@@ -119,9 +141,9 @@ fn Pair.submit(edit self, start: Int, work: Int, deadline: Int) {
 fn Pair.add_outage(edit self, from: Int, to: Int) {
   var trial = copy @model
   for tick in from..to { trial.down.add(tick) }
-  @queue.add_outage(ticks(from, to)) catch overload {
+  @queue.add_outage(@scale.ticks(from, to)) catch overload {
     expect not trial.is_on_time()
-    @model.check_overload(overload, from, @model.available(max(from, @model.now), to), to)
+    @check_overload(overload, from, @model.available(max(from, @model.now), to), to)
     return
   }
 
@@ -133,7 +155,7 @@ fn Pair.add_outage(edit self, from: Int, to: Int) {
 fn Pair.advance(edit self, length: Int) {
   step = @queue.next_step()
   for _ in 0..length {
-    if at(@model.now) < step.until {
+    if @scale.at(@model.now) < step.until {
       expect step.action == @model.action()
       @model.tick()
     } else {
@@ -141,13 +163,13 @@ fn Pair.advance(edit self, length: Int) {
     }
   }
 
-  expect @queue.advance(at(@model.now)) == @model.trim()
+  expect @queue.advance(@scale.at(@model.now)) == @model.trim(@scale.tick)
 }
 
 fn Pair.check_plan(self) {
   var planned = List<(Int, JobId)>(), expected = List<(Int, JobId)>(), future = copy @model
   for slot in @queue.plan() {
-    for tick in slot.interval.from.micros()..slot.interval.to.micros() {
+    for tick in @scale.tick_at(slot.interval.from)..@scale.tick_at(slot.interval.to) {
       planned.push((tick, slot.id))
     }
   }
@@ -168,34 +190,34 @@ fn Pair.call(edit self, call: Call) {
       @submit(now + offset, work, @model.earliest_deadline(now + offset, work))
     :add_outage(offset, length) => @add_outage(now + offset, now + offset + length)
     :cancel_outages(offset, length) => {
-      @queue.cancel_outages(ticks(now + offset, now + offset + length))
+      @queue.cancel_outages(@scale.ticks(now + offset, now + offset + length))
       @model.down.retain(tick => not now + offset <= tick < now + offset + length)
     }
     :remove(pick) => if not @model.jobs.is_empty() {
       expect @queue.remove(@model.jobs.remove(Int(pick) % @model.jobs.size).id)
     }
-    :follow(length) => @advance(min(length, (@queue.next_step().until - at(now)).micros()))
+    :follow(length) => @advance(min(length, (@queue.next_step().until - @queue.now) / @scale.tick))
     :fall_behind(length) => @advance(length)
   }
 
   expect @model.is_on_time()
   step = @queue.next_step()
   expect step.action == @model.action() and step.until > @queue.now
-  expect @model.jobs.all(job => @queue.work_left(job.id) == job.left * 1us)
+  expect @model.jobs.all(job => @queue.work_left(job.id) == job.left * @scale.tick)
   @check_plan()
 }
 
 // The model is slow, so a run is kept short.
 type Calls = List<Call> where it.size <= 64
 
-test "the queue agrees with the model" (calls: Calls) {
-  var pair = Pair {}
+test "the queue agrees with the model" (calls: Calls, pick: u8) {
+  var pair = Pair(scales[Int(pick) % scales.size])
   for call in calls { pair.call(call) }
 }
 
 // Most of these calls submit a job, so the queue fills up with many different starts.
 test "the queue agrees with the model when it's crowded" {
-  var rng = random.new(u64(each(0..40))), pair = Pair {}
+  var rng = random.new(u64(each(0..40))), pair = Pair(each(scales))
   for _ in 0..40 {
     (offset, length) = (rng.below(19) - 2, rng.below(3) + 1)
     pair.call(match rng.below(12) {
@@ -210,7 +232,7 @@ test "the queue agrees with the model when it's crowded" {
 }
 
 test "every three jobs in a small world get the model's answers" {
-  var pair = Pair {}
+  var pair = Pair(scales[0])
   pair.add_outage(3, 4)
   pair.submit(each(0, 1, 3), each(1, 2), each(2, 5, 6))
   pair.submit(each(0, 2, 4), each(1, 2), each(3, 5, 7))
