@@ -17,6 +17,7 @@ import ./demand {
 import ./dispatch { goes_before }
 import ./jobs { Promise }
 import ./recovery
+import ./schedule
 
 pub type Action = dispatch.Action
 pub type Interval = calendar.Interval
@@ -124,6 +125,16 @@ spec fn Queue.keeps_outages(self, before: Queue) -> Bool {
   every moment: Moment {
     moment < @now or @calendar.is_down(moment) == before.calendar.is_down(moment)
   }
+}
+
+// The job whose promised work will be done at that moment, if nothing changes.
+pub spec fn Queue.runs_at(self, moment: Moment) -> JobId? {
+  schedule.runs_at(@promises, @calendar, @now, moment)
+}
+
+// Whether the same jobs will run at the same times from now on.
+spec fn Queue.keeps_schedule(self, before: Queue) -> Bool {
+  every moment: Moment { moment < @now or @runs_at(moment) == before.runs_at(moment) }
 }
 
 // What's left of a promise if the next step is followed as far as `to`.
@@ -297,7 +308,10 @@ pub fn Queue.advance(edit self, to: Moment) -> List<Shortfall> fails ClockWentBa
   claim terminates
   claim fails == (to < old @now)
   claim if fails { identical(self, old self) } else { @now == to and @keeps_outages(old self) }
-  claim if succeeds and to <= (old self).next_step().until { result.is_empty() }
+  claim if succeeds and to <= (old self).next_step().until {
+    result.is_empty() and @keeps_schedule(old self)
+  }
+
   claim @promises.size == old @promises.size
   claim if succeeds {
     every i, promise in old @promises {
@@ -342,6 +356,8 @@ fn Queue.follow(edit self, to: Moment) {
   claim @now == to and @keeps_outages(old self) and @promises.size == old @promises.size
   claim every i, promise in old @promises { @promises[i] == (old self).charged(promise, to) }
 
+  claim @keeps_schedule(old self) by { following_keeps_schedule(old self, self) }
+
   proof step_supply(self, to)
   if dispatch.first_ready(@promises, @now) is some(place) {
     @promises[place].left -= @calendar.available(Interval { from: @now, to })
@@ -362,6 +378,10 @@ pub fn Queue.remove(edit self, id: JobId) -> Bool {
   claim every promise in old @promises { promise.id == id or @promises.has(promise) }
   claim every promise in @promises { (old @promises).has(promise) }
   claim @now == old @now and identical(@calendar, old @calendar)
+  claim if (old self).work_left(id) == 0s { @keeps_schedule(old self) } by {
+    prove schedule.unfinished(@promises) == schedule.unfinished(old @promises)
+    finished_jobs_change_nothing(old self, self)
+  }
 
   place = @promises.find_where(promise => promise.id == id) else return false
   _ = @promises.remove(place)

@@ -12,6 +12,11 @@ pub type Action =
 // What to do from now on. It holds until `until`, or until you change the queue.
 pub data Step { action: Action, until: Moment }
 
+// The job whose promised work is done in this step.
+pub spec fn Step.promised_job(self) -> JobId? {
+  if @action is :run(id) { id } else { none }
+}
+
 // Whether some of the promised work could be done at that moment.
 pub spec fn is_ready(promise: Promise, moment: Moment) -> Bool {
   promise.start <= moment and promise.left > 0s

@@ -188,3 +188,88 @@ pub proof fn nothing_is_owed_late(queue: Queue, id: JobId, job: Job, left: Durat
   // What's left has to fit between now and the deadline.
   can_be_on_time(queue, Promise { id, start: job.start, deadline: job.deadline, left })
 }
+
+// The job that a step runs has the turn in each of its microseconds.
+proof fn turns_of_step(queue: Queue, moment: Moment) {
+  require queue.now <= moment < queue.next_step().until
+
+  spec id = queue.next_step().promised_job()
+  claim schedule.turn(
+    schedule.all_worked(queue.promises, id, moment - queue.now),
+    queue.calendar,
+    moment,
+  ) == id
+}
+
+pub proof fn step_follows_schedule(queue: Queue) {
+  spec step = queue.next_step()
+  claim every moment: Moment {
+    if queue.now <= moment < step.until { queue.runs_at(moment) == step.promised_job() }
+  } by {
+    prove every each: Moment {
+      if queue.now <= each < step.until {
+        schedule.turn(
+          schedule.all_worked(queue.promises, step.promised_job(), each - queue.now),
+          queue.calendar,
+          each,
+        ) == step.promised_job()
+      }
+    } by {
+      turns_of_step(queue, each)
+    }
+
+    schedule.step_is_scheduled(
+      queue.promises,
+      queue.calendar,
+      queue.now,
+      step.until,
+      step.promised_job(),
+      moment,
+    )
+  }
+}
+
+proof fn following_keeps_schedule(before: Queue, after: Queue) {
+  require before.now <= after.now <= before.next_step().until, after.keeps_outages(before)
+  require after.promises.size == before.promises.size
+  require every i, promise in before.promises {
+    after.promises[i] == before.charged(promise, after.now)
+  }
+
+  claim after.keeps_schedule(before)
+
+  id = before.next_step().promised_job()
+  prove after.promises == schedule.all_worked(before.promises, id, after.now - before.now)
+  prove every each: Moment {
+    if before.now <= each < after.now {
+      schedule.turn(
+        schedule.all_worked(before.promises, id, each - before.now),
+        before.calendar,
+        each,
+      ) == id
+    }
+  } by {
+    turns_of_step(before, each)
+  }
+
+  prove every moment: Moment {
+    if after.now <= moment { after.runs_at(moment) == before.runs_at(moment) }
+  } by {
+    schedule.step_is_scheduled(before.promises, before.calendar, before.now, after.now, id, moment)
+    schedule.only_the_future_counts(
+      after.promises, after.calendar, after.promises, before.calendar, after.now, moment,
+    )
+  }
+}
+
+proof fn finished_jobs_change_nothing(before: Queue, after: Queue) {
+  require after.now == before.now, after.keeps_outages(before)
+  require schedule.unfinished(after.promises) == schedule.unfinished(before.promises)
+  claim after.keeps_schedule(before)
+
+  prove every moment: Moment { after.runs_at(moment) == before.runs_at(moment) } by {
+    schedule.only_the_future_counts(
+      after.promises, after.calendar, before.promises, before.calendar, after.now, moment,
+    )
+  }
+}
