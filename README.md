@@ -102,12 +102,16 @@ demo/main.stet is a longer example, with an interruption and an overrun. Build i
   go before it still fill all the time up to its deadline.
 - However often you're late, by its deadline a job has been run for its declared work less its
   shortfalls.
+- `plan()` shows at each moment the job that the steps will really run then, however long the plan
+  is. That holds while you follow it, and change nothing but to remove jobs that have had their
+  work. Its slots are in order, and give each job exactly the work that it's still promised, inside
+  its window and outside the outages.
 - A queue numbers its jobs 1, 2, 3 and so on, whatever calls come in between. The id of a job that
   was removed never finds or removes another.
 - Every call ends, and no index or sum goes out of range, short of accepting 2^56 jobs.
 
-The slots in `plan()` are only tested, against a model that runs a tick at a time, with ticks from
-a microsecond to 50 years. The wording of a refusal is tested by example.
+The tests compare every call with a model that runs a tick at a time, with ticks from a microsecond
+to 50 years. The wording of a refusal is tested by example.
 
 ## Speed
 

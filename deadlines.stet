@@ -47,6 +47,28 @@ pub Refusal is Shown {
 // A stretch of time that the plan gives to one job.
 pub data Slot { id: JobId, interval: Interval }
 
+// The job that the slots show at that moment.
+pub spec fn shown_at(slots: [Slot], moment: Moment) -> JobId? {
+  slots.first_where(slot => slot.interval.from <= moment < slot.interval.to)?.id
+}
+
+// The microseconds that the slots give to a job.
+spec fn time_shown(slots: [Slot], id: JobId) -> Int {
+  slots.sum(slot => if slot.id == id {
+    (slot.interval.to - slot.interval.from).micros()
+  } else {
+    0
+  })
+}
+
+// Whether the slots come one after another, and none is empty.
+spec fn are_in_order(slots: [Slot]) -> Bool {
+  every i, slot in slots {
+    slot.interval.from < slot.interval.to
+      and every j in 0..i { slots[j].interval.to <= slot.interval.from }
+  }
+}
+
 // `advance` was given a time before the queue's `now`.
 pub data ClockWentBack { by: Duration }
 
@@ -135,6 +157,17 @@ pub spec fn Queue.runs_at(self, moment: Moment) -> JobId? {
 // Whether the same jobs will run at the same times from now on.
 spec fn Queue.keeps_schedule(self, before: Queue) -> Bool {
   every moment: Moment { moment < @now or @runs_at(moment) == before.runs_at(moment) }
+}
+
+// Whether a slot is still to come, has no outage in it, and is inside the window of a job in the
+// queue.
+spec fn Queue.allows(self, slot: Slot) -> Bool {
+  (from, to) = (slot.interval.from, slot.interval.to)
+  @now <= from
+    and dispatch.stays(@calendar, from, to, false)
+    and @promises.any(
+      promise => promise.id == slot.id and promise.start <= from and to <= promise.deadline
+    )
 }
 
 // What's left of a promise if the next step is followed as far as `to`.
@@ -279,14 +312,27 @@ pub fn Queue.next_step(self) -> Step {
 // changes. It leaves out spare time.
 pub fn Queue.plan(self) -> List<Slot> {
   claim terminates
+  claim every moment: Moment {
+    moment < @now or shown_at(result, moment) == @runs_at(moment)
+  }
+
+  claim are_in_order(result) and every slot in result { @allows(slot) }
+  claim every promise in @promises { time_shown(result, promise.id) == promise.left.micros() }
 
   var future = copy self, slots = List<Slot>()
   future.promises.retain(promise => promise.left > 0s)
+  prove future.promises == schedule.unfinished(@promises)
+  prove schedule.unfinished(future.promises) == schedule.unfinished(@promises)
+  proof finished_jobs_change_nothing(self, future)
   while not future.promises.is_empty() {
     decreases (end_of_time - future.now).micros()
     invariant every promise in future.promises { promise.left > 0s }
+    invariant is_future_of(future, self)
+    invariant shows_schedule_until(slots, self, future.now)
+    invariant every promise in @promises { adds_up(promise, slots, future) }
 
     proof can_be_on_time(future, future.promises[0])
+    proof step_follows_schedule(future)
     step = future.next_step()
     interval = Interval { from: future.now, to: step.until }
     future.follow(step.until)
@@ -294,6 +340,10 @@ pub fn Queue.plan(self) -> List<Slot> {
       slots.push(Slot { id, interval })
       if future.work_left(id) == 0s { _ = future.remove(id) }
     }
+  }
+
+  prove every moment: Moment { future.runs_at(moment) is none } by {
+    schedule.nothing_to_run(future.promises, future.calendar, future.now, moment)
   }
 
   slots

@@ -1,7 +1,9 @@
 // The package's promises that span several calls. Each is a function that makes those calls, as a
 // user would. It's only here for its proofs, and users can't import it.
 
-import ./deadlines { Interval, Job, JobId, Queue, nothing_is_owed_late }
+import ./deadlines {
+  Interval, Job, JobId, Queue, nothing_is_owed_late, shown_at, step_follows_schedule,
+}
 
 pub type Call =
   | submit(Job)
@@ -107,4 +109,31 @@ pub fn old_id_is_harmless(edit queue: Queue, id: JobId, calls: [Call]) -> Bool {
   }
 
   queue.work_left(id) is none and not queue.remove(id)
+}
+
+// Takes the plan, follows any number of steps or parts of steps, and removes any of the jobs that
+// have had their work. Throughout the next step, the plan shows the job that's really run, and
+// shows nothing if no promised work is done.
+pub fn plan_is_what_runs(edit queue: Queue, calls: [Call], moment: Moment) -> Bool {
+  claim result
+
+  slots = queue.plan()
+  for call in calls {
+    invariant every later: Moment {
+      later < queue.now or shown_at(slots, later) == queue.runs_at(later)
+    }
+
+    match call {
+      :advance(to) => if to <= queue.next_step().until { make(edit queue, call) }
+      :remove(id) => if queue.work_left(id) == 0s { make(edit queue, call) }
+      else => {}
+    }
+  }
+
+  step = queue.next_step()
+  if not queue.now <= moment < step.until { return true }
+
+  proof step_follows_schedule(queue)
+  shown = slots.first_where(slot => slot.interval.from <= moment < slot.interval.to)?.id
+  if step.action is :run(id) { shown == id } else { shown is none }
 }

@@ -273,3 +273,32 @@ proof fn finished_jobs_change_nothing(before: Queue, after: Queue) {
     )
   }
 }
+
+// Whether one queue is another at a later time, but for the work that's been done.
+spec fn is_future_of(future: Queue, queue: Queue) -> Bool {
+  queue.now <= future.now
+    and future.keeps_schedule(queue)
+    and future.keeps_outages(queue)
+    and every promise in future.promises {
+      queue.promises.any(
+        each => each.id == promise.id
+          and each.start == promise.start
+          and each.deadline == promise.deadline
+      )
+    }
+}
+
+spec fn shows_schedule_until(slots: [Slot], queue: Queue, until: Moment) -> Bool {
+  are_in_order(slots)
+    and (every slot in slots { slot.interval.to <= until and queue.allows(slot) })
+    and every moment: Moment {
+      if queue.now <= moment < until { shown_at(slots, moment) == queue.runs_at(moment) }
+    }
+}
+
+// Whether all of a promise is either in the slots so far, or still owed.
+spec fn adds_up(promise: Promise, slots: [Slot], future: Queue) -> Bool {
+  rest = promise.left.micros() - time_shown(slots, promise.id)
+  (rest == 0 or future.holds(promise.id))
+    and every each in future.promises { each.id != promise.id or each.left.micros() == rest }
+}
