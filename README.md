@@ -108,7 +108,13 @@ demo/main.stet is a longer example, with an interruption and an overrun. Build i
   its window and outside the outages.
 - A queue numbers its jobs 1, 2, 3 and so on, whatever calls come in between. The id of a job that
   was removed never finds or removes another.
-- Every call ends, and no index or sum goes out of range, short of accepting 2^56 jobs.
+- Every call ends, and no index or sum goes out of range, except for the count of jobs below.
+
+These are checked at run time, and panic if they fail:
+
+- A queue can accept 2^56 jobs, which takes over 2,000 years at a million a second. After that,
+  `submit` panics rather than reuse a number. This is the "1 unproved guard" that `stet add` reports.
+- A `Work` that you make has to be more than 0s, and an `Interval` can't end before it begins.
 
 The tests compare every call with a model that runs a tick at a time, with ticks from a microsecond
 to 50 years. The wording of a refusal is tested by example.

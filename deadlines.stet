@@ -6,6 +6,7 @@
 pub module
 
 must only panic explicitly
+must terminate
 
 part proofs/deadlines
 
@@ -218,7 +219,7 @@ pub fn Queue.submit(edit self, job: Job) -> JobId fails Refusal {
   id = JobId(@accepted + 1)
   place = @promises.partition_point(promise => promise.deadline <= job.deadline)
   @promises.insert(place, Promise { id, start: job.start, deadline: job.deadline, left: job.work })
-  @accepted += 1
+  @accepted += 1  // The package's one guard: after 2^56 jobs, it panics rather than reuse a number.
   id
 }
 

@@ -1,0 +1,16 @@
+// Tests of what a caller can't see, or can't reach in a lifetime.
+
+import sim
+import tasks
+
+test "a queue that has given out its last number panics rather than reuse one" {
+  var queue = Queue { ..Queue.new(Moment.epoch()), accepted: (1 << 56) - 1 }
+  job = Job { start: queue.now, work: 1s, deadline: end_of_time }
+  expect queue.submit(job) == JobId(1 << 56)
+
+  sim.allow_panics(1)
+  expect tasks.isolated(() => {
+    var spent = copy queue
+    spent.submit(job)
+  }) fails tasks.StopReport { reason: :panic, .. }
+}
