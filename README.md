@@ -55,8 +55,9 @@ fn main() {
 }
 ```
 
-demo/main.stet is a longer example, with an interruption and an overrun. Build it with
-`stet build demo/main.stet -o tmp/demo`, and run `tmp/demo`.
+test/readme.sh builds and runs that example in a new project. demo/main.stet is a longer one, with
+an interruption and an overrun. Build it with `stet build demo/main.stet -o tmp/demo`, and run
+`tmp/demo`.
 
 | Call | What it does |
 |-|-|

@@ -1,0 +1,44 @@
+#!/bin/sh
+# Does what README.md tells a user to: adds the package to a new project, and runs its example there.
+set -eu
+
+package=$PWD
+project=$(mktemp -d)
+trap 'rm -rf "$project"' EXIT
+cd "$project"
+stet new . tool empty >/dev/null
+
+# README.md explains one guard. Another, or a loop that isn't proved to end, would be news to a user.
+stet add "$package" team/deadlines >added 2>&1 || { cat added; exit 1; }
+grep -F 'has 1 unproved guard that could panic.' added || { cat added; exit 1; }
+
+awk '/^```/ { inside = ($0 == "```stet"); next } inside' "$package/README.md" >src/main.stet
+
+# On a simulated clock, all that it prints is known.
+cat >src/main.tests <<'END'
+import system { FakeLog, FakeStdout }
+
+test "the second job is offered 600ms, and both are run with nothing lost" {
+  var stdout = FakeStdout.new(), log = FakeLog.new()
+  now = Clock.now()
+  code = with Console = edit stdout, Log = edit log { main() }
+  expect code == 0 and log.lines.is_empty()
+  expect stdout.out.utf8_lossy() == """
+    refused: from {now} to {now + 400ms} the worker has 300ms, of which 200ms is promised, so 200ms more won't fit; the earliest deadline is {now + 600ms}
+    running job 1
+    running job 2
+
+    """
+}
+END
+stet test
+
+# On the real one, the times differ, and a busy machine may log that it fell behind.
+stet build -o example
+./example >printed
+sed -E 's/[0-9-]+T[0-9:.]+Z/TIME/g' printed >found
+diff - found <<'END'
+refused: from TIME to TIME the worker has 300ms, of which 200ms is promised, so 200ms more won't fit; the earliest deadline is TIME
+running job 1
+running job 2
+END
