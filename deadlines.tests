@@ -14,3 +14,11 @@ test "a queue that has given out its last number panics rather than reuse one" {
     spent.submit(job)
   }) fails tasks.StopReport { reason: :panic, .. }
 }
+
+test "a queue doesn't keep the outages that are over, whether or not the caller was late" {
+  outage = Interval { from: Moment.epoch(), to: Moment.epoch() + 1h }
+  var queue = Queue.new(outage.from - each(0s, 1h))
+  queue.add_outage(outage)
+  expect queue.advance(outage.to) == []
+  expect queue.calendar.next_outage(outage.from) is none
+}

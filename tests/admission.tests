@@ -78,6 +78,11 @@ test "there's no offer for work that would outlast time" {
   }) fails Refusal { earliest_deadline: none, .. }
 }
 
+test "a refusal says so if it has no offer" {
+  refusal = refusal_of(Queue.new(end_of_time), job(0, 1s, 1)) else panic("time is up")
+  expect "{refusal}".ends_with("so 1s more won't fit; no deadline would do")
+}
+
 test "a refusal reads as a sentence" {
   var queue = Queue.new(hour(0))
   _ = queue.submit(job(0, 50m, 1))

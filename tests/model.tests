@@ -121,6 +121,15 @@ fn Pair.check_overload(self, overload: Overload, start: Int, work: Int, deadline
   expect overload.promised + overload.requested > overload.available
 }
 
+// The offer is when the interval's work would end. The interval ends with one of the jobs in it.
+fn Pair.check_sets_offer(self, overload: Overload, job: Job, offer: Moment) {
+  Interval { from, to } = overload.interval
+  until_offer = @model.available(@scale.tick_at(from), @scale.tick_at(offer)) * @scale.tick
+  expect until_offer == overload.promised + overload.requested
+  expect to == max(job.deadline, max(job.start, @queue.now))
+    or @model.jobs.any(other => @scale.at(other.deadline) == to)
+}
+
 fn Pair.submit(edit self, start: Int, work: Int, deadline: Int) {
   offer = @scale.at(@model.earliest_deadline(start, work))
   expect @queue.earliest_deadline(@scale.at(start), work * @scale.tick) == offer
@@ -130,6 +139,7 @@ fn Pair.submit(edit self, start: Int, work: Int, deadline: Int) {
   id = @queue.submit(job) catch refusal {
     expect not fits and refusal.earliest_deadline == offer
     @check_overload(refusal.overload, start, work, deadline)
+    @check_sets_offer(refusal.overload, job, offer)
     return
   }
 

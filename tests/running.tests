@@ -78,3 +78,7 @@ test "the clock can't go back" {
   expect queue.advance(hour(2)) fails ClockWentBack { by: 1h }
   expect queue.now == hour(3)
 }
+
+test "the clock's failure reads as a sentence" {
+  expect "{ClockWentBack { by: 5ms }}" == "the clock went back by 5ms"
+}
