@@ -430,7 +430,6 @@ pub fn Queue.remove(edit self, id: JobId) -> Bool {
   claim every promise in @promises { (old @promises).has(promise) }
   claim @now == old @now and identical(@calendar, old @calendar)
   claim if (old self).work_left(id) == 0s { @keeps_schedule(old self) } by {
-    prove schedule.unfinished(@promises) == schedule.unfinished(old @promises)
     finished_jobs_change_nothing(old self, self)
   }
 

@@ -87,6 +87,7 @@ pub fn numbers_only_rise(edit queue: Queue, first: Job, calls: [Call], second: J
 
   earlier = queue.submit(first) catch _ { return true }
   for call in calls {
+    // No call takes a number back.
     invariant queue.has_issued(earlier)
 
     make(edit queue, call)

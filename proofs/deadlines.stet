@@ -178,6 +178,8 @@ proof fn can_be_on_time(queue: Queue, promise: Promise) {
   from = max(promise.start, queue.now)
   to = max(promise.deadline, from)
   calendar.supply_is_bounded(queue.calendar, from, to)
+
+  // The promise is part of that window's demand.
   prove share(promise, queue.now, from, to) <= demand(queue.promises, queue.now, from, to)
 }
 
@@ -189,35 +191,11 @@ pub proof fn nothing_is_owed_late(queue: Queue, id: JobId, job: Job, left: Durat
   can_be_on_time(queue, Promise { id, start: job.start, deadline: job.deadline, left })
 }
 
-// The job that a step runs has the turn in each of its microseconds.
-proof fn turns_of_step(queue: Queue, moment: Moment) {
-  require queue.now <= moment < queue.next_step().until
-
-  spec id = queue.next_step().promised_job()
-  claim schedule.turn(
-    schedule.all_worked(queue.promises, id, moment - queue.now),
-    queue.calendar,
-    moment,
-  ) == id
-}
-
 pub proof fn step_follows_schedule(queue: Queue) {
   spec step = queue.next_step()
   claim every moment: Moment {
     if queue.now <= moment < step.until { queue.runs_at(moment) == step.promised_job() }
   } by {
-    prove every each: Moment {
-      if queue.now <= each < step.until {
-        schedule.turn(
-          schedule.all_worked(queue.promises, step.promised_job(), each - queue.now),
-          queue.calendar,
-          each,
-        ) == step.promised_job()
-      }
-    } by {
-      turns_of_step(queue, each)
-    }
-
     schedule.step_is_scheduled(
       queue.promises,
       queue.calendar,
@@ -240,17 +218,6 @@ proof fn following_keeps_schedule(before: Queue, after: Queue) {
 
   id = before.next_step().promised_job()
   prove after.promises == schedule.all_worked(before.promises, id, after.now - before.now)
-  prove every each: Moment {
-    if before.now <= each < after.now {
-      schedule.turn(
-        schedule.all_worked(before.promises, id, each - before.now),
-        before.calendar,
-        each,
-      ) == id
-    }
-  } by {
-    turns_of_step(before, each)
-  }
 
   prove every moment: Moment {
     if after.now <= moment { after.runs_at(moment) == before.runs_at(moment) }

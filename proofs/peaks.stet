@@ -121,7 +121,9 @@ proof fn root_is_highest(peaks: Peaks) {
   width = peaks.nodes.size / 2
   node_sums_up(peaks, 1, width, width)
 
-  // The first height is at least 0, and padding stays below that, so it can't be the peak.
+  // The first height is at least 0.
   none_lowered(peaks.nodes, width + 1, 2 * width)
+
+  // Padding stays below that, so it can't be the peak.
   if peak.index >= peaks.size { none_raised(peaks.nodes, width + peak.index + 1, 2 * width) }
 }

@@ -24,12 +24,9 @@ pub proof fn step_is_scheduled(
       runs_at(all_worked(promises, id, until - now), calendar, until, moment)
     }
 
-  if now == until {
-    prove all_worked(promises, id, 0s) == promises
-  } else {
+  if now < until {
     last = until - 1us
     step_is_scheduled(promises, calendar, now, last, id, moment)
-    prove turn(all_worked(promises, id, last - now), calendar, last) == id
     prove all_worked(all_worked(promises, id, last - now), id, 1us)
       == all_worked(promises, id, until - now)
   }
