@@ -17,7 +17,10 @@
    overloaded. A refusal changes nothing.
 4. The deadline that I'm offered would be accepted, and no earlier one would.
 5. A job that overruns only runs when no promised work can.
-6. If I fall behind the plan, I'm told of every promise that this costs.
+6. If I fall behind the plan, I'm told of every promise that this costs. What I'm told of was
+   really lost, no less would have done, and it's no more than the time that I was late by.
+7. The plan that I'm shown is what will be run, all of it, if I follow it and nothing changes.
+8. A queue numbers the jobs that it accepts from 1, and never reuses a number.
 
 ## Other rules
 - Of two jobs with the same deadline, the one that was accepted first runs first.
@@ -30,4 +33,4 @@
 - After lost time, promises are kept in order of deadline, so the cut falls on the first job that
   would be late. A job that's cut stays in the queue, and can still use spare time.
 - Outages may overlap, and any part of one that has passed is ignored.
-- A queue numbers the jobs that it accepts from 1, and never reuses a number.
+- Shortfalls are listed in order of deadline, and then of acceptance.

@@ -111,20 +111,33 @@ an interruption and an overrun. Build it with `stet build demo/main.stet -o tmp/
   was removed never finds or removes another.
 - Every call ends, and no index or sum goes out of range, except for the count of jobs below.
 
-These are checked at run time, and panic if they fail:
+The claims on each call are in deadlines.stet, and the laws about several calls are in proved.stet.
+
+**Where the proofs stop.** They're about what the queue tells you, given the times that you tell it.
+It can't see whether your worker did what a step said, or stopped by `until`. An id only means
+something to the queue that gave it out: a new queue starts from 1 again, and a copy carries on from
+the same count. Nothing is proved about how much time or memory a call takes.
+
+**Checked at run time,** with a panic if it fails:
 
 - A queue can accept 2^56 jobs, which takes over 2,000 years at a million a second. After that,
-  `submit` panics rather than reuse a number. This is the "1 unproved guard" that `stet add` reports.
+  `submit` panics rather than reuse a number. This is the "1 unproved guard" that `stet add`
+  reports.
 - A `Work` that you make has to be more than 0s, and an `Interval` can't end before it begins.
 
-The tests compare every call with a model that runs a tick at a time, with ticks from a microsecond
-to 50 years. The wording of a refusal is tested by example.
+**Only tested:**
+
+- Which interval a refusal names if several are overloaded, and the order of the shortfalls. Both
+  are compared with a model that runs a tick at a time, with ticks from a microsecond to 50 years.
+- By example: that steps and slots aren't split needlessly, that outages which are over are freed,
+  the amount in `ClockWentBack`, and the wording of failures.
 
 ## Speed
 
 With n jobs in the queue, a submission or an offer takes time in proportion to n, or to n log n if
 many of them start between now and its start. A step takes at most time in proportion to n, and
-`plan()` takes that for each step. bench/main.stet fills a queue that has 365 outages:
+`plan()` takes that for each step. Planning, canceling or passing an outage also takes time in
+proportion to the number of outages. bench/main.stet fills a queue that has 365 of them:
 
 | Jobs | `submit`, if all may start now | `submit`, with different starts | A step | `plan()` |
 |-:|-:|-:|-:|-:|
