@@ -1,4 +1,4 @@
-import deadlines { Queue, Shortfall, Step }
+import deadlines { Queue, Shortfall, Slot, Step, end_of_time }
 import ./helpers { hour, hours, job }
 
 test "lost time is made up from slack, and isn't charged to a job that didn't run" {
@@ -34,4 +34,28 @@ test "a job that loses its whole promise still waits for its start" {
   expect queue.advance(hour(2)) == [Shortfall { id: second, work: 1h }]
   expect queue.remove(first)
   expect queue.next_step() == Step { action: :idle, until: hour(5) }
+}
+
+test "the start of a job that has lost its whole promise doesn't interrupt promised work" {
+  var queue = Queue.new(hour(0))
+  canceled = queue.submit(job(1, 4h, 6))
+  cut = queue.submit(job(5, 1h, 6))
+  long = queue.submit(job(1, 8h, 14))
+  expect queue.advance(hour(2)) == [Shortfall { id: cut, work: 1h }]
+  expect queue.remove(canceled)
+
+  // A caller who runs the whole of the slot hasn't fallen behind.
+  expect queue.plan() == [Slot { id: long, interval: hours(2, 10) }]
+  expect queue.advance(hour(10)) == []
+  expect queue.work_left(long) == 0s
+}
+
+test "the start of a job that has lost its whole promise doesn't interrupt an earlier overrun" {
+  var queue = Queue.new(hour(0))
+  overrun = queue.submit(job(0, 1h, 1))
+  canceled = queue.submit(job(1, 4h, 6))
+  cut = queue.submit(job(5, 1h, 6))
+  expect queue.advance(hour(2)) == [Shortfall { id: cut, work: 1h }]
+  expect queue.remove(canceled)
+  expect queue.next_step() == Step { action: :run_spare(overrun), until: end_of_time }
 }

@@ -66,3 +66,10 @@ test "an outage can be cut short" {
   queue.cancel_outages(Interval { from: hour(2), to: end_of_time })
   expect queue.earliest_deadline(hour(0), 1h) == hour(3)
 }
+
+test "outages that overlap or touch are one step, which says when the worker is back" {
+  var queue = Queue.new(hour(1))
+  queue.add_outage(hours(1, 3))
+  queue.add_outage(each(hours(2, 6), hours(3, 6)))
+  expect queue.next_step() == Step { action: :outage, until: hour(6) }
+}
