@@ -2,7 +2,7 @@
 // user would. It's only here for its proofs, and users can't import it.
 
 import ./deadlines {
-  Interval, Job, JobId, Queue, nothing_is_owed_late, shown_at, step_follows_schedule,
+  Interval, Job, JobId, Queue, end_of_time, nothing_is_owed_late, shown_at, step_follows_schedule,
 }
 
 pub type Call =
@@ -110,6 +110,18 @@ pub fn old_id_is_harmless(edit queue: Queue, id: JobId, calls: [Call]) -> Bool {
   }
 
   queue.work_left(id) is none and not queue.remove(id)
+}
+
+// Follows a step to its end. There's then something else to do, so the worker is never stopped just
+// to be told to carry on.
+pub fn step_ends_with_a_change(edit queue: Queue) -> Bool {
+  claim result
+
+  step = queue.next_step()
+  if step.until == end_of_time { return true }
+
+  _ = queue.advance(step.until) catch _ { return false }
+  queue.next_step().action != step.action
 }
 
 // Takes the plan, follows any number of steps or parts of steps, and removes any of the jobs that

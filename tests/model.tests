@@ -1,7 +1,9 @@
 // Compares the queue with a model that knows nothing of intervals. The model decides whether jobs
 // fit by running them a tick at a time, and finds a deadline by trying each in turn.
 
-import deadlines { Action, Interval, Job, JobId, Overload, Queue, Shortfall, Work, end_of_time }
+import deadlines {
+  Action, Interval, Job, JobId, Overload, Queue, Shortfall, Step, Work, end_of_time,
+}
 import random
 
 data ModelJob { id: JobId, start: Int, deadline: Int, left: Int }
@@ -46,6 +48,11 @@ fn Model.tick(edit self) {
   }
 
   @now += 1
+}
+
+// Whether the worker will do the same thing from now on.
+fn Model.is_settled(self) -> Bool {
+  @jobs.all(job => job.left == 0 and job.start <= @now) and @down.all(tick => tick < @now)
 }
 
 fn Model.is_on_time(self) -> Bool {
@@ -176,12 +183,21 @@ fn Pair.advance(edit self, length: Int) {
   expect @queue.advance(@scale.at(@model.now)) == @model.trim(@scale.tick)
 }
 
+// A step has to last for as long as the model does the same thing.
+fn Pair.check_step(self) {
+  var future = copy @model
+  action = future.action()
+  while future.action() == action and not future.is_settled() { future.tick() }
+  until = if future.action() == action { end_of_time } else { @scale.at(future.now) }
+  expect @queue.next_step() == Step { action, until }
+}
+
 fn Pair.check_plan(self) {
   var planned = List<(Int, JobId)>(), expected = List<(Int, JobId)>(), future = copy @model
   for slot in @queue.plan() {
-    for tick in @scale.tick_at(slot.interval.from)..@scale.tick_at(slot.interval.to) {
-      planned.push((tick, slot.id))
-    }
+    (from, to) = (@scale.tick_at(slot.interval.from), @scale.tick_at(slot.interval.to))
+    expect planned.last() != (from - 1, slot.id)  // Or else the two slots should have been one.
+    for tick in from..to { planned.push((tick, slot.id)) }
   }
 
   while future.jobs.any(job => job.left > 0) {
@@ -211,9 +227,8 @@ fn Pair.call(edit self, call: Call) {
   }
 
   expect @model.is_on_time()
-  step = @queue.next_step()
-  expect step.action == @model.action() and step.until > @queue.now
   expect @model.jobs.all(job => @queue.work_left(job.id) == job.left * @scale.tick)
+  @check_step()
   @check_plan()
 }
 

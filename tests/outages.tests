@@ -73,3 +73,10 @@ test "outages that overlap or touch are one step, which says when the worker is 
   queue.add_outage(each(hours(2, 6), hours(3, 6)))
   expect queue.next_step() == Step { action: :outage, until: hour(6) }
 }
+
+test "canceling an empty interval doesn't end an outage" {
+  var queue = Queue.new(hour(1))
+  queue.add_outage(hours(1, 6))
+  queue.cancel_outages(hours(3, 3))
+  expect queue.next_step() == Step { action: :outage, until: hour(6) }
+}
