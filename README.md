@@ -96,6 +96,8 @@ an interruption and an overrun. Build it with `stet build demo/main.stet -o tmp/
   idle while no job in the queue may start.
 - Of the promised work that could run, the earliest deadline goes first, and in a tie, the job that
   was accepted first. Spare time goes to the overruns in the same order.
+- A step only ends when there's something else to do, so an outage's step lasts until the worker is
+  back.
 - If you're late, no job loses any of its promise without a `Shortfall` for that amount, and what's
   still promised fits.
 - Each `Shortfall` is for a job that really lost that much. Together they're no more than the time
@@ -127,10 +129,11 @@ the same count. Nothing is proved about how much time or memory a call takes.
 
 **Only tested:**
 
-- Which interval a refusal names if several are overloaded, and the order of the shortfalls. Both
-  are compared with a model that runs a tick at a time, with ticks from a microsecond to 50 years.
-- By example: that steps and slots aren't split needlessly, that outages which are over are freed,
-  the amount in `ClockWentBack`, and the wording of failures.
+- Which interval a refusal names if several are overloaded, the order of the shortfalls, and that
+  slots aren't split needlessly. These are compared with a model that runs a tick at a time, with
+  ticks from a microsecond to 50 years.
+- By example: that outages which are over are freed, the amount in `ClockWentBack`, and the wording
+  of failures.
 
 ## Speed
 

@@ -16,9 +16,10 @@ pub type Uptime = Int where 0 <= it <= 1 << 60
 // Uptime stands still during an outage, so one number serves for all of it.
 type Outage { from: Moment, to: Moment, uptime: Uptime } where from < to
 
+// The outages are in order, and no two of them touch, so the worker is back when one ends.
 pub type Calendar { outages: List<Outage> }
   claim every i, outage in @outages {
-    every j in 0..i { @outages[j].to <= outage.from }
+    every j in 0..i { @outages[j].to < outage.from }
   }
   claim every i, outage in @outages {
     outage.uptime
@@ -85,7 +86,10 @@ pub fn Calendar.available(self, interval: Interval) -> Duration {
 
 // Returns the outage that's under way at that moment, or else the next one.
 pub fn Calendar.next_outage(self, moment: Moment) -> Interval? {
-  claim if result is some(outage) { moment < outage.to and outage.from < outage.to }
+  claim if result is some(outage) {
+    moment < outage.to and outage.from < outage.to and not @is_down(outage.to)
+  }
+
   claim every later: Moment {
     if result is some(outage) {
       if moment <= later < outage.to { @is_down(later) == (later >= outage.from) }
@@ -144,7 +148,7 @@ pub fn Calendar.forget_before(edit self, moment: Moment) {
   }
 }
 
-// Adds an outage after all the others, unless it's empty.
+// Adds an outage after all the others, unless it's empty. If it touches the last, they become one.
 fn Calendar.append(edit self, from: Moment, to: Moment) {
   proved require from >= to or every outage in @outages { outage.to <= from }
   claim every moment: Moment {
@@ -156,6 +160,11 @@ fn Calendar.append(edit self, from: Moment, to: Moment) {
   }
 
   if from >= to { return }
+  if edit @outages.last() is some(last) and last.to == from {
+    last.to = to
+    return
+  }
+
   uptime = match @outages.last() {
     some(last) => last.uptime + (from - last.to).micros()
     none => (from - beginning_of_time).micros()

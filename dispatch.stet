@@ -9,7 +9,8 @@ pub type Action =
   | idle
   | outage
 
-// What to do from now on. It holds until `until`, or until you change the queue.
+// What to do from now on. At `until` there's something else to do, unless that's `end_of_time`. Any
+// change to the queue ends the step too.
 pub data Step { action: Action, until: Moment }
 
 // The job whose promised work is done in this step.
@@ -81,26 +82,38 @@ pub fn next_step(promises: [Promise], calendar: Calendar, now: Moment) -> Step {
 
   if first_ready(promises, now) is some(place) {
     promise = promises[place]
-    interrupted = next_start(promises[..place], now, limit)
+    interrupted = next_start(promises[..place], now, limit, each => each.left > 0s)
     return Step { action: :run(promise.id), until: min(interrupted, now + promise.left) }
   }
 
-  action: Action = match promises.first_where(promise => promise.start <= now) {
-    some(promise) => :run_spare(promise.id)
-    none => :idle
+  if promises.find_where(promise => promise.start <= now) is some(place) {
+    promised = next_start(promises, now, limit, each => each.left > 0s)
+    until = next_start(promises[..place], now, promised, _ => true)
+    return Step { action: :run_spare(promises[place].id), until }
   }
 
-  Step { action, until: next_start(promises, now, limit) }
+  Step { action: :idle, until: next_start(promises, now, limit, _ => true) }
 }
 
-// Returns the next moment at which one of these jobs may start, or `limit` if that's sooner.
-fn next_start(promises: [Promise], now: Moment, limit: Moment) -> Moment {
+// Returns the next moment at which a job that would take over may start, or `limit` if that's
+// sooner.
+fn next_start(
+  promises: [Promise],
+  now: Moment,
+  limit: Moment,
+  takes_over: pure fn(Promise) -> Bool,
+) -> Moment {
   claim result <= limit and (result > now or result == limit)
-  claim every promise in promises { promise.start <= now or result <= promise.start }
+  claim every promise in promises {
+    if takes_over(promise) and now < promise.start { result <= promise.start }
+  }
+
+  claim result == limit
+    or any promise in promises { takes_over(promise) and promise.start == result }
 
   var soonest = limit
   for promise in promises {
-    if now < promise.start < soonest { soonest = promise.start }
+    if now < promise.start < soonest and takes_over(promise) { soonest = promise.start }
   }
 
   soonest
