@@ -404,6 +404,7 @@ pub fn Queue.advance(edit self, to: Moment) -> List<Shortfall> fails ClockWentBa
 // Moves on to a moment within the current step, and charges the job that it runs.
 fn Queue.follow(edit self, to: Moment) {
   proved require @now <= to <= @next_step().until
+  claim never allocates  // `plan` calls this for every step, so it mustn't rebuild anything.
   claim @now == to and @keeps_outages(old self) and @promises.size == old @promises.size
   claim every i, promise in old @promises { @promises[i] == (old self).charged(promise, to) }
 
