@@ -139,8 +139,9 @@ the same count. Nothing is proved about how much time or memory a call takes.
 
 With n jobs in the queue, a submission or an offer takes time in proportion to n, or to n log n if
 many of them start between now and its start. A step takes at most time in proportion to n, and
-`plan()` takes that for each step. Planning, canceling or passing an outage also takes time in
-proportion to the number of outages. bench/main.stet fills a queue that has 365 of them:
+`plan()` takes that for each step. Planning or canceling an outage, or an `advance` past the end of
+one, also takes time in proportion to the number of outages. bench/main.stet fills a queue that has
+365 of them:
 
 | Jobs | `submit`, if all may start now | `submit`, with different starts | A step | `plan()` |
 |-:|-:|-:|-:|-:|

@@ -387,11 +387,16 @@ pub fn Queue.advance(edit self, to: Moment) -> List<Shortfall> fails ClockWentBa
   if to < @now { fail ClockWentBack { by: @now - to } }
 
   @follow(min(to, @next_step().until))
-  if to == @now { return [] }
-
+  is_on_time = to == @now
   spec followed = self
   @now = to
   @calendar.forget_before(to)
+  if is_on_time {
+    proof fits_with_more_time(@promises, followed.calendar, @calendar, to)
+    proof following_keeps_schedule(old self, self)
+    return []
+  }
+
   shortfalls = recovery.trim(edit @promises, @calendar, to)
   proof fits_after_trim(
     followed.promises, @promises, followed.calendar, @calendar, followed.now, to,
@@ -416,10 +421,7 @@ fn Queue.follow(edit self, to: Moment) {
   }
 
   proof fits_after_step(old self, @promises, to)
-  spec planned = @calendar
   @now = to
-  @calendar.forget_before(to)
-  proof fits_with_more_time(@promises, planned, @calendar, to)
 }
 
 // Removes a job that's done or no longer wanted, which frees the time that it didn't use. Returns

@@ -1,5 +1,5 @@
 #!/bin/sh
-# plan() has to pass an outage without going through all the others. Then this takes under a second,
+# plan() has to pass an outage without going through all the others. Then this takes about a second,
 # and otherwise it takes minutes.
 set -eu
 
