@@ -73,12 +73,17 @@ an interruption and an overrun. Build it with `stet build demo/main.stet -o tmp/
 
 - **To follow the plan,** do what `next_step` says, and call `advance` when the step ends, and
   before any other change to the queue. Every other call happens at `queue.now`.
-- **An offer reserves nothing,** and leaves no slack. It holds until the queue or its clock changes.
+- **Each `advance` begins a new step,** so only call it when the worker can switch jobs. A step's
+  job is charged whether or not you ran it, and time that's lost in that way isn't reported.
+- **An offer reserves nothing,** and leaves no slack. It holds until the queue or its clock changes,
+  even by a microsecond. If a client needs time to answer, submit with the offered deadline at once,
+  and remove the job if they decline.
 - **A job stays until you remove it.** Once it has had its declared work, it's only given spare
   time.
 - **If you're late,** the time past the step's end is lost. Slack absorbs what it can, and `advance`
-  returns a `Shortfall` for each job that's now promised less work. Switching jobs takes time too,
-  so declare a little more work than a job needs.
+  returns a `Shortfall` for each job that's now promised less work. What's cut only gets spare time,
+  so a job that needs it may finish long after its deadline. Switching jobs takes time too, so
+  declare a little more work than a job needs.
 - **Times are exact to the microsecond.** Work has to be more than 0s, so check a client's number
   with `Work.of`, and an interval can't end before it begins.
 
@@ -116,9 +121,10 @@ an interruption and an overrun. Build it with `stet build demo/main.stet -o tmp/
 The claims on each call are in deadlines.stet, and the laws about several calls are in proved.stet.
 
 **Where the proofs stop.** They're about what the queue tells you, given the times that you tell it.
-It can't see whether your worker did what a step said, or stopped by `until`. An id only means
-something to the queue that gave it out: a new queue starts from 1 again, and a copy carries on from
-the same count. Nothing is proved about how much time or memory a call takes.
+It can't see whether your worker did what a step said, or stopped by `until`. So "late" only means
+giving `advance` a time after the step's end, and doesn't cover a worker that stalls within a step.
+An id only means something to the queue that gave it out: a new queue starts from 1 again, and a
+copy carries on from the same count. Nothing is proved about how much time or memory a call takes.
 
 **Checked at run time,** with a panic if it fails:
 
@@ -134,6 +140,7 @@ the same count. Nothing is proved about how much time or memory a call takes.
   ticks from a microsecond to 50 years.
 - By example: that outages which are over are freed, the amount in `ClockWentBack`, and the wording
   of failures.
+- That `plan()` stays quick with a year of hourly outages.
 
 ## Speed
 
