@@ -19,6 +19,7 @@ import ./dispatch { goes_before }
 import ./jobs { Promise }
 import ./recovery
 import ./schedule
+import ./shortages { Shortages }
 
 pub type Action = dispatch.Action
 pub type Interval = calendar.Interval
@@ -81,6 +82,7 @@ pub type Queue {
   pub readonly now: Moment,
   calendar: Calendar,
   promises: List<Promise>,  // In order of deadline, and then of acceptance.
+  shortages: Shortages,
   accepted: Size,
 }
   claim fits(@promises, @calendar, @now)
@@ -184,7 +186,7 @@ pub fn Queue.new(now: Moment) -> Queue {
 
   no_outages = Calendar.new()
   proof calendar.uptime_never_falls(no_outages)
-  Queue { now, calendar: no_outages, promises: [], accepted: 0 }
+  Queue { now, calendar: no_outages, promises: [], shortages: Shortages.new(), accepted: 0 }
 }
 
 // Accepts a job if it can be on time without making any other late. A start that has passed counts
@@ -386,7 +388,10 @@ pub fn Queue.advance(edit self, to: Moment) -> List<Shortfall> fails ClockWentBa
 
   if to < @now { fail ClockWentBack { by: @now - to } }
 
-  @follow(min(to, @next_step().until))
+  step = @next_step()
+  stopped = min(to, step.until)
+  if step.action is :run_spare(id) { @shortages.make_good(id, stopped - @now) }
+  @follow(stopped)
   is_on_time = to == @now
   spec followed = self
   @now = to
@@ -398,6 +403,7 @@ pub fn Queue.advance(edit self, to: Moment) -> List<Shortfall> fails ClockWentBa
   }
 
   shortfalls = recovery.trim(edit @promises, @calendar, to)
+  recovery.record(edit @shortages, shortfalls)
   proof fits_after_trim(
     followed.promises, @promises, followed.calendar, @calendar, followed.now, to,
   )
@@ -438,6 +444,7 @@ pub fn Queue.remove(edit self, id: JobId) -> Bool {
 
   place = @promises.find_where(promise => promise.id == id) else return false
   _ = @promises.remove(place)
+  @shortages.forget(id)
   true
 }
 
@@ -449,6 +456,16 @@ pub fn Queue.work_left(self, id: JobId) -> Duration? {
   claim every promise in @promises { promise.id != id or result == promise.left }
 
   @promises.first_where(promise => promise.id == id)?.left
+}
+
+// Returns the jobs that are short, in order of deadline and then of acceptance. Each has the work
+// that was cut from it and hasn't been made good.
+pub fn Queue.short_jobs(self) -> List<Shortfall> {
+  claim terminates
+
+  @promises
+    .filter(promise => @shortages.of(promise.id) > 0s)
+    .map(promise => Shortfall { id: promise.id, work: @shortages.of(promise.id) })
 }
 
 fn Queue.bottleneck(self, start: Moment, work: Work) -> admission.Bottleneck {

@@ -3,6 +3,7 @@
 import ./calendar { Calendar, Interval, end_of_time, uptime_never_falls }
 import ./demand { demand, demand_of_one_more, in_deadline_order, prefix_is_due }
 import ./jobs { JobId, Promise }
+import ./shortages { Shortages }
 
 // A job is promised this much less work than it was. It's still on time if it doesn't need it.
 pub data Shortfall { id: JobId, work: Duration }
@@ -119,4 +120,11 @@ pub fn trim(edit promises: List<Promise>, calendar: Calendar, now: Moment) -> Li
   }
 
   shortfalls
+}
+
+// Makes each job that was cut short by that much more.
+pub fn record(edit shortages: Shortages, shortfalls: [Shortfall]) {
+  proved require every shortfall in shortfalls { shortfall.work > 0s }
+
+  for shortfall in shortfalls { shortages.add(shortfall.id, shortfall.work) }
 }

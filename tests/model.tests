@@ -6,7 +6,7 @@ import deadlines {
 }
 import random
 
-data ModelJob { id: JobId, start: Int, deadline: Int, left: Int }
+data ModelJob { id: JobId, start: Int, deadline: Int, left: Int, short: Int = 0 }
 
 data Model { now: Int = 0, jobs: List<ModelJob> = [], down: Set<Int> = Set(), accepted: Int = 0 }
 
@@ -41,10 +41,10 @@ fn Model.action(self) -> Action {
 }
 
 fn Model.tick(edit self) {
-  if @action() is :run(id) {
-    for edit job in @jobs {
-      if job.id == id { job.left -= 1 }
-    }
+  action = @action()
+  for edit job in @jobs {
+    if action == :run(job.id) { job.left -= 1 }
+    if action == :run_spare(job.id) and job.short > 0 { job.short -= 1 }
   }
 
   @now += 1
@@ -89,13 +89,18 @@ fn Model.trim(edit self, tick: Duration) -> List<Shortfall> {
   for job in waiting {
     var left = job.left
     while not @accepts(job.start, left, job.deadline) { left -= 1 }
-    @jobs.push(ModelJob { ..job, left })
+    @jobs.push(ModelJob { ..job, left, short: job.short + job.left - left })
     if left < job.left {
       shortfalls.push(Shortfall { id: job.id, work: (job.left - left) * tick })
     }
   }
 
   shortfalls
+}
+
+fn Model.short_jobs(self, tick: Duration) -> List<Shortfall> {
+  short = @jobs.filter(job => job.short > 0).sorted_by(job => (job.deadline, Int(job.id)))
+  short.map(job => Shortfall { id: job.id, work: job.short * tick })
 }
 
 // Times are counted from now, so that a long run stays as crowded as a short one.
@@ -228,6 +233,7 @@ fn Pair.call(edit self, call: Call) {
 
   expect @model.is_on_time()
   expect @model.jobs.all(job => @queue.work_left(job.id) == job.left * @scale.tick)
+  expect @queue.short_jobs() == @model.short_jobs(@scale.tick)
   @check_step()
   @check_plan()
 }
