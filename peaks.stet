@@ -108,6 +108,27 @@ pub fn Peaks.highest(self) -> Peak {
   @nodes[1].peak
 }
 
+// Returns the highest of the heights from the first to the one at `last`.
+pub fn Peaks.highest_through(self, last: Int) -> Peak {
+  require 0 <= last < @size
+  claim result.index <= last and result.height == @height(result.index)
+  claim every index in 0..=last { @height(index) <= result.height }
+
+  var at = @nodes.size / 2 + last
+  var best = @nodes[at].peak
+  while at > 1 {
+    if at % 2 == 0 {
+      best.height += @nodes[at + 1].raised
+    } else {
+      best = joined(@nodes[at - 1], Node { ..@nodes[at], peak: best }).peak
+    }
+
+    at /= 2
+  }
+
+  best
+}
+
 fn joined(left: Node, right: Node) -> Node {
   proved require is_within(left, 1 << 60), is_within(right, 1 << 60)
   claim is_joined(result, left, right)

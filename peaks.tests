@@ -16,6 +16,9 @@ test "the peak is that of a plain list" (
     peaks.raise_through(last, amount)
     for index in 0..=last { heights[index] += amount }
     expect peaks.highest() == last_highest(heights)
+    for index in 0..heights.size {
+      expect peaks.highest_through(index) == last_highest(heights[..index + 1])
+    }
   }
 }
 
