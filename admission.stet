@@ -120,7 +120,7 @@ pub fn find_bottleneck(
 }
 
 // An interval that begins at any other moment can be shortened without losing any of its work.
-fn possible_beginnings(promises: [Promise], now: Moment, start: Moment) -> List<Moment> {
+pub fn possible_beginnings(promises: [Promise], now: Moment, start: Moment) -> List<Moment> {
   require now <= start
   claim are_beginnings(result, promises, now, start)
   claim result.size > 0 and result[0] == now and every moment in result { now <= moment <= start }

@@ -264,6 +264,21 @@ pub fn Queue.add_outage(edit self, outage: Interval) fails Overload {
   proof fits_with_outage(@promises, old @calendar, @calendar, @now, ahead, lost)
 }
 
+// Records an outage that can't be refused, and returns the promises that it cuts. It may be ahead,
+// and may overlap others, and any part of it that has passed is ignored. So to report a stall, call
+// this first, and then `advance` to its end.
+pub fn Queue.add_breakdown(edit self, breakdown: Interval) -> List<Shortfall> {
+  claim terminates
+
+  if breakdown.to <= @now { return [] }
+
+  ahead = Interval { from: max(breakdown.from, @now), to: breakdown.to }
+  @calendar = @calendar.marked(ahead, is_down: true)
+  shortfalls = recovery.trim_anywhere(edit @promises, @calendar, @now)
+  recovery.record(edit @shortages, shortfalls)
+  shortfalls
+}
+
 // Makes the worker available for the whole of an interval, however many outages were planned in it.
 pub fn Queue.cancel_outages(edit self, interval: Interval) {
   claim terminates

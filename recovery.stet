@@ -1,8 +1,9 @@
-// Brings the promises back within the time that's left, after the caller has fallen behind.
+// Brings the promises back within the time that's left, after a breakdown or a late caller.
 
 import ./calendar { Calendar, Interval, end_of_time, uptime_never_falls }
 import ./demand { demand, demand_of_one_more, in_deadline_order, prefix_is_due }
 import ./jobs { JobId, Promise }
+import ./load { Load }
 import ./shortages { Shortages }
 
 // A job is promised this much less work than it was. It's still on time if it doesn't need it.
@@ -117,6 +118,28 @@ pub fn trim(edit promises: List<Promise>, calendar: Calendar, now: Moment) -> Li
     }
 
     kept += promise.left
+  }
+
+  shortfalls
+}
+
+// Cuts the promises as `trim` does, wherever the time was lost. It takes O(n log n) time, where
+// `trim`, which runs whenever the caller is at all late, takes O(n).
+pub fn trim_anywhere(
+  edit promises: List<Promise>,
+  calendar: Calendar,
+  now: Moment,
+) -> List<Shortfall> {
+  var shortfalls = List<Shortfall>(), kept = Load.new(promises, calendar, now)
+  for done in 0..promises.size {
+    edit promise = promises[done]
+    room = kept.room(promise.start, promise.deadline)
+    if promise.left > room {
+      shortfalls.push(Shortfall { id: promise.id, work: promise.left - room })
+      promise.left = room
+    }
+
+    kept.add(promise.start, promise.left)
   }
 
   shortfalls

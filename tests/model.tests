@@ -112,6 +112,7 @@ type Call =
   | submit(Offset, Length, Slack)
   | take_offer(Offset, Length)
   | add_outage(Offset, Length)
+  | add_breakdown(Offset, Length)
   | cancel_outages(Offset, Length)
   | remove(u8)
   | follow(Length)
@@ -173,6 +174,14 @@ fn Pair.add_outage(edit self, from: Int, to: Int) {
   @model = trial
 }
 
+fn Pair.add_breakdown(edit self, from: Int, to: Int) {
+  taken = @model.available(max(from, @model.now), max(to, @model.now)) * @scale.tick
+  for tick in from..to { @model.down.add(tick) }
+  shortfalls = @queue.add_breakdown(@scale.ticks(from, to))
+  expect shortfalls == @model.trim(@scale.tick)
+  expect shortfalls.sum(shortfall => shortfall.work.micros()) <= taken.micros()
+}
+
 // Moves on by `length`, and does nothing once the step has ended.
 fn Pair.advance(edit self, length: Int) {
   step = @queue.next_step()
@@ -220,6 +229,7 @@ fn Pair.call(edit self, call: Call) {
     :take_offer(offset, work) =>
       @submit(now + offset, work, @model.earliest_deadline(now + offset, work))
     :add_outage(offset, length) => @add_outage(now + offset, now + offset + length)
+    :add_breakdown(offset, length) => @add_breakdown(now + offset, now + offset + length)
     :cancel_outages(offset, length) => {
       @queue.cancel_outages(@scale.ticks(now + offset, now + offset + length))
       @model.down.retain(tick => not now + offset <= tick < now + offset + length)
@@ -231,7 +241,7 @@ fn Pair.call(edit self, call: Call) {
     :fall_behind(length) => @advance(length)
   }
 
-  expect @model.is_on_time()
+  expect @model.is_on_time() and @queue.now == @scale.at(@model.now)
   expect @model.jobs.all(job => @queue.work_left(job.id) == job.left * @scale.tick)
   expect @queue.short_jobs() == @model.short_jobs(@scale.tick)
   @check_step()
@@ -258,6 +268,26 @@ test "the queue agrees with the model when it's crowded" {
       3 | 4 => :follow(length)
       5 => :fall_behind(length)
       else => :submit(offset, length, rng.below(15) - 2)
+    })
+  }
+}
+
+// The queue is filled with tight jobs, and then time is taken from them and freed again.
+test "the queue agrees with the model when many jobs are short" {
+  var rng = random.new(u64(each(0..40))), pair = Pair(each(scales))
+  for _ in 0..8 {
+    pair.call(:submit(rng.below(17), rng.below(3) + 1, rng.below(9)))
+  }
+
+  for _ in 0..30 {
+    (offset, length) = (rng.below(15) - 2, rng.below(5) + 1)
+    pair.call(match rng.below(10) {
+      0 | 1 | 2 => :add_breakdown(offset, length)
+      3 | 4 => :cancel_outages(offset, length)
+      5 => :remove(u8(rng.below(256)))
+      6 | 7 => :follow(length)
+      8 => :fall_behind(length)
+      else => :take_offer(offset, length)
     })
   }
 }
