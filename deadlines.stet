@@ -13,7 +13,7 @@ part proofs/deadlines
 import ./admission
 import ./calendar { Calendar }
 import ./demand {
-  demand, demand_is_at_most, demand_shrinks, fits, has_room, in_deadline_order, share,
+  demand, demand_is_at_most, demand_shrinks, fits, has_room, in_deadline_order, is_blocked, share,
 }
 import ./dispatch { goes_before }
 import ./jobs { Promise }
@@ -92,6 +92,10 @@ pub type Queue {
   }
   claim every i, promise in @promises {
     @has_issued(promise.id) and every j in 0..i { @promises[j].id != promise.id }
+  }
+  // No job is short while more of its work could be promised.
+  claim every place, promise in @promises {
+    @shortages.of(promise.id) == 0s or is_blocked(@promises, place, @calendar, @now)
   }
   // Only `submit` gives out a number, and nothing takes one back or brings a job in.
   claim every method except [submit] {

@@ -52,3 +52,13 @@ pub spec fn in_deadline_order(promises: [Promise]) -> Bool {
     every j in 0..i { promises[j].deadline <= promise.deadline }
   }
 }
+
+// Whether a promise and those before it fill an interval that holds its window, so that it couldn't
+// have more without taking from one of them.
+pub spec fn is_blocked(promises: [Promise], place: Int, calendar: Calendar, now: Moment) -> Bool {
+  0 <= place < promises.size and any from: Moment {
+    now <= from <= max(promises[place].start, now)
+      and demand(promises[..place + 1], now, from, end_of_time)
+        >= calendar.supply(from, max(promises[place].deadline, now))
+  }
+}

@@ -98,6 +98,18 @@ fn Model.trim(edit self, tick: Duration) -> List<Shortfall> {
   shortfalls
 }
 
+// Promises each short job in turn, the most urgent first, one more tick for as long as every job is
+// still on time.
+fn Model.give_back(edit self) {
+  @jobs.sort_by(job => (job.deadline, Int(job.id)))
+  for place in 0..@jobs.size {
+    while @jobs[place].short > 0 and @accepts(@jobs[place].start, 1, @jobs[place].deadline) {
+      @jobs[place].short -= 1
+      @jobs[place].left += 1
+    }
+  }
+}
+
 fn Model.short_jobs(self, tick: Duration) -> List<Shortfall> {
   short = @jobs.filter(job => job.short > 0).sorted_by(job => (job.deadline, Int(job.id)))
   short.map(job => Shortfall { id: job.id, work: job.short * tick })
@@ -233,9 +245,11 @@ fn Pair.call(edit self, call: Call) {
     :cancel_outages(offset, length) => {
       @queue.cancel_outages(@scale.ticks(now + offset, now + offset + length))
       @model.down.retain(tick => not now + offset <= tick < now + offset + length)
+      @model.give_back()
     }
     :remove(pick) => if not @model.jobs.is_empty() {
       expect @queue.remove(@model.jobs.remove(Int(pick) % @model.jobs.size).id)
+      @model.give_back()
     }
     :follow(length) => @advance(min(length, (@queue.next_step().until - @queue.now) / @scale.tick))
     :fall_behind(length) => @advance(length)
@@ -243,6 +257,7 @@ fn Pair.call(edit self, call: Call) {
 
   expect @model.is_on_time() and @queue.now == @scale.at(@model.now)
   expect @model.jobs.all(job => @queue.work_left(job.id) == job.left * @scale.tick)
+  expect @model.jobs.all(job => job.short == 0 or not @model.accepts(job.start, 1, job.deadline))
   expect @queue.short_jobs() == @model.short_jobs(@scale.tick)
   @check_step()
   @check_plan()
