@@ -278,18 +278,20 @@ pub fn Queue.add_breakdown(edit self, breakdown: Interval) -> List<Shortfall> {
 
   ahead = Interval { from: max(breakdown.from, @now), to: breakdown.to }
   @calendar = @calendar.marked(ahead, is_down: true)
-  shortfalls = recovery.trim_anywhere(edit @promises, @calendar, @now)
-  recovery.record(edit @shortages, shortfalls)
-  shortfalls
+  recovery.refit(edit @promises, edit @shortages, @calendar, @now)
 }
 
 // Makes the worker available for the whole of an interval, however many outages were planned in it.
+// Short jobs are promised as much of their work again as then fits.
 pub fn Queue.cancel_outages(edit self, interval: Interval) {
   claim terminates
   claim @is_marked(old self, interval, false)
 
   @calendar = @calendar.marked(interval, is_down: false)
   proof fits_with_more_time(@promises, old @calendar, @calendar, @now)
+  if not @shortages.is_empty() {
+    _ = recovery.refit(edit @promises, edit @shortages, @calendar, @now)
+  }
 }
 
 // Says what to run now, and for how long. Ask again after any change to the queue.
@@ -449,8 +451,9 @@ fn Queue.follow(edit self, to: Moment) {
   @now = to
 }
 
-// Removes a job that's done or no longer wanted, which frees the time that it didn't use. Returns
-// false if it isn't in the queue.
+// Removes a job that's done or no longer wanted, which frees the time that it didn't use. Short
+// jobs are promised as much of their work again as then fits. Returns false if it isn't in the
+// queue.
 pub fn Queue.remove(edit self, id: JobId) -> Bool {
   claim terminates
   claim result == ((old self).work_left(id) is not none) and @work_left(id) is none
@@ -462,8 +465,12 @@ pub fn Queue.remove(edit self, id: JobId) -> Bool {
   }
 
   place = @promises.find_where(promise => promise.id == id) else return false
-  _ = @promises.remove(place)
+  freed = @promises.remove(place).left
   @shortages.forget(id)
+  if freed > 0s and not @shortages.is_empty() {
+    _ = recovery.refit(edit @promises, edit @shortages, @calendar, @now)
+  }
+
   true
 }
 

@@ -1,4 +1,4 @@
-// Brings the promises back within the time that's left, after a breakdown or a late caller.
+// Fits the promises to the time that there is, after some has been lost or freed.
 
 import ./calendar { Calendar, Interval, end_of_time, uptime_never_falls }
 import ./demand { demand, demand_of_one_more, in_deadline_order, prefix_is_due }
@@ -123,31 +123,39 @@ pub fn trim(edit promises: List<Promise>, calendar: Calendar, now: Moment) -> Li
   shortfalls
 }
 
-// Cuts the promises as `trim` does, wherever the time was lost. It takes O(n log n) time, where
-// `trim`, which runs whenever the caller is at all late, takes O(n).
-pub fn trim_anywhere(
+// Makes each job that was cut short by that much more.
+pub fn record(edit shortages: Shortages, shortfalls: [Shortfall]) {
+  proved require every shortfall in shortfalls { shortfall.work > 0s }
+
+  for shortfall in shortfalls { shortages.add(shortfall.id, shortfall.work) }
+}
+
+// Promises each job in turn as much of its unfinished work as fits beside those before it, and
+// returns the cuts. That takes O(n log n) time, where `trim` takes O(n).
+//
+// It also serves when time has been freed. It needn't look ahead to protect the later promises
+// then, since a short job was only ever held back by the jobs before it, and never gave way to
+// those after.
+pub fn refit(
   edit promises: List<Promise>,
+  edit shortages: Shortages,
   calendar: Calendar,
   now: Moment,
 ) -> List<Shortfall> {
   var shortfalls = List<Shortfall>(), kept = Load.new(promises, calendar, now)
   for done in 0..promises.size {
     edit promise = promises[done]
-    room = kept.room(promise.start, promise.deadline)
-    if promise.left > room {
-      shortfalls.push(Shortfall { id: promise.id, work: promise.left - room })
-      promise.left = room
+    left = min(promise.left + shortages.of(promise.id), kept.room(promise.start, promise.deadline))
+    if left < promise.left {
+      shortfalls.push(Shortfall { id: promise.id, work: promise.left - left })
+      shortages.add(promise.id, promise.left - left)
+    } else {
+      shortages.make_good(promise.id, left - promise.left)
     }
 
-    kept.add(promise.start, promise.left)
+    promise.left = left
+    kept.add(promise.start, left)
   }
 
   shortfalls
-}
-
-// Makes each job that was cut short by that much more.
-pub fn record(edit shortages: Shortages, shortfalls: [Shortfall]) {
-  proved require every shortfall in shortfalls { shortfall.work > 0s }
-
-  for shortfall in shortfalls { shortages.add(shortfall.id, shortfall.work) }
 }

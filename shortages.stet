@@ -12,6 +12,14 @@ pub fn Shortages.new() -> Shortages {
   Shortages { by_job: Map() }
 }
 
+pub fn Shortages.is_empty(self) -> Bool {
+  claim if result {
+    every id: JobId { @of(id) == 0s }
+  }
+
+  @by_job.is_empty()
+}
+
 pub fn Shortages.of(self, id: JobId) -> Duration {
   claim result >= 0s
 

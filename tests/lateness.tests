@@ -1,4 +1,4 @@
-import deadlines { Queue, Shortfall, Slot, Step, end_of_time }
+import deadlines { Queue, Shortfall, Slot, Step }
 import ./helpers { hour, hours, job }
 
 test "lost time is made up from slack, and isn't charged to a job that didn't run" {
@@ -38,24 +38,24 @@ test "a job that loses its whole promise still waits for its start" {
 
 test "the start of a job that has lost its whole promise doesn't interrupt promised work" {
   var queue = Queue.new(hour(0))
-  canceled = queue.submit(job(1, 4h, 6))
+  first = queue.submit(job(1, 4h, 6))
   cut = queue.submit(job(5, 1h, 6))
   long = queue.submit(job(1, 8h, 14))
   expect queue.advance(hour(2)) == [Shortfall { id: cut, work: 1h }]
-  expect queue.remove(canceled)
 
   // A caller who runs the whole of the slot hasn't fallen behind.
-  expect queue.plan() == [Slot { id: long, interval: hours(2, 10) }]
-  expect queue.advance(hour(10)) == []
-  expect queue.work_left(long) == 0s
+  expect queue.plan()
+    == [Slot { id: first, interval: hours(2, 6) }, Slot { id: long, interval: hours(6, 14) }]
+  expect queue.advance(hour(6)) == []
+  expect queue.work_left(first) == 0s
 }
 
-test "the start of a job that has lost its whole promise doesn't interrupt an earlier overrun" {
+test "a job that lost its whole promise, and got it back, interrupts an earlier overrun" {
   var queue = Queue.new(hour(0))
   overrun = queue.submit(job(0, 1h, 1))
   canceled = queue.submit(job(1, 4h, 6))
   cut = queue.submit(job(5, 1h, 6))
   expect queue.advance(hour(2)) == [Shortfall { id: cut, work: 1h }]
   expect queue.remove(canceled)
-  expect queue.next_step() == Step { action: :run_spare(overrun), until: end_of_time }
+  expect queue.next_step() == Step { action: :run_spare(overrun), until: hour(5) }
 }
