@@ -323,9 +323,17 @@ pub fn Queue.next_step(self) -> Step {
   claim every chosen in @promises {
     every other in @promises {
       if goes_before(other, chosen) and other.start < result.until {
-        result.action != :run_spare(chosen.id)
-          and (result.action != :run(chosen.id) or other.left == 0s)
+        (result.action != :run(chosen.id) or other.left == 0s)
+          and (result.action != :run_spare(chosen.id)
+            or (@shortages.of(other.id) == 0s and result.until - @now <= @shortages.of(chosen.id)))
       }
+    }
+  }
+
+  // A job that has had all its declared work never runs while a short job could.
+  claim if result.action is :run_spare(id) and result.until - @now > @shortages.of(id) {
+    every other in @promises {
+      other.id == id or @shortages.of(other.id) == 0s or result.until <= other.start
     }
   }
 

@@ -33,10 +33,15 @@ fn Scale.tick_at(self, moment: Moment) -> Int {
   tick
 }
 
+// Promised work goes first, then short work, and then overruns.
+fn ModelJob.rank(self) -> Int {
+  if @left > 0 { 0 } else if @short > 0 { 1 } else { 2 }
+}
+
 fn Model.action(self) -> Action {
   if @down.has(@now) { return :outage }
   started = @jobs.filter(job => job.start <= @now)
-  job = started.min_by(each => (each.left == 0, each.deadline)) else return :idle
+  job = started.min_by(each => (each.rank(), each.deadline, Int(each.id))) else return :idle
   if job.left > 0 { :run(job.id) } else { :run_spare(job.id) }
 }
 
@@ -52,7 +57,8 @@ fn Model.tick(edit self) {
 
 // Whether the worker will do the same thing from now on.
 fn Model.is_settled(self) -> Bool {
-  @jobs.all(job => job.left == 0 and job.start <= @now) and @down.all(tick => tick < @now)
+  @jobs.all(job => job.left == 0 and job.short == 0 and job.start <= @now)
+    and @down.all(tick => tick < @now)
 }
 
 fn Model.is_on_time(self) -> Bool {
