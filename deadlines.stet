@@ -337,7 +337,7 @@ pub fn Queue.next_step(self) -> Step {
     }
   }
 
-  dispatch.next_step(@promises, @calendar, @now)
+  dispatch.next_step(@promises, @shortages, @calendar, @now)
 }
 
 // Returns when each job will run, in order, if they all take their declared work and nothing else

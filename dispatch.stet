@@ -2,10 +2,11 @@
 
 import ./calendar { Calendar, end_of_time }
 import ./jobs { JobId, Promise }
+import ./shortages { Shortages }
 
 pub type Action =
   | run(JobId)        // Promised work.
-  | run_spare(JobId)  // A job that has had all it was promised, since nothing else can run.
+  | run_spare(JobId)  // A short job or an overrun, since no promised work can run.
   | idle
   | outage
 
@@ -53,7 +54,12 @@ pub fn first_ready(promises: [Promise], now: Moment) -> Int? {
 }
 
 // The promises have to be in order of their deadlines.
-pub fn next_step(promises: [Promise], calendar: Calendar, now: Moment) -> Step {
+pub fn next_step(
+  promises: [Promise],
+  shortages: Shortages,
+  calendar: Calendar,
+  now: Moment,
+) -> Step {
   claim result.until > now or result.until == end_of_time
   claim stays(calendar, now, result.until, result.action == :outage)
   claim match result.action {
@@ -67,7 +73,10 @@ pub fn next_step(promises: [Promise], calendar: Calendar, now: Moment) -> Step {
         promise.id == id
           and promise.start <= now
           and promise.left == 0s
-          and every earlier in promises[..place] { result.until <= earlier.start }
+          and every at, other in promises {
+            at == place
+              or result.until <= takeover(other, at < place, shortages, now + shortages.of(id))
+          }
       }
     :idle =>
       first_ready(promises, now) is none and promises.all(promise => result.until <= promise.start)
@@ -86,13 +95,40 @@ pub fn next_step(promises: [Promise], calendar: Calendar, now: Moment) -> Step {
     return Step { action: :run(promise.id), until: min(interrupted, now + promise.left) }
   }
 
+  if first_short(promises, shortages, now) is some(place) {
+    id = promises[place].id
+    made_good = now + shortages.of(id)
+    for at, other in promises {
+      if at != place {
+        limit = min(limit, takeover(other, at < place, shortages, made_good))
+      }
+    }
+
+    return Step { action: :run_spare(id), until: limit }
+  }
+
   if promises.find_where(promise => promise.start <= now) is some(place) {
-    promised = next_start(promises, now, limit, each => each.left > 0s)
-    until = next_start(promises[..place], now, promised, _ => true)
+    owed = next_start(promises, now, limit, each => each.left > 0s or shortages.of(each.id) > 0s)
+    until = next_start(promises[..place], now, owed, _ => true)
     return Step { action: :run_spare(promises[place].id), until }
   }
 
   Step { action: :idle, until: next_start(promises, now, limit, _ => true) }
+}
+
+// Returns the position of the most urgent short job that may start.
+fn first_short(promises: [Promise], shortages: Shortages, now: Moment) -> Int? {
+  if shortages.is_empty() { return none }
+  promises.find_where(promise => promise.start <= now and shortages.of(promise.id) > 0s)
+}
+
+// Returns when another job would take spare time from the one that has it. That one is short until
+// `made_good`, and then carries on as an overrun, in the same step.
+fn takeover(other: Promise, is_earlier: Bool, shortages: Shortages, made_good: Moment) -> Moment {
+  if other.left > 0s { return other.start }
+  is_short = shortages.of(other.id) > 0s
+  if is_short and is_earlier { return other.start }
+  if is_short or is_earlier { max(other.start, made_good) } else { end_of_time }
 }
 
 // Returns the next moment at which a job that would take over may start, or `limit` if that's
