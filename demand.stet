@@ -53,12 +53,45 @@ pub spec fn in_deadline_order(promises: [Promise]) -> Bool {
   }
 }
 
+// Of the moments from now to `start`, the one from which the promises that can't begin sooner would
+// end latest, if they ran back to back.
+pub spec fn busy_since(
+  promises: [Promise],
+  calendar: Calendar,
+  now: Moment,
+  start: Moment,
+) -> Moment {
+  decreases (start - now).micros()
+  claim now <= result <= max(start, now)
+  claim every from: Moment {
+    if now <= from <= max(start, now) {
+      work_ends(promises, calendar, now, from) <= work_ends(promises, calendar, now, result)
+    }
+  }
+
+  if start <= now { return now }
+  sooner = busy_since(promises, calendar, now, start - 1us)
+  if work_ends(promises, calendar, now, sooner) > work_ends(promises, calendar, now, start) {
+    sooner
+  } else {
+    start
+  }
+}
+
+// The uptime at which the promises that can't begin before `from` would end, run back to back.
+pub spec fn work_ends(promises: [Promise], calendar: Calendar, now: Moment, from: Moment) -> Int {
+  calendar.counted(from) + demand(promises, now, from, end_of_time)
+}
+
+// The uptime before which new work that may begin at `start` can't end, if it goes after these.
+pub spec fn busy_until(promises: [Promise], calendar: Calendar, now: Moment, start: Moment) -> Int {
+  work_ends(promises, calendar, now, busy_since(promises, calendar, now, start))
+}
+
 // Whether a promise and those before it fill an interval that holds its window, so that it couldn't
 // have more without taking from one of them.
 pub spec fn is_blocked(promises: [Promise], place: Int, calendar: Calendar, now: Moment) -> Bool {
-  0 <= place < promises.size and any from: Moment {
-    now <= from <= max(promises[place].start, now)
-      and demand(promises[..place + 1], now, from, end_of_time)
-        >= calendar.supply(from, max(promises[place].deadline, now))
-  }
+  0 <= place < promises.size
+    and busy_until(promises[..place + 1], calendar, now, promises[place].start)
+      >= calendar.counted(promises[place].deadline)
 }

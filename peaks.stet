@@ -113,10 +113,20 @@ pub fn Peaks.highest_through(self, last: Int) -> Peak {
   require 0 <= last < @size
   claim result.index <= last and result.height == @height(result.index)
   claim every index in 0..=last { @height(index) <= result.height }
+  claim result.height <= 1 << 61
 
-  var at = @nodes.size / 2 + last
+  width = @nodes.size / 2
+  var at = width + last
   var best = @nodes[at].peak
+  spec var below = Leaves { from: at, span: 1, level: width }
   while at > 1 {
+    invariant are_below(below, at, width)
+    invariant 0 <= best.height <= @nodes[at].peak.height
+    invariant is_highest(@nodes, best, below.from, width + last, below.from + below.span)
+
+    proof parent_leaves(below, at, width)
+    proof climb(self, best, last, at, below)
+    spec below = parent_of(below, at)
     if at % 2 == 0 {
       best.height += @nodes[at + 1].raised
     } else {

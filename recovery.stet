@@ -154,7 +154,7 @@ pub fn refit(
     }
 
     promise.left = left
-    kept.add(promise.start, left)
+    kept.add(promise)
   }
 
   shortfalls

@@ -34,7 +34,12 @@ spec fn is_enough(
   }
 }
 
-spec fn are_beginnings(moments: [Moment], promises: [Promise], now: Moment, start: Moment) -> Bool {
+pub spec fn are_beginnings(
+  moments: [Moment],
+  promises: [Promise],
+  now: Moment,
+  start: Moment,
+) -> Bool {
   moments.has(now)
     and moments.has(start)
     and (every promise in promises {
@@ -46,7 +51,7 @@ spec fn are_beginnings(moments: [Moment], promises: [Promise], now: Moment, star
 }
 
 // An interval has no more demand than the one from the next of the beginnings to the end of time.
-proof fn peak_covers_every_interval(
+pub proof fn peak_covers_every_interval(
   promises: [Promise],
   calendar: Calendar,
   now: Moment,

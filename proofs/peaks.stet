@@ -127,3 +127,81 @@ proof fn root_is_highest(peaks: Peaks) {
   // Padding stays below that, so it can't be the peak.
   if peak.index >= peaks.size { none_raised(peaks.nodes, width + peak.index + 1, 2 * width) }
 }
+
+// The `span` leaves below a node, which is one of `level` nodes at its depth.
+spec data Leaves { from: Int, span: Int, level: Int }
+
+spec fn are_below(leaves: Leaves, at: Int, width: Int) -> Bool {
+  is_power_of_two(leaves.span)
+    and is_power_of_two(leaves.level)
+    and 1 <= leaves.span
+    and 1 <= leaves.level <= at < 2 * leaves.level
+    and leaves.level <= width
+    and leaves.level * leaves.span == width
+    and leaves.from == at * leaves.span
+    and width <= leaves.from
+    and leaves.from + leaves.span <= 2 * width
+}
+
+spec fn parent_of(leaves: Leaves, at: Int) -> Leaves {
+  from = if at % 2 == 0 { leaves.from } else { leaves.from - leaves.span }
+  Leaves { from, span: 2 * leaves.span, level: leaves.level / 2 }
+}
+
+proof fn parent_leaves(leaves: Leaves, at: Int, width: Int) {
+  require are_below(leaves, at, width), at > 1
+  claim are_below(parent_of(leaves, at), at / 2, width)
+
+  prove leaves.level % 2 == 0
+  prove (at / 2) * (2 * leaves.span) == (at - at % 2) * leaves.span
+  prove leaves.level * leaves.span <= (at - at % 2) * leaves.span
+  prove (at - at % 2 + 2) * leaves.span <= 2 * leaves.level * leaves.span
+}
+
+// Whether a peak is the highest of the leaves from `from` to `last`, with the raises before `to`.
+spec fn is_highest(nodes: [Node], peak: Peak, from: Int, last: Int, to: Int) -> Bool {
+  top = nodes.size / 2 + peak.index
+  from <= top <= last < to
+    and height_within(nodes, top, to) == peak.height
+    and every leaf in from..=last { height_within(nodes, leaf, to) <= peak.height }
+}
+
+proof fn raised_in_parts(nodes: [Node], from: Int, middle: Int, to: Int) {
+  require 0 <= from <= middle <= to <= nodes.size
+  decreases middle - from
+  claim raised_in(nodes, from, to) == raised_in(nodes, from, middle) + raised_in(nodes, middle, to)
+
+  if from < middle { raised_in_parts(nodes, from + 1, middle, to) }
+}
+
+// A sibling on the right only adds its raises. One on the left may have a higher peak.
+proof fn climb(peaks: Peaks, best: Peak, last: Int, at: Int, below: Leaves) {
+  spec nodes = peaks.nodes
+  spec width = nodes.size / 2
+  spec above = parent_of(below, at)
+
+  require at > 1, are_below(below, at, width), are_below(above, at / 2, width)
+  require is_highest(nodes, best, below.from, width + last, below.from + below.span)
+
+  claim every peak: Peak {
+    if (at % 2 == 0
+          and peak.index == best.index
+          and peak.height == best.height + nodes[at + 1].raised)
+        or (at % 2 == 1
+          and peak.height == max(nodes[at - 1].peak.height + nodes[at].raised, best.height)
+          and peak.index
+            == if peak.height > best.height { nodes[at - 1].peak.index } else { best.index }) {
+      is_highest(nodes, peak, above.from, width + last, above.from + above.span)
+    }
+  }
+
+  (from, middle, to) = (above.from, above.from + below.span, above.from + above.span)
+  node_sums_up(peaks, at - at % 2, below.span, from)
+  node_sums_up(peaks, at - at % 2 + 1, below.span, middle)
+  prove every leaf in from..middle {
+    height_within(nodes, leaf, to)
+      == height_within(nodes, leaf, middle) + raised_in(nodes, middle, to)
+  } by {
+    raised_in_parts(nodes, leaf + 1, middle, to)
+  }
+}
