@@ -8,12 +8,14 @@ pub module
 must only panic explicitly
 must terminate
 
-part proofs/deadlines
+part proofs/blocked, proofs/deadlines
 
 import ./admission
 import ./calendar { Calendar }
 import ./demand {
-  demand, demand_is_at_most, demand_shrinks, fits, has_room, in_deadline_order, is_blocked, share,
+  busy_never_falls, busy_since, busy_until, busy_with_one_more, idle_without_work,
+  demand_of_one_more, prefix_is_due, work_ends, demand, demand_is_at_most, demand_shrinks, fits,
+  has_room, in_deadline_order, is_blocked, share,
 }
 import ./dispatch { goes_before }
 import ./jobs { Promise }
@@ -94,9 +96,9 @@ pub type Queue {
     @has_issued(promise.id) and every j in 0..i { @promises[j].id != promise.id }
   }
   // No job is short while more of its work could be promised.
-  claim every place, promise in @promises {
-    @shortages.of(promise.id) == 0s or is_blocked(@promises, place, @calendar, @now)
-  }
+  claim recovery.have_all_that_fits(@promises, @shortages, @calendar, @now)
+  claim every promise in @promises { recovery.unfinished(promise, @shortages) <= 1 << 60 }
+  claim every id: JobId { @short_by(id) == 0s or @holds(id) }
   // Only `submit` gives out a number, and nothing takes one back or brings a job in.
   claim every method except [submit] {
     @accepted == old @accepted and every promise in @promises { (old self).holds(promise.id) }
@@ -106,6 +108,9 @@ pub type Queue {
 pub spec fn Queue.has_issued(self, id: JobId) -> Bool { 1 <= Int(id) <= @accepted }
 
 pub spec fn Queue.holds(self, id: JobId) -> Bool { @promises.any(promise => promise.id == id) }
+
+// The work that was cut from a job, and hasn't been made good.
+pub spec fn Queue.short_by(self, id: JobId) -> Duration { @shortages.of(id) }
 
 // Whether the queue has accepted this job, and still promises it `left`.
 pub spec fn Queue.owes(self, id: JobId, job: Job, left: Duration) -> Bool {
@@ -136,9 +141,10 @@ spec fn Queue.is_cause(self, overload: Overload, start: Moment, end: Moment) -> 
     and end <= overload.interval.to
 }
 
-// Whether the only change from now on is that the worker is down, or up, throughout an interval.
+// Whether the only change to the time from now on is that the worker is down, or up, throughout an
+// interval.
 spec fn Queue.is_marked(self, before: Queue, interval: Interval, is_down: Bool) -> Bool {
-  @promises == before.promises and @now == before.now and every moment: Moment {
+  @now == before.now and every moment: Moment {
     moment < @now
       or @calendar.is_down(moment)
         == if interval.from <= moment < interval.to {
@@ -147,6 +153,14 @@ spec fn Queue.is_marked(self, before: Queue, interval: Interval, is_down: Bool) 
           before.calendar.is_down(moment)
         }
   }
+}
+
+// Whether a job is as it was in an earlier queue, except that some of what it was short by may be
+// promised again.
+spec fn Queue.carries_on(self, promise: Promise, before: Queue, earlier: Promise) -> Bool {
+  promise == Promise { ..earlier, left: promise.left }
+    and promise.left >= earlier.left
+    and recovery.unfinished(promise, @shortages) == recovery.unfinished(earlier, before.shortages)
 }
 
 // Whether the same outages are planned from now on.
@@ -184,6 +198,13 @@ spec fn Queue.charged(self, promise: Promise, to: Moment) -> Promise {
   Promise { ..promise, left: max(promise.left - ran, 0s) }
 }
 
+// What a job is short by if the next step is followed as far as `to`.
+spec fn Queue.still_short(self, id: JobId, to: Moment) -> Duration {
+  step = @next_step()
+  ran = if step.action == :run_spare(id) { max(min(to, step.until) - @now, 0s) } else { 0s }
+  max(@short_by(id) - ran, 0s)
+}
+
 pub fn Queue.new(now: Moment) -> Queue {
   claim result.now == now and result.promises.is_empty() and result.accepted == 0
   claim every moment: Moment { not result.calendar.is_down(moment) }
@@ -216,6 +237,7 @@ pub fn Queue.submit(edit self, job: Job) -> JobId fails Refusal {
 
   claim every promise in old @promises { @promises.has(promise) }
   claim @now == old @now and identical(@calendar, old @calendar)
+  claim identical(@shortages, old @shortages) and if succeeds { @short_by(result) == 0s }
 
   bottleneck = @bottleneck(job.start, job.work)
   if bottleneck.overload(@promises, @calendar, @now, job.work, job.deadline) is some(overload) {
@@ -225,6 +247,7 @@ pub fn Queue.submit(edit self, job: Job) -> JobId fails Refusal {
   id = JobId(@accepted + 1)
   place = @promises.partition_point(promise => promise.deadline <= job.deadline)
   @promises.insert(place, Promise { id, start: job.start, deadline: job.deadline, left: job.work })
+  proof blocked_beside_another(old @promises, @promises, place, @calendar, @now)
   @accepted += 1  // The package's one guard: after 2^56 jobs, it panics rather than reuse a number.
   id
 }
@@ -249,6 +272,7 @@ pub fn Queue.add_outage(edit self, outage: Interval) fails Overload {
   }
 
   claim if succeeds { @is_marked(old self, outage, true) }
+  claim @promises == old @promises and identical(@shortages, old @shortages)
 
   if outage.to <= @now { return }
 
@@ -266,6 +290,7 @@ pub fn Queue.add_outage(edit self, outage: Interval) fails Overload {
 
   @calendar = @calendar.marked(ahead, is_down: true)
   proof fits_with_outage(@promises, old @calendar, @calendar, @now, ahead, lost)
+  proof blocked_with_less_time(@promises, old @calendar, @calendar, @now)
 }
 
 // Records an outage that can't be refused, and returns the promises that it cuts. It may be ahead,
@@ -273,24 +298,67 @@ pub fn Queue.add_outage(edit self, outage: Interval) fails Overload {
 // this first, and then `advance` to its end.
 pub fn Queue.add_breakdown(edit self, breakdown: Interval) -> List<Shortfall> {
   claim terminates
+  claim @is_marked(old self, breakdown, true) and @promises.size == old @promises.size
+  claim every i, promise in old @promises {
+    recovery.is_accounted_for(promise, @promises[i], result)
+      and recovery.unfinished(@promises[i], @shortages)
+        == recovery.unfinished(promise, old @shortages)
+  }
+
+  claim recovery.are_real(result, old @promises, @promises)
+  claim recovery.total_cut(result)
+    == recovery.total_left(old @promises) - recovery.total_left(@promises)
+
+  // It cuts no more than it has to, and no more than the working time that it takes away.
+  claim every other: [Promise] {
+    if recovery.is_cut_from(other, old @promises) and fits(other, @calendar, @now) {
+      recovery.total_left(other) <= recovery.total_left(@promises)
+    }
+  } by {
+    recovery.keeps_the_most(old @promises, @promises, @calendar, @now)
+  }
+
+  spec taken = (old @calendar).supply(max(breakdown.from, old @now), max(breakdown.to, old @now))
+  claim recovery.total_cut(result) <= taken <= (breakdown.to - breakdown.from).micros() by {
+    calendar.supply_is_bounded(old @calendar, max(breakdown.from, @now), max(breakdown.to, @now))
+  }
 
   if breakdown.to <= @now { return [] }
 
   ahead = Interval { from: max(breakdown.from, @now), to: breakdown.to }
   @calendar = @calendar.marked(ahead, is_down: true)
-  recovery.refit(edit @promises, edit @shortages, @calendar, @now)
+  shortfalls = recovery.refit(edit @promises, edit @shortages, @calendar, @now)
+  proof recovery.more_time_takes_nothing(
+    old @promises,
+    old @calendar,
+    @promises,
+    @calendar,
+    @now,
+    none,
+  )
+  proof time_taken(old @calendar, @calendar, @now, ahead)
+  shortfalls
 }
 
 // Makes the worker available for the whole of an interval, however many outages were planned in it.
 // Short jobs are promised as much of their work again as then fits.
 pub fn Queue.cancel_outages(edit self, interval: Interval) {
   claim terminates
-  claim @is_marked(old self, interval, false)
+  claim @is_marked(old self, interval, false) and @promises.size == old @promises.size
+  claim every i, earlier in old @promises { @carries_on(@promises[i], old self, earlier) }
 
   @calendar = @calendar.marked(interval, is_down: false)
   proof fits_with_more_time(@promises, old @calendar, @calendar, @now)
   if not @shortages.is_empty() {
     _ = recovery.refit(edit @promises, edit @shortages, @calendar, @now)
+    proof recovery.more_time_takes_nothing(
+      @promises,
+      @calendar,
+      old @promises,
+      old @calendar,
+      @now,
+      none,
+    )
   }
 }
 
@@ -351,7 +419,7 @@ pub fn Queue.plan(self) -> List<Slot> {
   claim are_in_order(result) and every slot in result { @allows(slot) }
   claim every promise in @promises { time_shown(result, promise.id) == promise.left.micros() }
 
-  var future = copy self, slots = List<Slot>()
+  var future = Queue { ..self, shortages: Shortages.new() }, slots = List<Slot>()
   future.promises.retain(promise => promise.left > 0s)
   prove future.promises == schedule.unfinished(@promises)
   prove schedule.unfinished(future.promises) == schedule.unfinished(@promises)
@@ -410,6 +478,14 @@ pub fn Queue.advance(edit self, to: Moment) -> List<Shortfall> fails ClockWentBa
       }
   }
 
+  // A job is short by what's cut from it, less the spare time that it's given.
+  claim if succeeds {
+    every i, promise in owed {
+      recovery.unfinished(@promises[i], @shortages)
+        == promise.left.micros() + (old self).still_short(promise.id, to).micros()
+    }
+  }
+
   // Being late never costs the jobs more, between them, than the time that was lost.
   claim if succeeds {
     recovery.total_cut(result) <= max(to - (old self).next_step().until, 0s).micros()
@@ -418,15 +494,16 @@ pub fn Queue.advance(edit self, to: Moment) -> List<Shortfall> fails ClockWentBa
   if to < @now { fail ClockWentBack { by: @now - to } }
 
   step = @next_step()
-  stopped = min(to, step.until)
-  if step.action is :run_spare(id) { @shortages.make_good(id, stopped - @now) }
-  @follow(stopped)
+  began = @now
+  @follow(min(to, step.until))
+  if step.action is :run_spare(id) { @shortages.make_good(id, @now - began) }
   is_on_time = to == @now
   spec followed = self
   @now = to
   @calendar.forget_before(to)
   if is_on_time {
     proof fits_with_more_time(@promises, followed.calendar, @calendar, to)
+    proof blocked_with_less_time(@promises, followed.calendar, @calendar, to)
     proof following_keeps_schedule(old self, self)
     return []
   }
@@ -436,6 +513,7 @@ pub fn Queue.advance(edit self, to: Moment) -> List<Shortfall> fails ClockWentBa
   proof fits_after_trim(
     followed.promises, @promises, followed.calendar, @calendar, followed.now, to,
   )
+  proof blocked_after_trim(followed, @promises, @calendar, to)
   prove followed.promises == owed
   proof cut_is_at_most_time_lost(followed, @calendar, to, shortfalls)
   shortfalls
@@ -447,6 +525,7 @@ fn Queue.follow(edit self, to: Moment) {
   claim never allocates  // `plan` calls this for every step, so it mustn't rebuild anything.
   claim @now == to and @keeps_outages(old self) and @promises.size == old @promises.size
   claim every i, promise in old @promises { @promises[i] == (old self).charged(promise, to) }
+  claim identical(@shortages, old @shortages)
 
   claim @keeps_schedule(old self) by { following_keeps_schedule(old self, self) }
 
@@ -456,6 +535,7 @@ fn Queue.follow(edit self, to: Moment) {
   }
 
   proof fits_after_step(old self, @promises, to)
+  proof blocked_after_step(old self, @promises, to)
   @now = to
 }
 
@@ -465,20 +545,43 @@ fn Queue.follow(edit self, to: Moment) {
 pub fn Queue.remove(edit self, id: JobId) -> Bool {
   claim terminates
   claim result == ((old self).work_left(id) is not none) and @work_left(id) is none
-  claim every promise in old @promises { promise.id == id or @promises.has(promise) }
-  claim every promise in @promises { (old @promises).has(promise) }
+  claim every earlier in old @promises {
+    earlier.id == id or any promise in @promises { @carries_on(promise, old self, earlier) }
+  }
+
+  claim every promise in @promises {
+    any earlier in old @promises { @carries_on(promise, old self, earlier) }
+  }
+
+  claim if (old self).work_left(id) == 0s {
+    (every promise in old @promises { promise.id == id or @promises.has(promise) })
+      and every promise in @promises { (old @promises).has(promise) }
+  }
+
+  claim result or identical(self, old self)
   claim @now == old @now and identical(@calendar, old @calendar)
   claim if (old self).work_left(id) == 0s { @keeps_schedule(old self) } by {
     finished_jobs_change_nothing(old self, self)
   }
 
   place = @promises.find_where(promise => promise.id == id) else return false
-  freed = @promises.remove(place).left
   @shortages.forget(id)
-  if freed > 0s and not @shortages.is_empty() {
+  if @promises[place].left > 0s and not @shortages.is_empty() {
+    @promises[place].left = 0s
     _ = recovery.refit(edit @promises, edit @shortages, @calendar, @now)
+    proof recovery.more_time_takes_nothing(
+      @promises,
+      @calendar,
+      old @promises,
+      @calendar,
+      @now,
+      place,
+    )
   }
 
+  spec refitted = @promises
+  _ = @promises.remove(place)
+  proof blocked_beside_another(@promises, refitted, place, @calendar, @now)
   true
 }
 
@@ -496,6 +599,10 @@ pub fn Queue.work_left(self, id: JobId) -> Duration? {
 // that was cut from it and hasn't been made good.
 pub fn Queue.short_jobs(self) -> List<Shortfall> {
   claim terminates
+  claim every short in result { short.work > 0s and short.work == @short_by(short.id) }
+  claim every id: JobId {
+    @short_by(id) == 0s or result.has(Shortfall { id, work: @short_by(id) })
+  }
 
   @promises
     .filter(promise => @shortages.of(promise.id) > 0s)

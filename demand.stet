@@ -6,7 +6,7 @@
 
 part proofs/demand
 
-import ./calendar { Calendar, end_of_time }
+import ./calendar { Calendar, end_of_time, uptime_never_falls }
 import ./jobs { Promise }
 
 // The microseconds that a promise has to have between `from` and `to`.

@@ -1,7 +1,13 @@
 // Fits the promises to the time that there is, after some has been lost or freed.
 
-import ./calendar { Calendar, Interval, end_of_time, uptime_never_falls }
-import ./demand { demand, demand_of_one_more, in_deadline_order, prefix_is_due }
+part proofs/recovery
+
+import ./calendar { Calendar, Interval, end_of_time, supply_is_at_most, uptime_never_falls }
+import ./demand {
+  busy_never_falls, busy_since, busy_until, busy_with_one_more, demand, demand_is_at_most,
+  demand_of_one_more, done_when_due, fits, idle_without_work, in_deadline_order, is_blocked,
+  prefix_is_due, share, work_ends,
+}
 import ./jobs { JobId, Promise }
 import ./load { Load }
 import ./shortages { Shortages }
@@ -26,6 +32,17 @@ pub spec fn are_real(shortfalls: [Shortfall], before: [Promise], after: [Promise
         promise.id == shortfall.id and shortfall.work == promise.left - after[i].left
       }
   }
+}
+
+// Whether the shortfalls are the cuts, all of them and nothing else.
+pub spec fn are_reported(shortfalls: [Shortfall], before: [Promise], after: [Promise]) -> Bool {
+  are_real(shortfalls, before, after)
+    and (every i, promise in before {
+      after[i].left >= promise.left
+        or shortfalls.has(Shortfall { id: promise.id, work: promise.left - after[i].left })
+    })
+    and (total_cut(shortfalls) == total_left(before) - total_left(after)
+      or any i, promise in before { after[i].left > promise.left })
 }
 
 // Whether a promise and those before it take all the time that there is until its deadline.
@@ -58,6 +75,34 @@ pub spec fn is_least(
 ) -> Bool {
   any to: Moment {
     now <= to and total_cut(shortfalls) <= demand(before, now, now, to) - calendar.supply(now, to)
+  }
+}
+
+// The microseconds of its declared work that a job hasn't had, whether or not they're promised.
+pub spec fn unfinished(promise: Promise, shortages: Shortages) -> Int {
+  promise.left.micros() + shortages.of(promise.id).micros()
+}
+
+// Whether these are the same jobs, whatever they're promised.
+pub spec fn are_same_jobs(before: [Promise], after: [Promise]) -> Bool {
+  before.size == after.size
+    and every i, promise in before { after[i] == Promise { ..promise, left: after[i].left } }
+}
+
+// Whether these are the same jobs, and none is promised more than it was.
+pub spec fn is_cut_from(after: [Promise], before: [Promise]) -> Bool {
+  are_same_jobs(before, after) and every i, promise in before { after[i].left <= promise.left }
+}
+
+// Whether no job is short while more of its work would fit beside the jobs before it.
+pub spec fn have_all_that_fits(
+  promises: [Promise],
+  shortages: Shortages,
+  calendar: Calendar,
+  now: Moment,
+) -> Bool {
+  every place, promise in promises {
+    shortages.of(promise.id) == 0s or is_blocked(promises, place, calendar, now)
   }
 }
 
@@ -125,9 +170,29 @@ pub fn trim(edit promises: List<Promise>, calendar: Calendar, now: Moment) -> Li
 
 // Makes each job that was cut short by that much more.
 pub fn record(edit shortages: Shortages, shortfalls: [Shortfall]) {
-  proved require every shortfall in shortfalls { shortfall.work > 0s }
+  proved require every at, shortfall in shortfalls {
+    shortfall.work > 0s and every earlier in 0..at { shortfalls[earlier].id != shortfall.id }
+  }
 
-  for shortfall in shortfalls { shortages.add(shortfall.id, shortfall.work) }
+  claim every shortfall in shortfalls {
+    shortages.of(shortfall.id) == (old shortages).of(shortfall.id) + shortfall.work
+  }
+
+  claim every id: JobId {
+    shortages.of(id) == (old shortages).of(id) or shortfalls.any(shortfall => shortfall.id == id)
+  }
+
+  for done, shortfall in shortfalls {
+    invariant every each in shortfalls[..done] {
+      shortages.of(each.id) == (old shortages).of(each.id) + each.work
+    }
+
+    invariant every id: JobId {
+      shortages.of(id) == (old shortages).of(id) or shortfalls[..done].any(each => each.id == id)
+    }
+
+    shortages.add(shortfall.id, shortfall.work)
+  }
 }
 
 // Promises each job in turn as much of its unfinished work as fits beside those before it, and
@@ -142,9 +207,52 @@ pub fn refit(
   calendar: Calendar,
   now: Moment,
 ) -> List<Shortfall> {
+  proved require in_deadline_order(promises)
+  proved require every i, promise in promises {
+    unfinished(promise, shortages) <= 1 << 60 and every j in 0..i { promises[j].id != promise.id }
+  }
+
+  claim are_same_jobs(old promises, promises) and fits(promises, calendar, now)
+  claim have_all_that_fits(promises, shortages, calendar, now)
+  claim every i, before in old promises {
+    unfinished(promises[i], shortages) == unfinished(before, old shortages)
+  }
+
+  claim every id: JobId {
+    shortages.of(id) == (old shortages).of(id) or promises.any(promise => promise.id == id)
+  }
+
+  claim are_reported(result, old promises, promises)
+
   var shortfalls = List<Shortfall>(), kept = Load.new(promises, calendar, now)
+  proof uptime_never_falls(calendar)
   for done in 0..promises.size {
-    edit promise = promises[done]
+    invariant are_same_jobs(old promises, promises)
+    invariant every i in done..promises.size {
+      promises[i] == (old promises)[i]
+        and shortages.of(promises[i].id) == (old shortages).of(promises[i].id)
+    }
+
+    invariant every i in 0..done {
+      unfinished(promises[i], shortages) == unfinished((old promises)[i], old shortages)
+    }
+
+    invariant every id: JobId {
+      shortages.of(id) == (old shortages).of(id) or (old promises).any(promise => promise.id == id)
+    }
+
+    invariant identical(kept.calendar, calendar) and kept.now == now
+    invariant every promise in old promises { kept.beginnings.has(max(promise.start, now)) }
+    invariant kept.added == promises[..done] and fits(promises[..done], calendar, now)
+    invariant every i in 0..done {
+      shortages.of(promises[i].id) == 0s or is_blocked(promises, i, calendar, now)
+    }
+
+    invariant are_reported(shortfalls, (old promises)[..done], promises[..done])
+
+    spec before = promises
+    spec reported = shortfalls
+    promise = promises[done]
     left = min(promise.left + shortages.of(promise.id), kept.room(promise.start, promise.deadline))
     if left < promise.left {
       shortfalls.push(Shortfall { id: promise.id, work: promise.left - left })
@@ -153,8 +261,11 @@ pub fn refit(
       shortages.make_good(promise.id, left - promise.left)
     }
 
-    promise.left = left
-    kept.add(promise)
+    promises[done].left = left
+    proof fits_with_one_more(promises, done, calendar, now)
+    proof earlier_stay_blocked(before, promises, done, calendar, now)
+    proof one_more_reported(reported, shortfalls, old promises, before, promises, done)
+    kept.add(promises[done])
   }
 
   shortfalls

@@ -269,3 +269,18 @@ spec fn adds_up(promise: Promise, slots: [Slot], future: Queue) -> Bool {
   (rest == 0 or future.holds(promise.id))
     and every each in future.promises { each.id != promise.id or each.left.micros() == rest }
 }
+
+// An outage takes from the time ahead just what there was in it.
+proof fn time_taken(before: Calendar, after: Calendar, now: Moment, outage: Interval) {
+  require now <= outage.from
+  require every moment: Moment {
+    after.is_down(moment) == (outage.from <= moment < outage.to or before.is_down(moment))
+  }
+
+  claim before.supply(now, end_of_time) - after.supply(now, end_of_time)
+    <= before.supply(outage.from, outage.to)
+
+  calendar.supply_is_at_most(before, after, now, outage.from)
+  calendar.supply_is_bounded(after, outage.from, outage.to)
+  calendar.supply_is_at_most(before, after, outage.to, end_of_time)
+}

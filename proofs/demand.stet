@@ -55,3 +55,73 @@ pub proof fn demand_shrinks(
     demand_shrinks(before[..before.size - 1], after[..after.size - 1], now, later, from, to)
   }
 }
+
+pub proof fn idle_without_work(promises: [Promise], calendar: Calendar, now: Moment) {
+  require promises.is_empty()
+  claim every start: Moment {
+    busy_until(promises, calendar, now, start) == calendar.counted(max(start, now))
+  }
+
+  uptime_never_falls(calendar)
+}
+
+// One more promise holds up the work that may begin before it by all of its own. It only holds up
+// later work if it ends after the others.
+pub proof fn busy_with_one_more(promises: [Promise], done: Int, calendar: Calendar, now: Moment) {
+  require 0 <= done < promises.size
+
+  spec before = promises[..done]
+  spec promise = promises[done]
+  claim every start: Moment {
+    busy_until(promises[..done + 1], calendar, now, start) == max(
+      busy_until(before, calendar, now, start),
+      busy_until(before, calendar, now, min(start, promise.start)) + promise.left.micros(),
+    )
+  } by {
+    after = promises[..done + 1]
+    demand_of_one_more(promises, done, now)
+    first = busy_since(before, calendar, now, start)
+    second = busy_since(before, calendar, now, min(start, promise.start))
+    third = busy_since(after, calendar, now, start)
+    prove work_ends(after, calendar, now, first) >= work_ends(before, calendar, now, first)
+    prove work_ends(after, calendar, now, second)
+      == work_ends(before, calendar, now, second) + promise.left.micros()
+    prove work_ends(after, calendar, now, third)
+      == work_ends(before, calendar, now, third) + share(promise, now, third, end_of_time)
+  }
+}
+
+pub proof fn busy_never_falls(promises: [Promise], calendar: Calendar, now: Moment) {
+  claim every start: Moment {
+    every later: Moment {
+      if start <= later {
+        busy_until(promises, calendar, now, start) <= busy_until(promises, calendar, now, later)
+      }
+    }
+  }
+
+  claim every start: Moment {
+    calendar.counted(max(start, now)) <= busy_until(promises, calendar, now, start)
+  } by {
+    prove work_ends(promises, calendar, now, max(start, now)) >= calendar.counted(max(start, now))
+  }
+}
+
+// The promises up to some place are over by the last of their deadlines.
+pub proof fn done_when_due(promises: [Promise], count: Int, calendar: Calendar, now: Moment) {
+  require 0 < count <= promises.size, in_deadline_order(promises), fits(promises, calendar, now)
+  claim every later: Moment {
+    if promises[count - 1].deadline <= later {
+      busy_until(promises[..count], calendar, now, later) == calendar.counted(max(later, now))
+    }
+  } by {
+    busy_never_falls(promises[..count], calendar, now)
+    prefix_is_due(
+      promises,
+      count,
+      now,
+      busy_since(promises[..count], calendar, now, later),
+      max(later, now),
+    )
+  }
+}

@@ -1,0 +1,360 @@
+// Why one pass, which never looks at the later jobs, is right both for cutting and for giving back.
+
+part of recovery
+
+proof fn fits_with_one_more(promises: [Promise], done: Int, calendar: Calendar, now: Moment) {
+  require 0 <= done < promises.size, in_deadline_order(promises)
+  require fits(promises[..done], calendar, now)
+
+  spec promise = promises[done]
+  spec room =
+    calendar.counted(promise.deadline) - busy_until(promises[..done], calendar, now, promise.start)
+
+  require promise.left.micros() <= max(room, 0)
+
+  claim fits(promises[..done + 1], calendar, now)
+  claim demand(promises[..done], now, now, end_of_time) + promise.left.micros() <= 1 << 60
+  claim promise.left.micros() < room or is_blocked(promises, done, calendar, now)
+
+  uptime_never_falls(calendar)
+  demand_of_one_more(promises, done, now)
+  busy_with_one_more(promises, done, calendar, now)
+  prove every from: Moment {
+    every to: Moment {
+      if now <= from <= to {
+        demand(promises[..done + 1], now, from, to) <= calendar.supply(from, to)
+      }
+    }
+  } by {
+    demand_is_at_most(promises[..done], now, from, to, from, end_of_time)
+    prove from > max(promise.start, now)
+      or work_ends(promises[..done], calendar, now, from)
+        <= busy_until(promises[..done], calendar, now, promise.start)
+  }
+}
+
+proof fn earlier_stay_blocked(
+  before: [Promise],
+  after: [Promise],
+  done: Int,
+  calendar: Calendar,
+  now: Moment,
+) {
+  require 0 <= done < before.size, after.size == before.size
+  require every i in 0..done { after[i] == before[i] }
+  claim every i in 0..done {
+    is_blocked(after, i, calendar, now) == is_blocked(before, i, calendar, now)
+  } by {
+    prove after[..i + 1] == before[..i + 1]
+  }
+}
+
+proof fn one_more_reported(
+  reported: [Shortfall],
+  shortfalls: [Shortfall],
+  original: [Promise],
+  before: [Promise],
+  after: [Promise],
+  done: Int,
+) {
+  require 0 <= done < original.size, before.size == original.size, after.size == original.size
+  require every i in 0..done {
+    after[i] == before[i] and original[i].id != original[done].id
+  }
+
+  require are_reported(reported, original[..done], before[..done])
+
+  spec cut = Shortfall { id: original[done].id, work: original[done].left - after[done].left }
+
+  require shortfalls == if cut.work > 0s { reported + [cut] } else { reported }
+
+  claim are_reported(shortfalls, original[..done + 1], after[..done + 1])
+
+  prove after[..done] == before[..done]
+}
+
+// Whether one calendar is only down when another is, from now on.
+pub spec fn has_more_time(ample: Calendar, tight: Calendar, now: Moment) -> Bool {
+  every moment: Moment {
+    if now <= moment and ample.is_down(moment) { tight.is_down(moment) }
+  }
+}
+
+// The time between two moments that these promises leave free, if they run as early as they can.
+spec fn free_time(
+  promises: [Promise],
+  calendar: Calendar,
+  now: Moment,
+  from: Moment,
+  to: Moment,
+) -> Int {
+  busy_until(promises, calendar, now, to) - busy_until(promises, calendar, now, from)
+}
+
+spec fn leaves_more_free(
+  more: [Promise],
+  ample: Calendar,
+  less: [Promise],
+  tight: Calendar,
+  now: Moment,
+) -> Bool {
+  every from: Moment {
+    every to: Moment {
+      if from <= to {
+        free_time(less, tight, now, from, to) <= free_time(more, ample, now, from, to)
+      }
+    }
+  }
+}
+
+// Whether two lists give each job as much of the same work as fits beside those before it, each in
+// its own calendar. The job at `dropped`, if there is one, only wants its work in the tight one.
+pub spec fn are_both_fitted(
+  more: [Promise],
+  ample: Calendar,
+  less: [Promise],
+  tight: Calendar,
+  now: Moment,
+  dropped: Int?,
+) -> Bool {
+  are_same_jobs(less, more)
+    and in_deadline_order(less)
+    and in_deadline_order(more)
+    and fits(more, ample, now)
+    and fits(less, tight, now)
+    and every i, promise in less {
+      (more[i].left <= promise.left or is_blocked(less, i, tight, now))
+        and (more[i].left >= promise.left or dropped == i or is_blocked(more, i, ample, now))
+    }
+}
+
+// If the jobs so far leave more free, the next one gets at least as much. It only gets more if it
+// took all that was free in its window, so it still leaves at least as much.
+proof fn one_more_leaves_more_free(
+  more: [Promise],
+  ample: Calendar,
+  less: [Promise],
+  tight: Calendar,
+  now: Moment,
+  dropped: Int?,
+  done: Int,
+) {
+  require are_both_fitted(more, ample, less, tight, now, dropped), 0 <= done < less.size
+  require leaves_more_free(more[..done], ample, less[..done], tight, now)
+  claim more[done].left >= less[done].left or dropped == done
+  claim leaves_more_free(more[..done + 1], ample, less[..done + 1], tight, now)
+
+  (start, deadline) = (less[done].start, less[done].deadline)
+  has_its_room(more, done, ample, now)
+  has_its_room(less, done, tight, now)
+  prove start > deadline
+    or free_time(less[..done], tight, now, start, deadline)
+      <= free_time(more[..done], ample, now, start, deadline)
+  prove more[done].left >= less[done].left or dropped == done
+  prove every from: Moment {
+    every to: Moment {
+      if from <= to {
+        free_time(less[..done + 1], tight, now, from, to)
+          <= free_time(more[..done + 1], ample, now, from, to)
+      }
+    }
+  } by {
+    free_after_one_more(more, done, ample, now, from, to)
+    free_after_one_more(less, done, tight, now, from, to)
+    (first, last) = (max(from, start), max(to, start))
+    prove free_time(less[..done], tight, now, min(from, start), min(to, start))
+      <= free_time(more[..done], ample, now, min(from, start), min(to, start))
+    prove free_time(less[..done], tight, now, start, first)
+      <= free_time(more[..done], ample, now, start, first)
+    prove free_time(less[..done], tight, now, first, last)
+      <= free_time(more[..done], ample, now, first, last)
+    due = max(deadline, start)
+    if first <= due <= last {
+      prove free_time(less[..done], tight, now, due, last)
+        <= free_time(more[..done], ample, now, due, last)
+    }
+
+    prove free_time(less[..done], tight, now, min(first, due), max(first, due)) >= 0
+        and free_time(less[..done], tight, now, min(last, due), max(last, due)) >= 0 by {
+      busy_never_falls(less[..done], tight, now)
+    }
+
+    prove free_time(more[..done], ample, now, min(first, due), max(first, due)) >= 0
+        and free_time(more[..done], ample, now, min(last, due), max(last, due)) >= 0 by {
+      busy_never_falls(more[..done], ample, now)
+    }
+  }
+}
+
+// A promise takes no more than is free in its window, and it's blocked if it takes all of that.
+proof fn has_its_room(promises: [Promise], done: Int, calendar: Calendar, now: Moment) {
+  require 0 <= done < promises.size, in_deadline_order(promises), fits(promises, calendar, now)
+
+  spec promise = promises[done]
+  spec room =
+    free_time(promises[..done], calendar, now, promise.start, max(promise.deadline, promise.start))
+  claim promise.left.micros() <= room
+  claim if is_blocked(promises, done, calendar, now) { promise.left.micros() == room }
+
+  due = max(promise.deadline, promise.start)
+  uptime_never_falls(calendar)
+  busy_never_falls(promises[..done], calendar, now)
+  busy_with_one_more(promises, done, calendar, now)
+  done_when_due(promises, done + 1, calendar, now)
+  prove busy_until(promises[..done + 1], calendar, now, due) == calendar.counted(max(due, now))
+  prove busy_until(promises[..done], calendar, now, due) == calendar.counted(max(due, now))
+}
+
+// A promise takes the first free time from its start on.
+proof fn free_after_one_more(
+  promises: [Promise],
+  done: Int,
+  calendar: Calendar,
+  now: Moment,
+  from: Moment,
+  to: Moment,
+) {
+  require 0 <= done < promises.size, from <= to
+
+  spec before = promises[..done]
+  spec start = promises[done].start
+  spec work = promises[done].left.micros()
+  claim free_time(promises[..done + 1], calendar, now, from, to)
+    == free_time(before, calendar, now, min(from, start), min(to, start))
+      + max(free_time(before, calendar, now, start, max(to, start)), work)
+      - max(free_time(before, calendar, now, start, max(from, start)), work)
+
+  busy_never_falls(before, calendar, now)
+  busy_with_one_more(promises, done, calendar, now)
+}
+
+proof fn all_leave_more_free(
+  more: [Promise],
+  ample: Calendar,
+  less: [Promise],
+  tight: Calendar,
+  now: Moment,
+  dropped: Int?,
+  count: Int,
+) {
+  require are_both_fitted(more, ample, less, tight, now, dropped), has_more_time(ample, tight, now)
+  require 0 <= count <= less.size
+  decreases count
+  claim every i in 0..count { more[i].left >= less[i].left or dropped == i }
+  claim leaves_more_free(more[..count], ample, less[..count], tight, now)
+
+  if count > 0 {
+    all_leave_more_free(more, ample, less, tight, now, dropped, count - 1)
+    one_more_leaves_more_free(more, ample, less, tight, now, dropped, count - 1)
+  } else {
+    idle_without_work(more[..count], ample, now)
+    idle_without_work(less[..count], tight, now)
+    prove every from: Moment {
+      every to: Moment {
+        if from <= to {
+          free_time(less[..count], tight, now, from, to)
+            <= free_time(more[..count], ample, now, from, to)
+        }
+      }
+    } by {
+      supply_is_at_most(tight, ample, max(from, now), max(to, now))
+    }
+  }
+}
+
+// With more time, or one job fewer, no job gets less, and together they gain no more than the time.
+pub proof fn more_time_takes_nothing(
+  more: [Promise],
+  ample: Calendar,
+  less: [Promise],
+  tight: Calendar,
+  now: Moment,
+  dropped: Int?,
+) {
+  require are_both_fitted(more, ample, less, tight, now, dropped), has_more_time(ample, tight, now)
+  claim every i, promise in less { more[i].left >= promise.left or dropped == i }
+  claim total_left(more) - total_left(less)
+    <= ample.supply(now, end_of_time) - tight.supply(now, end_of_time)
+
+  all_leave_more_free(more, ample, less, tight, now, dropped, less.size)
+  all_free_time(more, ample, now)
+  all_free_time(less, tight, now)
+  prove more[..less.size] == more and less[..less.size] == less
+  prove free_time(less, tight, now, now, end_of_time)
+    <= free_time(more, ample, now, now, end_of_time)
+}
+
+proof fn all_free_time(promises: [Promise], calendar: Calendar, now: Moment) {
+  require fits(promises, calendar, now)
+  claim free_time(promises, calendar, now, now, end_of_time)
+    == calendar.supply(now, end_of_time) - total_left(promises)
+
+  busy_never_falls(promises, calendar, now)
+  prove demand(promises, now, now, end_of_time) == total_left(promises)
+}
+
+// Another way to fit the same jobs may keep more of one, but only by keeping less of those before
+// it. It never leaves less time free from any moment on than it has given up in all.
+proof fn keeps_the_most_so_far(
+  kept: [Promise],
+  other: [Promise],
+  calendar: Calendar,
+  now: Moment,
+  count: Int,
+) {
+  require are_same_jobs(kept, other),
+    in_deadline_order(kept),
+    in_deadline_order(other),
+    0 <= count <= kept.size
+  require fits(kept, calendar, now), fits(other, calendar, now)
+  require every i, promise in kept {
+    other[i].left <= promise.left or is_blocked(kept, i, calendar, now)
+  }
+
+  decreases count
+
+  spec lead = total_left(kept[..count]) - total_left(other[..count])
+  claim lead >= 0
+  claim every start: Moment {
+    busy_until(kept[..count], calendar, now, start)
+      <= busy_until(other[..count], calendar, now, start) + lead
+  }
+
+  if count == 0 {
+    idle_without_work(kept[..count], calendar, now)
+    idle_without_work(other[..count], calendar, now)
+  } else {
+    done = count - 1
+    keeps_the_most_so_far(kept, other, calendar, now, done)
+    has_its_room(kept, done, calendar, now)
+    has_its_room(other, done, calendar, now)
+    busy_with_one_more(kept, done, calendar, now)
+    busy_with_one_more(other, done, calendar, now)
+    done_when_due(kept, count, calendar, now)
+    done_when_due(other, count, calendar, now)
+    busy_never_falls(kept[..done], calendar, now)
+    busy_never_falls(other[..done], calendar, now)
+    prove lead
+      == total_left(kept[..done])
+        - total_left(other[..done])
+        + kept[done].left.micros()
+        - other[done].left.micros()
+  }
+}
+
+// No other way to cut the same jobs to fit would keep more work in all.
+pub proof fn keeps_the_most(before: [Promise], kept: [Promise], calendar: Calendar, now: Moment) {
+  require are_same_jobs(before, kept), in_deadline_order(kept), fits(kept, calendar, now)
+  require every i, promise in before {
+    kept[i].left == promise.left or is_blocked(kept, i, calendar, now)
+  }
+
+  claim every other: [Promise] {
+    if is_cut_from(other, before) and fits(other, calendar, now) {
+      total_left(other) <= total_left(kept)
+    }
+  } by {
+    keeps_the_most_so_far(kept, other, calendar, now, kept.size)
+    prove kept[..kept.size] == kept and other[..kept.size] == other
+  }
+}
