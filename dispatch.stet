@@ -96,15 +96,8 @@ pub fn next_step(
   }
 
   if first_short(promises, shortages, now) is some(place) {
-    id = promises[place].id
-    made_good = now + shortages.of(id)
-    for at, other in promises {
-      if at != place {
-        limit = min(limit, takeover(other, at < place, shortages, made_good))
-      }
-    }
-
-    return Step { action: :run_spare(id), until: limit }
+    until = next_takeover(promises, place, shortages, now, limit)
+    return Step { action: :run_spare(promises[place].id), until }
   }
 
   if promises.find_where(promise => promise.start <= now) is some(place) {
@@ -120,6 +113,35 @@ pub fn next_step(
 fn first_short(promises: [Promise], shortages: Shortages, now: Moment) -> Int? {
   if shortages.is_empty() { return none }
   promises.find_where(promise => promise.start <= now and shortages.of(promise.id) > 0s)
+}
+
+// Returns when the job at `place` next has to give up spare time, or `limit` if that's sooner.
+fn next_takeover(
+  promises: [Promise],
+  place: Int,
+  shortages: Shortages,
+  now: Moment,
+  limit: Moment,
+) -> Moment {
+  require 0 <= place < promises.size
+  spec ends = now + shortages.of(promises[place].id)
+  claim result <= limit and every at, other in promises {
+    at == place or result <= takeover(other, at < place, shortages, ends)
+  }
+
+  claim result == limit or any at, other in promises {
+    at != place and result == takeover(other, at < place, shortages, ends)
+  }
+
+  made_good = now + shortages.of(promises[place].id)
+  var soonest = limit
+  for at, other in promises {
+    if at != place {
+      soonest = min(soonest, takeover(other, at < place, shortages, made_good))
+    }
+  }
+
+  soonest
 }
 
 // Returns when another job would take spare time from the one that has it. That one is short until

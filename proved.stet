@@ -2,12 +2,14 @@
 // user would. It's only here for its proofs, and users can't import it.
 
 import ./deadlines {
-  Interval, Job, JobId, Queue, end_of_time, nothing_is_owed_late, shown_at, step_follows_schedule,
+  Interval, Job, JobId, Queue, Shortfall, Work, end_of_time, next_step_differs,
+  short_job_has_no_room, nothing_is_owed_late, shown_at, step_follows_schedule,
 }
 
 pub type Call =
   | submit(Job)
   | add_outage(Interval)
+  | add_breakdown(Interval)
   | cancel_outages(Interval)
   | remove(JobId)
   | advance(Moment)
@@ -16,6 +18,7 @@ fn make(edit queue: Queue, call: Call) {
   match call {
     :submit(job) => _ = queue.submit(job) catch _ { return }
     :add_outage(outage) => queue.add_outage(outage) catch _ { return }
+    :add_breakdown(breakdown) => _ = queue.add_breakdown(breakdown)
     :cancel_outages(interval) => queue.cancel_outages(interval)
     :remove(id) => _ = queue.remove(id)
     :advance(to) => _ = queue.advance(to) catch _ { return }
@@ -25,25 +28,31 @@ fn make(edit queue: Queue, call: Call) {
 // What became of one job's declared work.
 pub data Account {
   given: Duration = 0s,  // The time that it was run for, between its start and its deadline.
-  cut: Duration = 0s,    // The total of its shortfalls.
-  late: Duration = 0s,   // The time that the caller lost, past the ends of steps.
+  cut: Duration = 0s,    // The total of its shortfalls, less what it was promised again.
+  lost: Duration = 0s,   // The time in breakdowns, and past the ends of steps.
+}
+
+fn cut_from(id: JobId, shortfalls: [Shortfall]) -> Duration {
+  shortfalls.first_where(each => each.id == id)?.work else 0s
 }
 
 // Submits a job, and makes any calls that leave it in the queue. Once its deadline has come, it has
 // had all of its declared work, whatever the other jobs did, less what the caller was told of. That
-// is no more than the caller was late by, so it's nothing if the plan was followed.
+// is no more than the time that was lost, so it's nothing if the plan was followed with no
+// breakdown.
 pub fn time_given(edit queue: Queue, job: Job, calls: [Call]) -> Account? {
   claim if result is some(account) {
-    0s <= account.cut <= account.late
+    0s <= account.cut <= account.lost
       and (queue.now < job.deadline or account.given == job.work - account.cut)
   }
 
   id = queue.submit(job) catch _ { return none }
   var account = Account {}
   for call in calls {
-    invariant 0s <= account.given and 0s <= account.cut <= account.late
+    invariant 0s <= account.given and 0s <= account.cut <= account.lost
     invariant account.given.micros() + account.cut.micros() <= job.work.micros()
     invariant queue.owes(id, job, job.work - account.given - account.cut)
+    invariant queue.short_by(id) <= account.cut
 
     match call {
       :advance(to) => {
@@ -54,12 +63,20 @@ pub fn time_given(edit queue: Queue, job: Job, calls: [Call]) -> Account? {
           account.given += stopped - from
         }
 
-        account.late += to - stopped
-        if shortfalls.first_where(each => each.id == id) is some(shortfall) {
-          account.cut += shortfall.work
+        account.lost += to - stopped
+        account.cut += cut_from(id, shortfalls)
+      }
+      :add_breakdown(breakdown) => {
+        account.lost += breakdown.to - breakdown.from
+        account.cut += cut_from(id, queue.add_breakdown(breakdown))
+      }
+      else => if call != :remove(id) {
+        left = job.work - account.given - account.cut
+        make(edit queue, call)
+        if queue.work_left(id) is some(promised) and promised > left {
+          account.cut -= promised - left
         }
       }
-      else => if call != :remove(id) { make(edit queue, call) }
     }
   }
 
@@ -79,6 +96,25 @@ pub fn retry_agrees_with_offer(edit queue: Queue, job: Job, deadline: Moment) ->
   }
 
   true
+}
+
+// Submits a job, and makes any calls. If it's then short, no more work is accepted in its window,
+// however little, so it wasn't left short while there was time for it.
+pub fn short_job_has_all_that_fits(edit queue: Queue, job: Job, calls: [Call], work: Work) -> Bool {
+  claim result
+
+  id = queue.submit(job) catch _ { return true }
+  for call in calls {
+    invariant queue.has_issued(id) and queue.knows_window(id, job)
+
+    make(edit queue, call)
+  }
+
+  if not queue.short_jobs().any(short => short.id == id) { return true }
+
+  proof short_job_has_no_room(queue, id, job, work)
+  _ = queue.submit(Job { ..job, work }) catch _ { return true }
+  false
 }
 
 // Submits two jobs, with any calls in between. The second has the higher number.
@@ -121,6 +157,7 @@ pub fn step_ends_with_a_change(edit queue: Queue) -> Bool {
   if step.until == end_of_time { return true }
 
   _ = queue.advance(step.until) catch _ { return false }
+  proof next_step_differs(old queue, queue)
   queue.next_step().action != step.action
 }
 

@@ -188,3 +188,22 @@ proof fn backlog_after_trim(
     }
   }
 }
+
+// Whether the job, if it's still in the queue, has the start and the deadline that it came with.
+pub spec fn Queue.knows_window(self, id: JobId, job: Job) -> Bool {
+  every promise in @promises {
+    promise.id != id or (promise.start == job.start and promise.deadline == job.deadline)
+  }
+}
+
+pub proof fn short_job_has_no_room(queue: Queue, id: JobId, job: Job, work: Work) {
+  require queue.knows_window(id, job), queue.short_by(id) > 0s
+  claim not queue.has_room_for(job.start, work, job.deadline)
+
+  if queue.promises.find_where(promise => promise.id == id) is some(place) {
+    from = busy_since(queue.promises[..place + 1], queue.calendar, queue.now, job.start)
+    to = max(job.deadline, from)
+    prefix_is_due(queue.promises, place + 1, queue.now, from, to)
+    prove demand(queue.promises, queue.now, from, to) >= queue.calendar.supply(from, to)
+  }
+}

@@ -284,3 +284,39 @@ proof fn time_taken(before: Calendar, after: Calendar, now: Moment, outage: Inte
   calendar.supply_is_bounded(after, outage.from, outage.to)
   calendar.supply_is_at_most(before, after, outage.to, end_of_time)
 }
+
+pub proof fn next_step_differs(before: Queue, after: Queue) {
+  spec step = before.next_step()
+
+  require after.now == step.until, step.until != end_of_time, after.keeps_outages(before)
+  require after.promises.size == before.promises.size
+  require every i, promise in before.promises {
+    after.promises[i] == before.charged(promise, after.now)
+      and after.short_by(promise.id) == before.still_short(promise.id, after.now)
+  }
+
+  claim after.next_step().action != step.action
+
+  next = after.next_step()
+  prove next.until > after.now and after.calendar.is_down(after.now) == (next.action == :outage)
+  prove step.action != :outage or next.action != :outage
+  prove step.action != :idle or next.action != :idle
+  if step.action is :run(id) { prove next.action != :run(id) }
+  if step.action is :run_spare(id) {
+    prove after.promises == before.promises
+    prove before.calendar.is_down(after.now) or any other in before.promises {
+      other.id != id
+        and other.start <= after.now
+        and (other.left > 0s or before.takes_spare_time(other, id, after.now))
+    }
+
+    prove next.action != :run_spare(id)
+  }
+}
+
+// Whether a job goes ahead of the one that has had the spare time until that moment.
+spec fn Queue.takes_spare_time(self, other: Promise, id: JobId, moment: Moment) -> Bool {
+  is_short = @short_by(other.id) > 0s
+  is_earlier = any chosen in @promises { chosen.id == id and goes_before(other, chosen) }
+  if moment - @now < @short_by(id) { is_short and is_earlier } else { is_short or is_earlier }
+}
