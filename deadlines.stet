@@ -349,7 +349,8 @@ pub fn Queue.cancel_outages(edit self, interval: Interval) {
 
   @calendar = @calendar.marked(interval, is_down: false)
   proof fits_with_more_time(@promises, old @calendar, @calendar, @now)
-  if not @shortages.is_empty() {
+  proof overdue_are_blocked(@promises, @calendar, @now)
+  if recovery.is_any_short_in_time(@promises, @shortages, @now) {
     _ = recovery.refit(edit @promises, edit @shortages, @calendar, @now)
     proof recovery.more_time_takes_nothing(
       @promises,
@@ -566,7 +567,7 @@ pub fn Queue.remove(edit self, id: JobId) -> Bool {
 
   place = @promises.find_where(promise => promise.id == id) else return false
   @shortages.forget(id)
-  if @promises[place].left > 0s and not @shortages.is_empty() {
+  if @promises[place].left > 0s and recovery.is_any_short_in_time(@promises, @shortages, @now) {
     @promises[place].left = 0s
     _ = recovery.refit(edit @promises, edit @shortages, @calendar, @now)
     proof recovery.more_time_takes_nothing(
@@ -582,6 +583,7 @@ pub fn Queue.remove(edit self, id: JobId) -> Bool {
   spec refitted = @promises
   _ = @promises.remove(place)
   proof blocked_beside_another(@promises, refitted, place, @calendar, @now)
+  proof overdue_are_blocked(@promises, @calendar, @now)
   true
 }
 

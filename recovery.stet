@@ -195,6 +195,12 @@ pub fn record(edit shortages: Shortages, shortfalls: [Shortfall]) {
   }
 }
 
+// Whether any job is short whose deadline is still to come. No other can be promised anything.
+pub fn is_any_short_in_time(promises: [Promise], shortages: Shortages, now: Moment) -> Bool {
+  not shortages.is_empty()
+    and promises.any(promise => now < promise.deadline and shortages.of(promise.id) > 0s)
+}
+
 // Promises each job in turn as much of its unfinished work as fits beside those before it, and
 // returns the cuts. That takes O(n log n) time, where `trim` takes O(n).
 //

@@ -34,7 +34,13 @@ fn main() {
   timed("removing a promised job", 100, number => { _ = queue.remove(JobId(number + 1)) })
   timed("listing the short jobs", 100, _ => expect_short(queue, count / 2))
 
-  while queue.now < minute(count - 100) { _ = queue.advance(queue.next_step().until) }
+  // By now the short jobs are all overdue.
+  _ = queue.advance(minute(count / 2))
+  timed("removing one when they're overdue", 100, number => {
+    _ = queue.remove(JobId(number + 101))
+  })
+
+  while queue.now < minute(count - 200) { _ = queue.advance(queue.next_step().until) }
   timed("a step of spare time", 1000, _ => {
     _ = queue.advance(min(queue.next_step().until, queue.now + 1m))
   })

@@ -20,6 +20,15 @@ proof fn blocked_with_less_time(
   }
 }
 
+proof fn overdue_are_blocked(promises: [Promise], planned: Calendar, now: Moment) {
+  claim every place, promise in promises {
+    now < promise.deadline or is_blocked(promises, place, planned, now)
+  } by {
+    calendar.uptime_never_falls(planned)
+    busy_never_falls(promises[..place + 1], planned, now)
+  }
+}
+
 // One more job unblocks no other, and one that's promised nothing blocks no other.
 proof fn blocked_beside_another(
   fewer: [Promise],
