@@ -13,9 +13,8 @@ part proofs/blocked, proofs/deadlines
 import ./admission
 import ./calendar { Calendar }
 import ./demand {
-  busy_never_falls, busy_since, busy_until, busy_with_one_more, idle_without_work,
-  demand_of_one_more, prefix_is_due, work_ends, demand, demand_is_at_most, demand_shrinks, fits,
-  has_room, in_deadline_order, is_blocked, share,
+  busy_never_falls, busy_since, busy_until, busy_with_one_more, demand, demand_is_at_most,
+  demand_shrinks, fits, has_room, in_deadline_order, is_blocked, prefix_is_due, share, work_ends,
 }
 import ./dispatch { goes_before }
 import ./jobs { Promise }
@@ -352,6 +351,8 @@ pub fn Queue.cancel_outages(edit self, interval: Interval) {
   proof overdue_are_blocked(@promises, @calendar, @now)
   if recovery.is_any_short_in_time(@promises, @shortages, @now) {
     _ = recovery.refit(edit @promises, edit @shortages, @calendar, @now)
+
+    // This is why there are no cuts to report.
     proof recovery.more_time_takes_nothing(
       @promises,
       @calendar,
@@ -409,8 +410,8 @@ pub fn Queue.next_step(self) -> Step {
   dispatch.next_step(@promises, @shortages, @calendar, @now)
 }
 
-// Returns when each job will run, in order, if they all take their declared work and nothing else
-// changes. It leaves out spare time.
+// Returns when each job will run, in order, if they all take their promised work and nothing else
+// changes. It leaves out spare time, and so the work that jobs are short by.
 pub fn Queue.plan(self) -> List<Slot> {
   claim terminates
   claim every moment: Moment {
@@ -570,6 +571,8 @@ pub fn Queue.remove(edit self, id: JobId) -> Bool {
   if @promises[place].left > 0s and recovery.is_any_short_in_time(@promises, @shortages, @now) {
     @promises[place].left = 0s
     _ = recovery.refit(edit @promises, edit @shortages, @calendar, @now)
+
+    // This is why there are no cuts to report.
     proof recovery.more_time_takes_nothing(
       @promises,
       @calendar,
@@ -587,8 +590,8 @@ pub fn Queue.remove(edit self, id: JobId) -> Bool {
   true
 }
 
-// Returns the work that a job is still promised, or none if it isn't in the queue. At 0s the job
-// only gets spare time.
+// Returns the work that a job is still promised, or none if it isn't in the queue. It leaves out
+// what the job is short by. At 0s the job only gets spare time.
 pub fn Queue.work_left(self, id: JobId) -> Duration? {
   claim terminates
   claim (result is none) == @promises.all(promise => promise.id != id)

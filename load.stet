@@ -5,7 +5,7 @@
 
 import ./admission { are_beginnings, peak_covers_every_interval, possible_beginnings }
 import ./calendar { Calendar, end_of_time }
-import ./demand { busy_since, busy_until, demand, work_ends }
+import ./demand { busy_until, demand, work_ends }
 import ./jobs { Promise }
 import ./peaks { Peaks }
 
@@ -53,8 +53,6 @@ pub fn Load.room(self, start: Moment, deadline: Moment) -> Duration {
 
   last = @last_begun(start)
   latest = @ends.highest_through(last)
-  prove @beginnings[last] == max(start, @now)
-  prove @beginnings[..last + 1][last] == max(start, @now) and @beginnings[..last + 1][0] == @now
   proof peak_covers_every_interval(
     @added,
     @calendar,
@@ -63,7 +61,6 @@ pub fn Load.room(self, start: Moment, deadline: Moment) -> Duration {
     @beginnings[..last + 1],
     latest.height,
   )
-  prove latest.height == busy_until(@added, @calendar, @now, start)
   max(@calendar.uptime(deadline) - latest.height, 0) * 1us
 }
 

@@ -3,7 +3,7 @@
 
 import ./deadlines {
   Interval, Job, JobId, Queue, Shortfall, Work, end_of_time, next_step_differs,
-  short_job_has_no_room, nothing_is_owed_late, shown_at, step_follows_schedule,
+  nothing_is_owed_late, short_job_has_no_room, shown_at, step_follows_schedule,
 }
 
 pub type Call =

@@ -4,15 +4,14 @@ part proofs/recovery
 
 import ./calendar { Calendar, Interval, end_of_time, supply_is_at_most, uptime_never_falls }
 import ./demand {
-  busy_never_falls, busy_since, busy_until, busy_with_one_more, demand, demand_is_at_most,
-  demand_of_one_more, done_when_due, fits, idle_without_work, in_deadline_order, is_blocked,
-  prefix_is_due, share, work_ends,
+  busy_never_falls, busy_until, busy_with_one_more, demand, demand_is_at_most, demand_of_one_more,
+  done_when_due, fits, idle_without_work, in_deadline_order, is_blocked, prefix_is_due,
 }
 import ./jobs { JobId, Promise }
 import ./load { Load }
 import ./shortages { Shortages }
 
-// A job is promised this much less work than it was. It's still on time if it doesn't need it.
+// Work that was cut from a job's promise. The job is still on time if it doesn't need it.
 pub data Shortfall { id: JobId, work: Duration }
 
 // Whether a promise is as it was, apart from a cut that's been reported.
@@ -183,10 +182,6 @@ pub fn record(edit shortages: Shortages, shortfalls: [Shortfall]) {
   }
 
   for done, shortfall in shortfalls {
-    invariant every each in shortfalls[..done] {
-      shortages.of(each.id) == (old shortages).of(each.id) + each.work
-    }
-
     invariant every id: JobId {
       shortages.of(id) == (old shortages).of(id) or shortfalls[..done].any(each => each.id == id)
     }
@@ -234,27 +229,10 @@ pub fn refit(
   proof uptime_never_falls(calendar)
   for done in 0..promises.size {
     invariant are_same_jobs(old promises, promises)
-    invariant every i in done..promises.size {
-      promises[i] == (old promises)[i]
-        and shortages.of(promises[i].id) == (old shortages).of(promises[i].id)
-    }
-
-    invariant every i in 0..done {
-      unfinished(promises[i], shortages) == unfinished((old promises)[i], old shortages)
-    }
-
-    invariant every id: JobId {
-      shortages.of(id) == (old shortages).of(id) or (old promises).any(promise => promise.id == id)
-    }
-
-    invariant identical(kept.calendar, calendar) and kept.now == now
-    invariant every promise in old promises { kept.beginnings.has(max(promise.start, now)) }
     invariant kept.added == promises[..done] and fits(promises[..done], calendar, now)
     invariant every i in 0..done {
       shortages.of(promises[i].id) == 0s or is_blocked(promises, i, calendar, now)
     }
-
-    invariant are_reported(shortfalls, (old promises)[..done], promises[..done])
 
     spec before = promises
     spec reported = shortfalls
@@ -269,7 +247,6 @@ pub fn refit(
 
     promises[done].left = left
     proof fits_with_one_more(promises, done, calendar, now)
-    proof earlier_stay_blocked(before, promises, done, calendar, now)
     proof one_more_reported(reported, shortfalls, old promises, before, promises, done)
     kept.add(promises[done])
   }

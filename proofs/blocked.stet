@@ -16,7 +16,6 @@ proof fn blocked_with_less_time(
     from = busy_since(ahead, before, now, promise.start)
     calendar.uptime_never_falls(after)
     calendar.supply_is_at_most(after, before, from, max(promise.deadline, from))
-    prove work_ends(ahead, after, now, from) >= after.counted(promise.deadline)
   }
 }
 
@@ -25,7 +24,6 @@ proof fn overdue_are_blocked(promises: [Promise], planned: Calendar, now: Moment
     now < promise.deadline or is_blocked(promises, place, planned, now)
   } by {
     calendar.uptime_never_falls(planned)
-    busy_never_falls(promises[..place + 1], planned, now)
   }
 }
 
@@ -44,10 +42,7 @@ proof fn blocked_beside_another(
       and (more[extra].left > 0s
         or is_blocked(fewer, place, calendar, now) == is_blocked(more, moved, calendar, now))
   } by {
-    if place < extra {
-      prove fewer[..place + 1] == more[..place + 1]
-    } else {
-      prove fewer[..place + 1] == more[..place + 2].without(extra)
+    if place >= extra {
       busy_with_another(fewer[..place + 1], more[..place + 2], extra, calendar, now, promise.start)
     }
   }
@@ -82,13 +77,10 @@ proof fn blocked_after_step(queue: Queue, after: [Promise], later: Moment) {
       is_blocked(after, place, queue.calendar, later)
     }
   } by {
-    (ahead, left) = (queue.promises[..place + 1], after[..place + 1])
-    from = busy_since(ahead, queue.calendar, queue.now, promise.start)
+    from = busy_since(queue.promises[..place + 1], queue.calendar, queue.now, promise.start)
     step_supply(queue, later)
     calendar.uptime_never_falls(queue.calendar)
     work_after_step(queue, after, later, place + 1, from)
-    prove work_ends(left, queue.calendar, later, max(from, later))
-      >= work_ends(ahead, queue.calendar, queue.now, from)
   }
 }
 
@@ -105,11 +97,7 @@ proof fn work_after_step(queue: Queue, after: [Promise], later: Moment, count: I
     <= demand(after[..count], later, max(from, later), end_of_time)
       + if has_run { (later - queue.now).micros() } else { 0 }
 
-  if count > 0 {
-    work_after_step(queue, after, later, count - 1, from)
-    demand_of_one_more(queue.promises, count - 1, queue.now)
-    demand_of_one_more(after, count - 1, later)
-  }
+  if count > 0 { work_after_step(queue, after, later, count - 1, from) }
 }
 
 // Whether the promises are the queue's, as `trim` leaves them at a later time.
@@ -132,7 +120,6 @@ proof fn blocked_after_trim(queue: Queue, after: [Promise], kept: Calendar, late
     }
   } by {
     calendar.uptime_never_falls(kept)
-    busy_never_falls(after[..place + 1], kept, later)
     if after[place].left != promise.left {
       busy_with_all(after[..place + 1], kept, later, promise.start)
     } else {
@@ -144,10 +131,6 @@ proof fn blocked_after_trim(queue: Queue, after: [Promise], kept: Calendar, late
         max(from, later),
         max(promise.deadline, max(from, later)),
       )
-      prove busy_until(after[..place + 1], kept, later, max(from, later))
-        <= busy_until(after[..place + 1], kept, later, max(promise.start, later))
-      prove busy_until(after[..place + 1], kept, later, max(promise.start, later))
-        == busy_until(after[..place + 1], kept, later, promise.start)
     }
   }
 }
@@ -177,18 +160,12 @@ proof fn backlog_after_trim(
     >= work_ends(queue.promises[..count], queue.calendar, queue.now, from)
       - queue.calendar.counted(begun)
 
-  calendar.uptime_never_falls(queue.calendar)
   busy_never_falls(after[..count], kept, later)
   if count > 0 {
     promise = queue.promises[count - 1]
     if after[count - 1].left == promise.left {
       backlog_after_trim(queue, after, kept, later, count - 1, from)
       busy_with_one_more(after, count - 1, kept, later)
-      demand_of_one_more(queue.promises, count - 1, queue.now)
-      if from <= max(promise.start, queue.now) {
-        prove busy_until(after[..count - 1], kept, later, min(begun, promise.start))
-          == busy_until(after[..count - 1], kept, later, begun)
-      }
     } else {
       due = max(promise.deadline, begun)
       busy_with_all(after[..count], kept, later, begun)
@@ -213,6 +190,5 @@ pub proof fn short_job_has_no_room(queue: Queue, id: JobId, job: Job, work: Work
     from = busy_since(queue.promises[..place + 1], queue.calendar, queue.now, job.start)
     to = max(job.deadline, from)
     prefix_is_due(queue.promises, place + 1, queue.now, from, to)
-    prove demand(queue.promises, queue.now, from, to) >= queue.calendar.supply(from, to)
   }
 }

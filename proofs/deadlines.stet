@@ -280,7 +280,6 @@ proof fn time_taken(before: Calendar, after: Calendar, now: Moment, outage: Inte
   claim before.supply(now, end_of_time) - after.supply(now, end_of_time)
     <= before.supply(outage.from, outage.to)
 
-  calendar.supply_is_at_most(before, after, now, outage.from)
   calendar.supply_is_bounded(after, outage.from, outage.to)
   calendar.supply_is_at_most(before, after, outage.to, end_of_time)
 }

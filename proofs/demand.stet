@@ -80,14 +80,11 @@ pub proof fn busy_with_one_more(promises: [Promise], done: Int, calendar: Calend
   } by {
     after = promises[..done + 1]
     demand_of_one_more(promises, done, now)
-    first = busy_since(before, calendar, now, start)
-    second = busy_since(before, calendar, now, min(start, promise.start))
-    third = busy_since(after, calendar, now, start)
-    prove work_ends(after, calendar, now, first) >= work_ends(before, calendar, now, first)
-    prove work_ends(after, calendar, now, second)
-      == work_ends(before, calendar, now, second) + promise.left.micros()
-    prove work_ends(after, calendar, now, third)
-      == work_ends(before, calendar, now, third) + share(promise, now, third, end_of_time)
+    earlier = busy_since(before, calendar, now, start)
+    since = busy_since(after, calendar, now, start)
+    prove work_ends(after, calendar, now, earlier) >= work_ends(before, calendar, now, earlier)
+    prove work_ends(after, calendar, now, since)
+      == work_ends(before, calendar, now, since) + share(promise, now, since, end_of_time)
   }
 }
 
@@ -102,8 +99,6 @@ pub proof fn busy_never_falls(promises: [Promise], calendar: Calendar, now: Mome
 
   claim every start: Moment {
     calendar.counted(max(start, now)) <= busy_until(promises, calendar, now, start)
-  } by {
-    prove work_ends(promises, calendar, now, max(start, now)) >= calendar.counted(max(start, now))
   }
 }
 
@@ -115,7 +110,6 @@ pub proof fn done_when_due(promises: [Promise], count: Int, calendar: Calendar, 
       busy_until(promises[..count], calendar, now, later) == calendar.counted(max(later, now))
     }
   } by {
-    busy_never_falls(promises[..count], calendar, now)
     prefix_is_due(
       promises,
       count,

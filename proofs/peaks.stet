@@ -151,11 +151,6 @@ spec fn parent_of(leaves: Leaves, at: Int) -> Leaves {
 proof fn parent_leaves(leaves: Leaves, at: Int, width: Int) {
   require are_below(leaves, at, width), at > 1
   claim are_below(parent_of(leaves, at), at / 2, width)
-
-  prove leaves.level % 2 == 0
-  prove (at / 2) * (2 * leaves.span) == (at - at % 2) * leaves.span
-  prove leaves.level * leaves.span <= (at - at % 2) * leaves.span
-  prove (at - at % 2 + 2) * leaves.span <= 2 * leaves.level * leaves.span
 }
 
 // Whether a peak is the highest of the leaves from `from` to `last`, with the raises before `to`.
@@ -164,14 +159,6 @@ spec fn is_highest(nodes: [Node], peak: Peak, from: Int, last: Int, to: Int) -> 
   from <= top <= last < to
     and height_within(nodes, top, to) == peak.height
     and every leaf in from..=last { height_within(nodes, leaf, to) <= peak.height }
-}
-
-proof fn raised_in_parts(nodes: [Node], from: Int, middle: Int, to: Int) {
-  require 0 <= from <= middle <= to <= nodes.size
-  decreases middle - from
-  claim raised_in(nodes, from, to) == raised_in(nodes, from, middle) + raised_in(nodes, middle, to)
-
-  if from < middle { raised_in_parts(nodes, from + 1, middle, to) }
 }
 
 // A sibling on the right only adds its raises. One on the left may have a higher peak.
@@ -201,7 +188,5 @@ proof fn climb(peaks: Peaks, best: Peak, last: Int, at: Int, below: Leaves) {
   prove every leaf in from..middle {
     height_within(nodes, leaf, to)
       == height_within(nodes, leaf, middle) + raised_in(nodes, middle, to)
-  } by {
-    raised_in_parts(nodes, leaf + 1, middle, to)
   }
 }

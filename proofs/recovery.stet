@@ -27,25 +27,6 @@ proof fn fits_with_one_more(promises: [Promise], done: Int, calendar: Calendar, 
     }
   } by {
     demand_is_at_most(promises[..done], now, from, to, from, end_of_time)
-    prove from > max(promise.start, now)
-      or work_ends(promises[..done], calendar, now, from)
-        <= busy_until(promises[..done], calendar, now, promise.start)
-  }
-}
-
-proof fn earlier_stay_blocked(
-  before: [Promise],
-  after: [Promise],
-  done: Int,
-  calendar: Calendar,
-  now: Moment,
-) {
-  require 0 <= done < before.size, after.size == before.size
-  require every i in 0..done { after[i] == before[i] }
-  claim every i in 0..done {
-    is_blocked(after, i, calendar, now) == is_blocked(before, i, calendar, now)
-  } by {
-    prove after[..i + 1] == before[..i + 1]
   }
 }
 
@@ -69,8 +50,6 @@ proof fn one_more_reported(
   require shortfalls == if cut.work > 0s { reported + [cut] } else { reported }
 
   claim are_reported(shortfalls, original[..done + 1], after[..done + 1])
-
-  prove after[..done] == before[..done]
 }
 
 // Whether one calendar is only down when another is, from now on.
@@ -147,10 +126,6 @@ proof fn one_more_leaves_more_free(
   (start, deadline) = (less[done].start, less[done].deadline)
   has_its_room(more, done, ample, now)
   has_its_room(less, done, tight, now)
-  prove start > deadline
-    or free_time(less[..done], tight, now, start, deadline)
-      <= free_time(more[..done], ample, now, start, deadline)
-  prove more[done].left >= less[done].left or dropped == done
   prove every from: Moment {
     every to: Moment {
       if from <= to {
@@ -196,13 +171,8 @@ proof fn has_its_room(promises: [Promise], done: Int, calendar: Calendar, now: M
   claim promise.left.micros() <= room
   claim if is_blocked(promises, done, calendar, now) { promise.left.micros() == room }
 
-  due = max(promise.deadline, promise.start)
-  uptime_never_falls(calendar)
-  busy_never_falls(promises[..done], calendar, now)
   busy_with_one_more(promises, done, calendar, now)
   done_when_due(promises, done + 1, calendar, now)
-  prove busy_until(promises[..done + 1], calendar, now, due) == calendar.counted(max(due, now))
-  prove busy_until(promises[..done], calendar, now, due) == calendar.counted(max(due, now))
 }
 
 // A promise takes the first free time from its start on.
@@ -224,7 +194,6 @@ proof fn free_after_one_more(
       + max(free_time(before, calendar, now, start, max(to, start)), work)
       - max(free_time(before, calendar, now, start, max(from, start)), work)
 
-  busy_never_falls(before, calendar, now)
   busy_with_one_more(promises, done, calendar, now)
 }
 
@@ -277,11 +246,7 @@ pub proof fn more_time_takes_nothing(
     <= ample.supply(now, end_of_time) - tight.supply(now, end_of_time)
 
   all_leave_more_free(more, ample, less, tight, now, dropped, less.size)
-  all_free_time(more, ample, now)
   all_free_time(less, tight, now)
-  prove more[..less.size] == more and less[..less.size] == less
-  prove free_time(less, tight, now, now, end_of_time)
-    <= free_time(more, ample, now, now, end_of_time)
 }
 
 proof fn all_free_time(promises: [Promise], calendar: Calendar, now: Moment) {
@@ -290,7 +255,6 @@ proof fn all_free_time(promises: [Promise], calendar: Calendar, now: Moment) {
     == calendar.supply(now, end_of_time) - total_left(promises)
 
   busy_never_falls(promises, calendar, now)
-  prove demand(promises, now, now, end_of_time) == total_left(promises)
 }
 
 // Another way to fit the same jobs may keep more of one, but only by keeping less of those before
@@ -320,25 +284,15 @@ proof fn keeps_the_most_so_far(
       <= busy_until(other[..count], calendar, now, start) + lead
   }
 
-  if count == 0 {
-    idle_without_work(kept[..count], calendar, now)
-    idle_without_work(other[..count], calendar, now)
-  } else {
+  if count > 0 {
     done = count - 1
     keeps_the_most_so_far(kept, other, calendar, now, done)
     has_its_room(kept, done, calendar, now)
-    has_its_room(other, done, calendar, now)
     busy_with_one_more(kept, done, calendar, now)
     busy_with_one_more(other, done, calendar, now)
     done_when_due(kept, count, calendar, now)
     done_when_due(other, count, calendar, now)
     busy_never_falls(kept[..done], calendar, now)
-    busy_never_falls(other[..done], calendar, now)
-    prove lead
-      == total_left(kept[..done])
-        - total_left(other[..done])
-        + kept[done].left.micros()
-        - other[done].left.micros()
   }
 }
 
@@ -355,6 +309,5 @@ pub proof fn keeps_the_most(before: [Promise], kept: [Promise], calendar: Calend
     }
   } by {
     keeps_the_most_so_far(kept, other, calendar, now, kept.size)
-    prove kept[..kept.size] == kept and other[..kept.size] == other
   }
 }
