@@ -55,7 +55,18 @@ fn main() {
 }
 ```
 
-test/readme.sh builds and runs that example in a new project. demo/main.stet is a longer one, with
+If the worker stalls, record a breakdown over that time, and then advance to its end:
+
+```stet
+fn report_stall(edit queue: Queue, stall: Interval) {
+  // The breakdown comes first, since `advance` would charge the job for time that it never had.
+  for shortfall in queue.add_breakdown(stall) + queue.advance(stall.to) {
+    Log.line("we stalled, and job {shortfall.id} has lost {shortfall.work}")
+  }
+}
+```
+
+test/readme.sh builds and runs those examples in a new project. demo/main.stet is a longer one, with
 an interruption and an overrun. Build it with `stet build demo/main.stet -o tmp/demo`, and run
 `tmp/demo`.
 
@@ -64,56 +75,70 @@ an interruption and an overrun. Build it with `stet build demo/main.stet -o tmp/
 | `submit(job)` | Returns the job's id, or fails with a `Refusal`, which has the `overload` and the `earliest_deadline`. |
 | `earliest_deadline(start, work)` | Makes the same offer, without submitting anything. |
 | `add_outage(interval)` | Plans an outage, or fails with an `Overload` if that would make a job late. |
-| `cancel_outages(interval)` | Makes the worker available throughout an interval. |
+| `add_breakdown(interval)` | Records an outage that's never refused, and returns a `Shortfall` for each promise that it cuts. |
+| `cancel_outages(interval)` | Makes the worker available throughout an interval, even in a breakdown. |
 | `next_step()` | Says what to do now, and until when. |
 | `advance(to)` | Moves the queue's clock on, and charges the job that ran. It fails if `to` is before `queue.now`. |
 | `remove(id)` | Takes out a job that's done or canceled, and frees the time that it didn't use. |
 | `work_left(id)` | Returns the work that a job is still promised. |
-| `plan()` | Lists when each job will run, if they all take their declared work. |
+| `short_jobs()` | Lists the jobs that are short, each with the work that was cut and hasn't been made good. |
+| `plan()` | Lists when each job will run, if they all take their promised work. |
 
 - **To follow the plan,** do what `next_step` says, and call `advance` when the step ends, and
   before any other change to the queue. Every other call happens at `queue.now`.
 - **Each `advance` begins a new step,** so only call it when the worker can switch jobs. A step's
-  job is charged whether or not you ran it, and time that's lost in that way isn't reported.
+  job is charged whether or not you ran it, unless you record a breakdown before you advance.
 - **An offer reserves nothing,** and leaves no slack. It holds until the queue or its clock changes,
   even by a microsecond. If a client needs time to answer, submit with the offered deadline at once,
   and remove the job if they decline.
 - **A job stays until you remove it.** Once it has had its declared work, it's only given spare
   time.
 - **If you're late,** the time past the step's end is lost. Slack absorbs what it can, and `advance`
-  returns a `Shortfall` for each job that's now promised less work. What's cut only gets spare time,
-  so a job that needs it may finish long after its deadline. Switching jobs takes time too, so
-  declare a little more work than a job needs.
+  returns a `Shortfall` for each job that's now promised less work. Switching jobs takes time too,
+  so declare a little more work than a job needs.
+- **A breakdown** may be ahead, and may overlap outages. Any part that has passed is ignored, and it
+  doesn't move the clock. In order of deadline, and then of acceptance, each job keeps as much as
+  fits beside those before it.
+- **A job that's cut is short** until that's made good. When `remove` or `cancel_outages` frees
+  time, short jobs are at once promised as much as fits by their deadlines, in that same order.
+  Otherwise they get spare time, ahead of any overrun. Short work isn't promised, so it's not in the
+  plan, it never causes a refusal or moves an offer, and it may be done long after its deadline.
 - **Times are exact to the microsecond.** Work has to be more than 0s, so check a client's number
   with `Work.of`, and an interval can't end before it begins.
 
 ## What's proved
 
-- If you follow the plan, an accepted job has been run for all its declared work, between its start
-  and its deadline, by the time that deadline comes. That holds whatever outages and other jobs come
-  and go meanwhile, and however long those jobs overrun. No job is run in an outage.
-- A job is refused exactly when it would overload some interval, and an outage only when it would.
-  The interval that's named holds the refused work, its figures are true, and the queue is
+- If you follow the plan, and there's no breakdown, an accepted job has been run for all its
+  declared work, between its start and its deadline, by the time that deadline comes. That holds
+  whatever planned outages and other jobs come and go meanwhile, and however long those jobs
+  overrun. No job is run in an outage.
+- A job is refused exactly when it would overload some interval, and a planned outage only when it
+  would. The interval that's named holds the refused work, its figures are true, and the queue is
   unchanged.
 - The offered deadline is accepted, as is any later one, and no earlier one is. There's no offer
   only if no deadline up to `end_of_time` would do.
-- A job that has had its declared work only runs while no promised work could. The worker is only
-  idle while no job in the queue may start.
+- Spare time is only given while no promised work could run, and a job that has had its declared
+  work never runs while a short job could. The worker is only idle while no job in the queue may
+  start.
 - Of the promised work that could run, the earliest deadline goes first, and in a tie, the job that
-  was accepted first. Spare time goes to the overruns in the same order.
+  was accepted first. Spare time goes to the short jobs in the same order, and then to the overruns.
 - A step only ends when there's something else to do, so an outage's step lasts until the worker is
   back.
-- If you're late, no job loses any of its promise without a `Shortfall` for that amount, and what's
-  still promised fits.
+- Only being late or a breakdown cuts a promise. No job loses any of its promise without a
+  `Shortfall` for that amount, and what's still promised fits.
 - Each `Shortfall` is for a job that really lost that much. Together they're no more than the time
-  that you were late by, and no smaller total would fit. A job is only cut if it and the jobs that
-  go before it still fill all the time up to its deadline.
-- However often you're late, by its deadline a job has been run for its declared work less its
-  shortfalls.
+  that you were late by, or the working time that the breakdown took, and no smaller total would
+  fit.
+- A job is short by what was cut from it, less what it was promised again and the spare time that it
+  has had. `short_jobs()` lists those jobs and amounts, and no others.
+- No job is ever short while more of its work could be promised: it and the jobs that go before it
+  fill some interval that holds its window. Giving work back takes nothing from another promise.
+- However often time is lost, by its deadline a job has been run for its declared work, less the
+  cuts that weren't promised again.
 - `plan()` shows at each moment the job that the steps will really run then, however long the plan
-  is. That holds while you follow it, and change nothing but to remove jobs that have had their
-  work. Its slots are in order, and give each job exactly the work that it's still promised, inside
-  its window and outside the outages.
+  is. That holds while you follow it, and change nothing but to remove jobs that are promised
+  nothing more. Its slots are in order, and give each job exactly the work that it's still promised,
+  inside its window and outside the outages.
 - A queue numbers its jobs 1, 2, 3 and so on, whatever calls come in between. The id of a job that
   was removed never finds or removes another.
 - Every call ends, and no index or sum goes out of range, except for the count of jobs below.
@@ -122,8 +147,8 @@ The claims on each call are in deadlines.stet, and the laws about several calls 
 
 **Where the proofs stop.** They're about what the queue tells you, given the times that you tell it.
 It can't see whether your worker did what a step said, or stopped by `until`. So "late" only means
-giving `advance` a time after the step's end, and doesn't cover a worker that stalls within a step.
-An id only means something to the queue that gave it out: a new queue starts from 1 again, and a
+giving `advance` a time after the step's end, and a stall within a step only counts if you report
+it. An id only means something to the queue that gave it out: a new queue starts from 1 again, and a
 copy carries on from the same count. Nothing is proved about how much time or memory a call takes.
 
 **Checked at run time,** with a panic if it fails:
@@ -135,12 +160,12 @@ copy carries on from the same count. Nothing is proved about how much time or me
 
 **Only tested:**
 
-- Which interval a refusal names if several are overloaded, the order of the shortfalls, and that
-  slots aren't split needlessly. These are compared with a model that runs a tick at a time, with
-  ticks from a microsecond to 50 years.
+- Which interval a refusal names if several are overloaded, the order of the shortfalls and of
+  `short_jobs()`, that it lists a job only once, and that slots aren't split needlessly. These are
+  compared with a model that runs a tick at a time, with ticks from a microsecond to 50 years.
 - By example: that outages which are over are freed, the amount in `ClockWentBack`, and the wording
   of failures.
-- That `plan()` stays quick with a year of hourly outages.
+- That `plan()` stays quick with a year of hourly outages, and giving work back with 30,000 jobs.
 
 ## Speed
 
@@ -157,3 +182,7 @@ one, also takes time in proportion to the number of outages. bench/main.stet fil
 | 30,000 | 0.5 ms | 2 ms | 16 µs | 500 ms |
 
 The figures for `submit` and a step are means over filling the queue and emptying it.
+
+A breakdown takes time in proportion to n log n, however many jobs it cuts. So does freeing time
+while a job is short and its deadline is still to come. With 30,000 jobs, half or all of them short,
+bench/short_jobs.stet takes about 10 ms for either, and under 1 ms for a step of spare time.

@@ -1,5 +1,5 @@
 #!/bin/sh
-# Does what README.md tells a user to: adds the package to a new project, and runs its example there.
+# Does what README.md tells a user to: adds the package to a new project, and runs its examples there.
 set -eu
 
 package=$PWD
@@ -29,6 +29,14 @@ test "the second job is offered 600ms, and both are run with nothing lost" {
     running job 2
 
     """
+}
+
+test "a stall is reported as a shortfall, and isn't charged to the job" {
+  var log = FakeLog.new(), queue = Queue.new(Moment.epoch())
+  id = queue.submit(Job { start: queue.now, work: 1h, deadline: queue.now + 1h })
+  with Log = edit log { report_stall(edit queue, Interval { from: queue.now, to: queue.now + 20m }) }
+  expect log.lines == ["we stalled, and job 1 has lost 1200s"]
+  expect queue.now == Moment.epoch() + 20m and queue.work_left(id) == 40m
 }
 END
 stet test
