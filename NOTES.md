@@ -4,13 +4,16 @@
 None.
 
 ## Rules that must always hold
+They all hold after any changes, with a changed job held to its new terms.
+
 1. If I follow the plan, and there's no breakdown, a job that was accepted gets all its declared
    work between its earliest start and its deadline, and none of it in an outage.
-2. Nothing that's accepted later, whether a job or a planned outage, takes that promise away. Nor
-   does work that's given back to another job.
+2. Nothing that's accepted later, whether a job, a change to another job or a planned outage, takes
+   that promise away. Nor does work that's given back to another job.
 3. I'm only refused if the work really doesn't fit, and the interval that's named really is
    overloaded. A refusal changes nothing.
-4. The deadline that I'm offered would be accepted, and no earlier one would.
+4. The deadline that I'm offered would be accepted, and no earlier one would. So would the work that
+   I'm offered for a change, and no more would.
 5. A job that overruns only runs when no promised work can.
 6. If I advance past the end of a step, I'm told of every promise that this costs. What I'm told of
    was really lost, no less would have done, and it's no more than the time that I was late by.
@@ -21,6 +24,7 @@ None.
     no more than it has to, and no more than the working time that it takes away.
 11. No job is ever short while more of its work could be promised.
 12. A job that has had all its declared work never runs while a short job could.
+13. A job that I change has either all of its new promise or, if I'm refused, all of its old one.
 
 ## Other rules
 - Of two jobs with the same deadline, the one that was accepted first runs first.
@@ -34,8 +38,16 @@ None.
   to the deadline that was asked for if it ends sooner.
 - After lost time or a breakdown, each job keeps as much as fits beside those before it, in order of
   deadline and then of acceptance. It stays in the queue, and is short by what was cut.
-- When removing a job or canceling outages frees time, short jobs are at once promised as much as
-  fits in their windows, in that same order.
+- When removing a job, changing one or canceling outages frees time, short jobs are at once promised
+  as much as fits in their windows, in that same order. That never comes out of another promise,
+  even one that's due later.
+- A change is accepted exactly when it fits around the outages and the other jobs' promises. The
+  job's own old promise and any short work don't count, there or in a refusal's figures and offers.
+- A changed job keeps its id and its place in the order of acceptance. Its new work is all that it's
+  to have from now on, so it's no longer short or an overrun, and asking for less isn't a cut.
+- A job's terms show its start as it was last accepted, even if that had already passed.
+- An id that isn't in the queue has no terms. Changing it, or asking for its offers, is a failure of
+  its own, and not a refusal.
 - A breakdown is never refused, and doesn't move the clock. From then on it's an ordinary outage.
 - Outages may overlap, and any part of one that has passed is ignored.
-- Shortfalls are listed in order of deadline, and then of acceptance.
+- Jobs and shortfalls are listed in order of deadline, and then of acceptance.
