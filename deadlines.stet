@@ -47,6 +47,15 @@ pub Refusal is Shown {
   }
 }
 
+// Where a job in the queue stands.
+pub data Terms {
+  id: JobId,
+  start: Moment,  // As last accepted, even if it has passed.
+  deadline: Moment,
+  work_left: Duration,  // The work that it's still promised.
+  short_by: Duration,   // The work that was cut from it, and hasn't been made good.
+}
+
 // A stretch of time that the plan gives to one job.
 pub data Slot { id: JobId, interval: Interval }
 
@@ -119,6 +128,15 @@ pub spec fn Queue.owes(self, id: JobId, job: Job, left: Duration) -> Bool {
       and promise.deadline == job.deadline
       and promise.left == left
   )
+}
+
+// Whether the terms are true of that job.
+spec fn Queue.describes(self, terms: Terms, promise: Promise) -> Bool {
+  terms.id == promise.id
+    and terms.start == promise.start
+    and terms.deadline == promise.deadline
+    and terms.work_left == promise.left
+    and terms.short_by == @short_by(promise.id)
 }
 
 // Whether this work could be added without overloading any interval.
@@ -598,6 +616,31 @@ pub fn Queue.work_left(self, id: JobId) -> Duration? {
   claim every promise in @promises { promise.id != id or result == promise.left }
 
   @promises.first_where(promise => promise.id == id)?.left
+}
+
+// Returns a job's terms, or none if it isn't in the queue.
+pub fn Queue.terms(self, id: JobId) -> Terms? {
+  claim terminates
+  claim (result is none) == not @holds(id)
+  claim every promise in @promises {
+    promise.id != id or (result is some(terms) and @describes(terms, promise))
+  }
+
+  @terms_of(try @promises.first_where(promise => promise.id == id))
+}
+
+// Returns the terms of every job, in order of deadline and then of acceptance.
+pub fn Queue.jobs(self) -> List<Terms> {
+  claim terminates
+  claim result.size == @promises.size
+  claim every i, promise in @promises { @describes(result[i], promise) }
+
+  @promises.map(promise => @terms_of(promise))
+}
+
+fn Queue.terms_of(self, promise: Promise) -> Terms {
+  Promise { id, start, deadline, left } = promise
+  Terms { id, start, deadline, work_left: left, short_by: @shortages.of(id) }
 }
 
 // Returns the jobs that are short, in order of deadline and then of acceptance. Each has the work

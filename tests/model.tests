@@ -2,7 +2,7 @@
 // fit by running them a tick at a time, and finds a deadline by trying each in turn.
 
 import deadlines {
-  Action, Interval, Job, JobId, Overload, Queue, Shortfall, Step, Work, end_of_time,
+  Action, Interval, Job, JobId, Overload, Queue, Shortfall, Step, Terms, Work, end_of_time,
 }
 import random
 
@@ -224,6 +224,21 @@ fn Pair.check_step(self) {
   expect @queue.next_step() == Step { action, until }
 }
 
+fn Pair.check_terms(self) {
+  expected = @model.jobs.sorted_by(job => (job.deadline, Int(job.id))).map(job => Terms {
+    id: job.id,
+    start: @scale.at(job.start),
+    deadline: @scale.at(job.deadline),
+    work_left: job.left * @scale.tick,
+    short_by: job.short * @scale.tick,
+  })
+
+  expect @queue.jobs() == expected
+  for number in 0..=@model.accepted + 1 {
+    expect @queue.terms(JobId(number)) == expected.first_where(terms => Int(terms.id) == number)
+  }
+}
+
 fn Pair.check_plan(self) {
   var planned = List<(Int, JobId)>(), expected = List<(Int, JobId)>(), future = copy @model
   for slot in @queue.plan() {
@@ -265,6 +280,7 @@ fn Pair.call(edit self, call: Call) {
   expect @model.jobs.all(job => @queue.work_left(job.id) == job.left * @scale.tick)
   expect @model.jobs.all(job => job.short == 0 or not @model.accepts(job.start, 1, job.deadline))
   expect @queue.short_jobs() == @model.short_jobs(@scale.tick)
+  @check_terms()
   @check_step()
   @check_plan()
 }
