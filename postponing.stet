@@ -1,0 +1,89 @@
+// Finds the work that has to be done by each deadline, however long it's put off.
+//
+// This is the plan in reverse. It goes back from the last deadline, and gives the time to the job
+// with the latest start, which has the least chance of running sooner.
+
+import ./calendar { Calendar, Interval, end_of_time }
+import ./demand { demand, in_deadline_order, share }
+import ./jobs { Promise }
+
+// Of the promises from `place` on that can't begin before `from`, the microseconds that have to be
+// done by the deadline of the one before `place`.
+pub spec fn brought_forward(
+  promises: [Promise],
+  place: Int,
+  calendar: Calendar,
+  now: Moment,
+  from: Moment,
+) -> Int {
+  decreases promises.size - place
+  claim result >= 0
+
+  if place <= 0 or place >= promises.size { return 0 }
+  waiting = brought_forward(promises, place + 1, calendar, now, from)
+    + share(promises[place], now, from, end_of_time)
+  max(waiting - calendar.supply(promises[place - 1].deadline, promises[place].deadline), 0)
+}
+
+// Whether each part may start when one of the promises does.
+pub spec fn are_parts_of(parts: [Promise], promises: [Promise]) -> Bool {
+  every part in parts {
+    any promise in promises { promise.start == part.start }
+  }
+}
+
+// Whether these parts are the work that's put off until just before the deadline at `place`.
+pub spec fn is_stage(
+  parts: [Promise],
+  promises: [Promise],
+  place: Int,
+  calendar: Calendar,
+  now: Moment,
+) -> Bool {
+  0 <= place < promises.size and are_parts_of(parts, promises) and every from: Moment {
+    demand(parts, now, from, end_of_time) + brought_forward(promises, place, calendar, now, from)
+      == share(promises[place], now, from, end_of_time)
+        + brought_forward(promises, place + 1, calendar, now, from)
+  }
+}
+
+// Returns a stage for each promise: the parts of it, and of later ones, that would run between the
+// deadline before and its own. There are at most 2n parts, and it takes O(n log n) time.
+pub fn stages(promises: [Promise], calendar: Calendar, now: Moment) -> List<List<Promise>> {
+  proved require in_deadline_order(promises)
+  claim result.size == promises.size
+  claim every place, parts in result { is_stage(parts, promises, place, calendar, now) }
+
+  var found = List.filled(promises.size, List<Promise>()), waiting = Heap<Promise>()
+  if promises.is_empty() { return found }
+
+  for place in reverse 1..promises.size {
+    waiting.push(promises[place], starts_later)
+    between = Interval { from: promises[place - 1].deadline, to: promises[place].deadline }
+    found[place] = take_latest(edit waiting, calendar.available(between))
+  }
+
+  found[0] = waiting.into_list() + [promises[0]]
+  found
+}
+
+// Takes out as much work as there's time for, the latest start first.
+fn take_latest(edit waiting: Heap<Promise>, time: Duration) -> List<Promise> {
+  var parts = List<Promise>(), unused = time
+  while unused > 0s {
+    decreases waiting.size + if unused > 0s { 1 } else { 0 }
+
+    latest = waiting.pop(starts_later) else break
+    part = Promise { ..latest, left: min(latest.left, unused) }
+    if part.left < latest.left {
+      waiting.push(Promise { ..latest, left: latest.left - part.left }, starts_later)
+    }
+
+    if part.left > 0s { parts.push(part) }
+    unused -= part.left
+  }
+
+  parts
+}
+
+fn starts_later(first: Promise, second: Promise) -> Bool { first.start > second.start }
