@@ -366,20 +366,7 @@ pub fn Queue.cancel_outages(edit self, interval: Interval) {
 
   @calendar = @calendar.marked(interval, is_down: false)
   proof fits_with_more_time(@promises, old @calendar, @calendar, @now)
-  proof overdue_are_blocked(@promises, @calendar, @now)
-  if recovery.is_any_short_in_time(@promises, @shortages, @now) {
-    _ = recovery.refit(edit @promises, edit @shortages, @calendar, @now)
-
-    // This is why there are no cuts to report.
-    proof recovery.more_time_takes_nothing(
-      @promises,
-      @calendar,
-      old @promises,
-      old @calendar,
-      @now,
-      none,
-    )
-  }
+  recovery.give_back(edit @promises, edit @shortages, @calendar, @now)
 }
 
 // Says what to run now, and for how long. Ask again after any change to the queue.
@@ -586,25 +573,11 @@ pub fn Queue.remove(edit self, id: JobId) -> Bool {
 
   place = @promises.find_where(promise => promise.id == id) else return false
   @shortages.forget(id)
-  if @promises[place].left > 0s and recovery.is_any_short_in_time(@promises, @shortages, @now) {
-    @promises[place].left = 0s
-    _ = recovery.refit(edit @promises, edit @shortages, @calendar, @now)
-
-    // This is why there are no cuts to report.
-    proof recovery.more_time_takes_nothing(
-      @promises,
-      @calendar,
-      old @promises,
-      @calendar,
-      @now,
-      place,
-    )
+  removed = @promises.remove(place)
+  if removed.left > 0s {
+    recovery.give_back(edit @promises, edit @shortages, @calendar, @now)
   }
 
-  spec refitted = @promises
-  _ = @promises.remove(place)
-  proof blocked_beside_another(@promises, refitted, place, @calendar, @now)
-  proof overdue_are_blocked(@promises, @calendar, @now)
   true
 }
 

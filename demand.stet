@@ -47,6 +47,17 @@ pub spec fn has_room(
   }
 }
 
+// Whether no more work at all could be promised in that window.
+pub spec fn is_full(
+  promises: [Promise],
+  calendar: Calendar,
+  now: Moment,
+  start: Moment,
+  deadline: Moment,
+) -> Bool {
+  not has_room(promises, calendar, now, start, 1us, deadline)
+}
+
 pub spec fn in_deadline_order(promises: [Promise]) -> Bool {
   every i, promise in promises {
     every j in 0..i { promises[j].deadline <= promise.deadline }

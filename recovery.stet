@@ -5,10 +5,11 @@ part proofs/recovery
 import ./calendar { Calendar, Interval, end_of_time, supply_is_at_most, uptime_never_falls }
 import ./demand {
   busy_never_falls, busy_until, busy_with_one_more, demand, demand_is_at_most, demand_of_one_more,
-  done_when_due, fits, idle_without_work, in_deadline_order, is_blocked, prefix_is_due,
+  done_when_due, fits, idle_without_work, in_deadline_order, is_blocked, is_full, prefix_is_due,
 }
 import ./jobs { JobId, Promise }
 import ./load { Load }
+import ./postponing
 import ./shortages { Shortages }
 
 // Work that was cut from a job's promise. The job is still on time if it doesn't need it.
@@ -40,8 +41,7 @@ pub spec fn are_reported(shortfalls: [Shortfall], before: [Promise], after: [Pro
       after[i].left >= promise.left
         or shortfalls.has(Shortfall { id: promise.id, work: promise.left - after[i].left })
     })
-    and (total_cut(shortfalls) == total_left(before) - total_left(after)
-      or any i, promise in before { after[i].left > promise.left })
+    and total_cut(shortfalls) == total_left(before) - total_left(after)
 }
 
 // Whether a promise and those before it take all the time that there is until its deadline.
@@ -93,15 +93,16 @@ pub spec fn is_cut_from(after: [Promise], before: [Promise]) -> Bool {
   are_same_jobs(before, after) and every i, promise in before { after[i].left <= promise.left }
 }
 
-// Whether no job is short while more of its work would fit beside the jobs before it.
+// Whether no job is short while more of its work would fit beside all that's promised.
 pub spec fn have_all_that_fits(
   promises: [Promise],
   shortages: Shortages,
   calendar: Calendar,
   now: Moment,
 ) -> Bool {
-  every place, promise in promises {
-    shortages.of(promise.id) == 0s or is_blocked(promises, place, calendar, now)
+  every promise in promises {
+    shortages.of(promise.id) == 0s
+      or is_full(promises, calendar, now, promise.start, promise.deadline)
   }
 }
 
@@ -191,17 +192,13 @@ pub fn record(edit shortages: Shortages, shortfalls: [Shortfall]) {
 }
 
 // Whether any job is short whose deadline is still to come. No other can be promised anything.
-pub fn is_any_short_in_time(promises: [Promise], shortages: Shortages, now: Moment) -> Bool {
+fn is_any_short_in_time(promises: [Promise], shortages: Shortages, now: Moment) -> Bool {
   not shortages.is_empty()
     and promises.any(promise => now < promise.deadline and shortages.of(promise.id) > 0s)
 }
 
-// Promises each job in turn as much of its unfinished work as fits beside those before it, and
-// returns the cuts. That takes O(n log n) time, where `trim` takes O(n).
-//
-// It also serves when time has been freed. It needn't look ahead to protect the later promises
-// then, since a short job was only ever held back by the jobs before it, and never gave way to
-// those after.
+// Lets each job in turn keep as much of its promise as fits beside those before it, and returns the
+// cuts. That takes O(n log n) time, where `trim` takes O(n).
 pub fn refit(
   edit promises: List<Promise>,
   edit shortages: Shortages,
@@ -213,8 +210,11 @@ pub fn refit(
     unfinished(promise, shortages) <= 1 << 60 and every j in 0..i { promises[j].id != promise.id }
   }
 
-  claim are_same_jobs(old promises, promises) and fits(promises, calendar, now)
-  claim have_all_that_fits(promises, shortages, calendar, now)
+  claim is_cut_from(promises, old promises) and fits(promises, calendar, now)
+  claim every i, before in old promises {
+    promises[i].left == before.left or is_blocked(promises, i, calendar, now)
+  }
+
   claim every i, before in old promises {
     unfinished(promises[i], shortages) == unfinished(before, old shortages)
   }
@@ -228,21 +228,19 @@ pub fn refit(
   var shortfalls = List<Shortfall>(), kept = Load.new(promises, calendar, now)
   proof uptime_never_falls(calendar)
   for done in 0..promises.size {
-    invariant are_same_jobs(old promises, promises)
+    invariant is_cut_from(promises, old promises)
     invariant kept.added == promises[..done] and fits(promises[..done], calendar, now)
     invariant every i in 0..done {
-      shortages.of(promises[i].id) == 0s or is_blocked(promises, i, calendar, now)
+      promises[i].left == (old promises)[i].left or is_blocked(promises, i, calendar, now)
     }
 
     spec before = promises
     spec reported = shortfalls
     promise = promises[done]
-    left = min(promise.left + shortages.of(promise.id), kept.room(promise.start, promise.deadline))
+    left = min(promise.left, kept.room(promise.start, promise.deadline))
     if left < promise.left {
       shortfalls.push(Shortfall { id: promise.id, work: promise.left - left })
       shortages.add(promise.id, promise.left - left)
-    } else {
-      shortages.make_good(promise.id, left - promise.left)
     }
 
     promises[done].left = left
@@ -252,4 +250,48 @@ pub fn refit(
   }
 
   shortfalls
+}
+
+// Promises each short job in turn as much more of its work as fits beside all the promises,
+// including those that are due after it. It takes O(n log n) time.
+//
+// The later promises are put off for as long as they can be. The load then holds just the work that
+// has to be done by a job's deadline, so any room that it leaves can be given away.
+pub fn give_back(
+  edit promises: List<Promise>,
+  edit shortages: Shortages,
+  calendar: Calendar,
+  now: Moment,
+) {
+  proved require in_deadline_order(promises), fits(promises, calendar, now)
+  proved require every i, promise in promises {
+    every j in 0..i { promises[j].id != promise.id }
+  }
+
+  claim is_cut_from(old promises, promises) and fits(promises, calendar, now)
+  claim have_all_that_fits(promises, shortages, calendar, now)
+  claim every i, before in old promises {
+    unfinished(promises[i], shortages) == unfinished(before, old shortages)
+  }
+
+  claim every id: JobId { shortages.of(id) <= (old shortages).of(id) }
+
+  if not is_any_short_in_time(promises, shortages, now) { return }
+
+  stages = postponing.stages(promises, calendar, now)
+  var due = Load.new(promises, calendar, now)
+  for done, parts in stages {
+    for part in parts { due.add(part) }
+
+    promise = promises[done]
+    short_by = shortages.of(promise.id)
+    if short_by == 0s { continue }
+
+    more = min(short_by, due.room(promise.start, promise.deadline))
+    if more > 0s {
+      promises[done].left += more
+      shortages.make_good(promise.id, more)
+      due.add(Promise { ..promise, left: more })
+    }
+  }
 }

@@ -19,14 +19,6 @@ proof fn blocked_with_less_time(
   }
 }
 
-proof fn overdue_are_blocked(promises: [Promise], planned: Calendar, now: Moment) {
-  claim every place, promise in promises {
-    now < promise.deadline or is_blocked(promises, place, planned, now)
-  } by {
-    calendar.uptime_never_falls(planned)
-  }
-}
-
 // One more job unblocks no other, and one that's promised nothing blocks no other.
 proof fn blocked_beside_another(
   fewer: [Promise],

@@ -1,0 +1,37 @@
+// Tests of a job that's short although the jobs before it leave room, since a later one needs that.
+
+import ./jobs { Work }
+
+fn hour(count: Int) -> Moment { Moment.epoch() + count * 1h }
+
+fn promise(number: Int, start: Int, left: Duration, deadline: Int) -> Promise {
+  Promise { id: JobId(number), start: hour(start), deadline: hour(deadline), left }
+}
+
+fn short_by(work: Work, numbers: [Int]) -> Shortages {
+  var shortages = Shortages.new()
+  for number in numbers { shortages.add(JobId(number), work) }
+  shortages
+}
+
+test "what's given back never comes out of a promise that's due later" {
+  var promises: List<Promise> = [promise(1, 0, 0s, 2), promise(2, 0, 150m, 3)]
+  var shortages = short_by(1h, [1])
+  give_back(edit promises, edit shortages, Calendar.new(), hour(0))
+  expect promises.map(each => each.left) == [30m, 150m] and shortages.of(JobId(1)) == 30m
+}
+
+test "a later promise only holds back the short jobs whose time it needs" {
+  var promises: List<Promise> = [promise(1, 1, 0s, 2), promise(2, 0, 0s, 2), promise(3, 1, 2h, 3)]
+  var shortages = short_by(2h, [1, 2])
+  give_back(edit promises, edit shortages, Calendar.new(), hour(0))
+  expect promises.map(each => each.left) == [0s, 1h, 2h]
+}
+
+test "refitting only cuts, so it gives a short job nothing" {
+  var promises: List<Promise> = [promise(1, 0, 30m, 2), promise(2, 0, 150m, 3)]
+  var shortages = short_by(30m, [1])
+  expect refit(edit promises, edit shortages, Calendar.new(), hour(1))
+    == [Shortfall { id: JobId(2), work: 1h }]
+  expect promises.map(each => each.left) == [30m, 90m]
+}
