@@ -18,6 +18,7 @@ import ./demand {
 }
 import ./dispatch { goes_before }
 import ./jobs { Promise }
+import ./offers
 import ./recovery
 import ./schedule
 import ./shortages { Shortages }
@@ -26,6 +27,7 @@ pub type Action = dispatch.Action
 pub type Interval = calendar.Interval
 pub type Job = jobs.Job
 pub type JobId = jobs.JobId
+pub type Offers = offers.Offers
 pub type Overload = admission.Overload
 pub type Shortfall = recovery.Shortfall
 pub type Step = dispatch.Step
@@ -45,6 +47,13 @@ pub Refusal is Shown {
       none => "{@overload}; no deadline would do"
     }
   }
+}
+
+// The id isn't that of a job in the queue.
+pub data NoSuchJob { id: JobId }
+
+pub NoSuchJob is Shown {
+  fn text(self) -> Text { "job {@id} isn't in the queue" }
 }
 
 // Where a job in the queue stands.
@@ -149,6 +158,31 @@ spec fn Queue.is_best_offer(self, offer: Moment?, start: Moment, work: Work) -> 
   every deadline: Moment {
     @has_room_for(start, work, deadline) == (offer is some(earliest) and earliest <= deadline)
   }
+}
+
+// The promises to every job but one.
+spec fn Queue.others(self, id: JobId) -> [Promise] {
+  place = @promises.find_where(promise => promise.id == id) else return @promises
+  @promises.without(place)
+}
+
+// Whether a job could have these terms without overloading any interval, with its old promise set
+// aside.
+spec fn Queue.has_room_to_change(self, id: JobId, job: Job) -> Bool {
+  has_room(@others(id), @calendar, @now, job.start, job.work, job.deadline)
+}
+
+// Whether there's room for just the deadlines from the offered one on, and for just the amounts of
+// work up to the offered one.
+spec fn Queue.are_best_offers(self, offered: Offers, id: JobId, job: Job) -> Bool {
+  offered.most_work >= 0s
+    and (every deadline: Moment {
+      @has_room_to_change(id, Job { ..job, deadline })
+        == (offered.earliest_deadline is some(earliest) and earliest <= deadline)
+    })
+    and every work: Work {
+      @has_room_to_change(id, Job { ..job, work }) == (work <= offered.most_work)
+    }
 }
 
 // Whether the overload is real, and its interval holds all that's left of a window.
@@ -276,6 +310,35 @@ pub fn Queue.earliest_deadline(self, start: Moment, work: Work) -> Moment? {
   claim @is_best_offer(result, start, work)
 
   @calendar.first_reaching(@bottleneck(start, work).finish)
+}
+
+// Returns the earliest deadline and the most work that a job could be changed to, each with the
+// rest of these terms. Nothing is reserved, so the answers may change when the queue does.
+pub fn Queue.offers(self, id: JobId, job: Job) -> Offers fails NoSuchJob {
+  claim terminates
+  claim succeeds == @holds(id)
+  claim if succeeds { @are_best_offers(result, id, job) }
+
+  others = @set_aside(id)
+  bottleneck = admission.find_bottleneck(others, @calendar, @now, max(job.start, @now), job.work)
+  wanted = Promise { id, start: job.start, deadline: job.deadline, left: job.work }
+  Offers {
+    earliest_deadline: @calendar.first_reaching(bottleneck.finish),
+    most_work: offers.most_work(others, @calendar, @now, wanted),
+  }
+}
+
+// Returns the promises without that job's. Nothing is given back in its place.
+fn Queue.set_aside(self, id: JobId) -> List<Promise> fails NoSuchJob {
+  claim succeeds == @holds(id)
+  claim if succeeds {
+    result == @others(id) and in_deadline_order(result) and fits(result, @calendar, @now)
+  }
+
+  place = @promises.find_where(promise => promise.id == id) else fail NoSuchJob { id }
+  var others = copy @promises
+  _ = others.remove(place)
+  others
 }
 
 // Plans an outage, unless it would make a job late. It may overlap others, and any part of it that

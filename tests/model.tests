@@ -2,7 +2,7 @@
 // fit by running them a tick at a time, and finds a deadline by trying each in turn.
 
 import deadlines {
-  Action, Interval, Job, JobId, Overload, Queue, Shortfall, Step, Terms, Work, end_of_time,
+  Action, Interval, Job, JobId, Offers, Overload, Queue, Shortfall, Step, Terms, Work, end_of_time,
 }
 import random
 
@@ -26,6 +26,10 @@ const scales: List<Scale> = [
 fn Scale.at(self, tick: Int) -> Moment { @origin + tick * @tick }
 
 fn Scale.ticks(self, from: Int, to: Int) -> Interval { Interval { from: @at(from), to: @at(to) } }
+
+fn Scale.job(self, start: Int, work: Int, deadline: Int) -> Job {
+  Job { start: @at(start), work: work * @tick, deadline: @at(deadline) }
+}
 
 fn Scale.tick_at(self, moment: Moment) -> Int {
   tick = (moment - @origin) / @tick
@@ -83,6 +87,16 @@ fn Model.earliest_deadline(self, start: Int, work: Int) -> Int {
   deadline
 }
 
+fn Model.most_work(self, start: Int, deadline: Int) -> Int {
+  var work = 0
+  while @accepts(start, work + 1, deadline) { work += 1 }
+  work
+}
+
+fn Model.without(self, id: JobId) -> Model {
+  Model { ..self, jobs: @jobs.filter(job => job.id != id) }
+}
+
 fn Model.available(self, from: Int, to: Int) -> Int {
   to - from - @down.count(tick => from <= tick < to)
 }
@@ -116,6 +130,10 @@ fn Model.give_back(edit self) {
   }
 }
 
+fn Model.pick(self, pick: u8) -> JobId? {
+  if @jobs.is_empty() { none } else { @jobs[Int(pick) % @jobs.size].id }
+}
+
 fn Model.short_jobs(self, tick: Duration) -> List<Shortfall> {
   short = @jobs.filter(job => job.short > 0).sorted_by(job => (job.deadline, Int(job.id)))
   short.map(job => Shortfall { id: job.id, work: job.short * tick })
@@ -129,6 +147,7 @@ type Slack = Int where -2 <= it <= 12
 type Call =
   | submit(Offset, Length, Slack)
   | take_offer(Offset, Length)
+  | change(u8, Offset, Length, Slack)
   | add_outage(Offset, Length)
   | add_breakdown(Offset, Length)
   | cancel_outages(Offset, Length)
@@ -166,7 +185,7 @@ fn Pair.submit(edit self, start: Int, work: Int, deadline: Int) {
   expect @queue.earliest_deadline(@scale.at(start), work * @scale.tick) == offer
 
   fits = @model.accepts(start, work, deadline)
-  job = Job { start: @scale.at(start), work: work * @scale.tick, deadline: @scale.at(deadline) }
+  job = @scale.job(start, work, deadline)
   id = @queue.submit(job) catch refusal {
     expect not fits and refusal.earliest_deadline == offer
     @check_overload(refusal.overload, start, work, deadline)
@@ -177,6 +196,17 @@ fn Pair.submit(edit self, start: Int, work: Int, deadline: Int) {
   @model.accepted += 1
   expect fits and id == JobId(@model.accepted)
   @model.jobs.push(ModelJob { id, start, deadline, left: work })
+}
+
+fn Pair.change(edit self, id: JobId, start: Int, work: Int, deadline: Int) {
+  others = @model.without(id)
+  offers = Offers {
+    earliest_deadline: @scale.at(others.earliest_deadline(start, work)),
+    most_work: others.most_work(start, deadline) * @scale.tick,
+  }
+
+  job = @scale.job(start, work, deadline)
+  expect @queue.offers(id, job) == offers
 }
 
 fn Pair.add_outage(edit self, from: Int, to: Int) {
@@ -261,6 +291,9 @@ fn Pair.call(edit self, call: Call) {
     :submit(offset, work, slack) => @submit(now + offset, work, now + offset + work + slack)
     :take_offer(offset, work) =>
       @submit(now + offset, work, @model.earliest_deadline(now + offset, work))
+    :change(pick, offset, work, slack) => if @model.pick(pick) is some(id) {
+      @change(id, now + offset, work, now + offset + work + slack)
+    }
     :add_outage(offset, length) => @add_outage(now + offset, now + offset + length)
     :add_breakdown(offset, length) => @add_breakdown(now + offset, now + offset + length)
     :cancel_outages(offset, length) => {

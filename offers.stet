@@ -1,0 +1,43 @@
+// What the queue could promise a job in place of the terms that were asked for.
+
+import ./calendar { Calendar }
+import ./demand { fits, has_room, in_deadline_order }
+import ./jobs { Promise, Work }
+import ./load { Load }
+
+pub data Offers {
+  earliest_deadline: Moment?,  // With the same start and work. It's none if no deadline would do.
+  most_work: Duration,         // With the same start and deadline. It's 0s if no work would fit.
+}
+
+pub Offers is Shown {
+  fn text(self) -> Text {
+    match @earliest_deadline {
+      some(deadline) => "the earliest deadline is {deadline}, and the most work is {@most_work}"
+      none => "no deadline would do, and the most work is {@most_work}"
+    }
+  }
+}
+
+// Returns the most work that fits beside the promises in the window of the one that's wanted. It
+// takes O(n log n) time.
+pub fn most_work(
+  promises: [Promise],
+  calendar: Calendar,
+  now: Moment,
+  wanted: Promise,
+) -> Duration {
+  proved require in_deadline_order(promises), fits(promises, calendar, now)
+  claim result >= 0s and every work: Work {
+    has_room(promises, calendar, now, wanted.start, work, wanted.deadline) == (work <= result)
+  }
+
+  var due = Load.new(promises + [wanted], calendar, now)
+  var most = due.room(wanted.start, wanted.deadline)
+  for promise in promises {
+    due.add(promise)
+    most = min(most, due.room(wanted.start, max(promise.deadline, wanted.deadline)))
+  }
+
+  most
+}
