@@ -49,6 +49,13 @@ pub Refusal is Shown {
   }
 }
 
+// Why a job wasn't changed. The overload's figures leave out the job's own old promise.
+pub data ChangeRefusal { overload: Overload, offers: Offers }
+
+pub ChangeRefusal is Shown {
+  fn text(self) -> Text { "{@overload}; {@offers}" }
+}
+
 // The id isn't that of a job in the queue.
 pub data NoSuchJob { id: JobId }
 
@@ -310,6 +317,46 @@ pub fn Queue.earliest_deadline(self, start: Moment, work: Work) -> Moment? {
   claim @is_best_offer(result, start, work)
 
   @calendar.first_reaching(@bottleneck(start, work).finish)
+}
+
+// Gives a job new terms, if they fit beside every other promise. `job.work` is all that it's to
+// have from now on, so it's no longer short or an overrun. It keeps its id, and its place in the
+// order of acceptance. Short jobs are promised as much of their work again as then fits.
+pub fn Queue.change(edit self, id: JobId, job: Job) fails ChangeRefusal | NoSuchJob {
+  claim terminates
+  claim (fails NoSuchJob) == not (old self).holds(id)
+  claim succeeds == ((old self).holds(id) and (old self).has_room_to_change(id, job))
+  claim if fails { identical(self, old self) }
+  claim if fails ChangeRefusal(refusal) {
+    admission.is_real(refusal.overload, @others(id), @calendar, @now)
+      and refusal.overload.interval.from <= max(job.start, @now)
+      and job.deadline <= refusal.overload.interval.to
+      and refusal.overload.requested == job.work
+      and @are_best_offers(refusal.offers, id, job)
+  }
+
+  claim if succeeds { @owes(id, job, job.work) and @short_by(id) == 0s }
+  claim every earlier in old @promises {
+    earlier.id == id or any promise in @promises { @carries_on(promise, old self, earlier) }
+  }
+
+  claim every promise in @promises {
+    promise.id == id or any earlier in old @promises { @carries_on(promise, old self, earlier) }
+  }
+
+  claim @now == old @now and identical(@calendar, old @calendar)
+
+  others = @set_aside(id)
+  bottleneck = admission.find_bottleneck(others, @calendar, @now, max(job.start, @now), job.work)
+  if bottleneck.overload(others, @calendar, @now, job.work, job.deadline) is some(overload) {
+    fail ChangeRefusal { overload, offers: @offers(id, job) }
+  }
+
+  place = others.partition_point(other => (other.deadline, Int(other.id)) < (job.deadline, Int(id)))
+  @promises = others
+  @promises.insert(place, Promise { id, start: job.start, deadline: job.deadline, left: job.work })
+  @shortages.forget(id)
+  recovery.give_back(edit @promises, edit @shortages, @calendar, @now)
 }
 
 // Returns the earliest deadline and the most work that a job could be changed to, each with the
