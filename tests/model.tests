@@ -2,7 +2,8 @@
 // fit by running them a tick at a time, and finds a deadline by trying each in turn.
 
 import deadlines {
-  Action, Interval, Job, JobId, Offers, Overload, Queue, Shortfall, Step, Terms, Work, end_of_time,
+  Action, ChangeRefusal, Interval, Job, JobId, Offers, Overload, Queue, Shortfall, Step, Terms,
+  Work, end_of_time,
 }
 import random
 
@@ -104,7 +105,7 @@ fn Model.available(self, from: Int, to: Int) -> Int {
 // Gives each job in turn, the most urgent first, as much of its work as can still be on time.
 fn Model.trim(edit self, tick: Duration) -> List<Shortfall> {
   var shortfalls = List<Shortfall>()
-  waiting = @jobs.sorted_by(job => job.deadline)
+  waiting = @jobs.sorted_by(job => (job.deadline, Int(job.id)))
   @jobs.clear()
   for job in waiting {
     var left = job.left
@@ -148,6 +149,8 @@ type Call =
   | submit(Offset, Length, Slack)
   | take_offer(Offset, Length)
   | change(u8, Offset, Length, Slack)
+  | change_to_offered_deadline(u8, Offset, Length)
+  | change_to_offered_work(u8, Offset, Slack)
   | add_outage(Offset, Length)
   | add_breakdown(Offset, Length)
   | cancel_outages(Offset, Length)
@@ -200,13 +203,28 @@ fn Pair.submit(edit self, start: Int, work: Int, deadline: Int) {
 
 fn Pair.change(edit self, id: JobId, start: Int, work: Int, deadline: Int) {
   others = @model.without(id)
+  offered_deadline = others.earliest_deadline(start, work)
   offers = Offers {
-    earliest_deadline: @scale.at(others.earliest_deadline(start, work)),
+    earliest_deadline: @scale.at(offered_deadline),
     most_work: others.most_work(start, deadline) * @scale.tick,
   }
 
   job = @scale.job(start, work, deadline)
   expect @queue.offers(id, job) == offers
+
+  fits = others.accepts(start, work, deadline)
+  @queue.change(id, job) catch ChangeRefusal(refusal) {
+    expect not fits and refusal.offers == offers
+    aside = Pair { ..self, model: others }
+    aside.check_overload(refusal.overload, start, work, deadline)
+    aside.check_sets_offer(refusal.overload, job, @scale.at(offered_deadline))
+    return
+  }
+
+  expect fits
+  @model = others
+  @model.jobs.push(ModelJob { id, start, deadline, left: work })
+  @model.give_back()
 }
 
 fn Pair.add_outage(edit self, from: Int, to: Int) {
@@ -294,6 +312,13 @@ fn Pair.call(edit self, call: Call) {
     :change(pick, offset, work, slack) => if @model.pick(pick) is some(id) {
       @change(id, now + offset, work, now + offset + work + slack)
     }
+    :change_to_offered_deadline(pick, offset, work) => if @model.pick(pick) is some(id) {
+      @change(id, now + offset, work, @model.without(id).earliest_deadline(now + offset, work))
+    }
+    :change_to_offered_work(pick, offset, window) => if @model.pick(pick) is some(id) {
+      (start, deadline) = (now + offset, now + offset + window)
+      @change(id, start, max(@model.without(id).most_work(start, deadline), 1), deadline)
+    }
     :add_outage(offset, length) => @add_outage(now + offset, now + offset + length)
     :add_breakdown(offset, length) => @add_breakdown(now + offset, now + offset + length)
     :cancel_outages(offset, length) => {
@@ -358,6 +383,27 @@ test "the queue agrees with the model when many jobs are short" {
       6 | 7 => :follow(length)
       8 => :fall_behind(length)
       else => :take_offer(offset, length)
+    })
+  }
+}
+
+// Changes that take all the time there is leave short jobs behind promises that are due after them.
+test "the queue agrees with the model when jobs are changed while others are short" {
+  var rng = random.new(u64(each(0..60))), pair = Pair(each(scales))
+  for _ in 0..8 { pair.call(:take_offer(rng.below(12), rng.below(3) + 1)) }
+
+  for _ in 0..30 {
+    (pick, offset, length) = (u8(rng.below(256)), rng.below(13) - 2, rng.below(5) + 1)
+    pair.call(match rng.below(14) {
+      0 | 1 | 2 => :add_breakdown(offset, length)
+      3 | 4 => :cancel_outages(offset, length)
+      5 => :remove(pick)
+      6 => :follow(length)
+      7 => :fall_behind(length)
+      8 => :take_offer(offset, length)
+      9 => :change(pick, offset, length, rng.below(15) - 2)
+      10 => :change_to_offered_deadline(pick, offset, length)
+      else => :change_to_offered_work(pick, offset, rng.below(13))
     })
   }
 }
