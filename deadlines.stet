@@ -8,13 +8,14 @@ pub module
 must only panic explicitly
 must terminate
 
-part proofs/blocked, proofs/deadlines
+part proofs/full, proofs/deadlines
 
 import ./admission
 import ./calendar { Calendar }
 import ./demand {
   busy_never_falls, busy_since, busy_until, busy_with_one_more, demand, demand_is_at_most,
-  demand_shrinks, fits, has_room, in_deadline_order, is_blocked, prefix_is_due, share, work_ends,
+  demand_shrinks, fits, has_room, in_deadline_order, is_full, full_intervals_stay_full,
+  full_when_busy, only_prefix_is_due, stays_full, with_extra_work, prefix_is_due, share, work_ends,
 }
 import ./dispatch { goes_before }
 import ./jobs { Promise }
@@ -297,7 +298,7 @@ pub fn Queue.submit(edit self, job: Job) -> JobId fails Refusal {
   claim @now == old @now and identical(@calendar, old @calendar)
   claim identical(@shortages, old @shortages) and if succeeds { @short_by(result) == 0s }
 
-  bottleneck = @bottleneck(job.start, job.work)
+  bottleneck = @bottleneck(@promises, job.start, job.work)
   if bottleneck.overload(@promises, @calendar, @now, job.work, job.deadline) is some(overload) {
     fail Refusal { overload, earliest_deadline: @calendar.first_reaching(bottleneck.finish) }
   }
@@ -305,7 +306,7 @@ pub fn Queue.submit(edit self, job: Job) -> JobId fails Refusal {
   id = JobId(@accepted + 1)
   place = @promises.partition_point(promise => promise.deadline <= job.deadline)
   @promises.insert(place, Promise { id, start: job.start, deadline: job.deadline, left: job.work })
-  proof blocked_beside_another(old @promises, @promises, place, @calendar, @now)
+  proof beside_another(old @promises, @promises, place, @calendar, @now)
   @accepted += 1  // The package's one guard: after 2^56 jobs, it panics rather than reuse a number.
   id
 }
@@ -316,7 +317,7 @@ pub fn Queue.earliest_deadline(self, start: Moment, work: Work) -> Moment? {
   claim terminates
   claim @is_best_offer(result, start, work)
 
-  @calendar.first_reaching(@bottleneck(start, work).finish)
+  @calendar.first_reaching(@bottleneck(@promises, start, work).finish)
 }
 
 // Gives a job new terms, if they fit beside every other promise. `job.work` is all that it's to
@@ -347,7 +348,7 @@ pub fn Queue.change(edit self, id: JobId, job: Job) fails ChangeRefusal | NoSuch
   claim @now == old @now and identical(@calendar, old @calendar)
 
   others = @set_aside(id)
-  bottleneck = admission.find_bottleneck(others, @calendar, @now, max(job.start, @now), job.work)
+  bottleneck = @bottleneck(others, job.start, job.work)
   if bottleneck.overload(others, @calendar, @now, job.work, job.deadline) is some(overload) {
     fail ChangeRefusal { overload, offers: @offers(id, job) }
   }
@@ -355,8 +356,14 @@ pub fn Queue.change(edit self, id: JobId, job: Job) fails ChangeRefusal | NoSuch
   place = others.partition_point(other => (other.deadline, Int(other.id)) < (job.deadline, Int(id)))
   @promises = others
   @promises.insert(place, Promise { id, start: job.start, deadline: job.deadline, left: job.work })
+  proof beside_another((old self).others(id), @promises, place, @calendar, @now)
+  spec placed = @promises
+  prove placed[place].id == id
+  prove every earlier in old @promises { earlier.id == id or placed.has(earlier) }
+  prove every promise in placed { promise.id == id or (old @promises).has(promise) }
   @shortages.forget(id)
   recovery.give_back(edit @promises, edit @shortages, @calendar, @now)
+  prove every earlier in old @promises { @promises.any(promise => promise.id == earlier.id) }
 }
 
 // Returns the earliest deadline and the most work that a job could be changed to, each with the
@@ -367,7 +374,7 @@ pub fn Queue.offers(self, id: JobId, job: Job) -> Offers fails NoSuchJob {
   claim if succeeds { @are_best_offers(result, id, job) }
 
   others = @set_aside(id)
-  bottleneck = admission.find_bottleneck(others, @calendar, @now, max(job.start, @now), job.work)
+  bottleneck = @bottleneck(others, job.start, job.work)
   wanted = Promise { id, start: job.start, deadline: job.deadline, left: job.work }
   Offers {
     earliest_deadline: @calendar.first_reaching(bottleneck.finish),
@@ -385,6 +392,7 @@ fn Queue.set_aside(self, id: JobId) -> List<Promise> fails NoSuchJob {
   place = @promises.find_where(promise => promise.id == id) else fail NoSuchJob { id }
   var others = copy @promises
   _ = others.remove(place)
+  proof beside_another(others, @promises, place, @calendar, @now)
   others
 }
 
@@ -410,14 +418,14 @@ pub fn Queue.add_outage(edit self, outage: Interval) fails Overload {
     return
   }
 
-  bottleneck = @bottleneck(ahead.from, lost)
+  bottleneck = @bottleneck(@promises, ahead.from, lost)
   if bottleneck.overload(@promises, @calendar, @now, lost, ahead.to) is some(overload) {
     fail overload
   }
 
   @calendar = @calendar.marked(ahead, is_down: true)
   proof fits_with_outage(@promises, old @calendar, @calendar, @now, ahead, lost)
-  proof blocked_with_less_time(@promises, old @calendar, @calendar, @now)
+  proof full_with_less_time(@promises, old @calendar, @calendar, @now)
 }
 
 // Records an outage that can't be refused, and returns the promises that it cuts. It may be ahead,
@@ -455,14 +463,8 @@ pub fn Queue.add_breakdown(edit self, breakdown: Interval) -> List<Shortfall> {
   ahead = Interval { from: max(breakdown.from, @now), to: breakdown.to }
   @calendar = @calendar.marked(ahead, is_down: true)
   shortfalls = recovery.refit(edit @promises, edit @shortages, @calendar, @now)
-  proof recovery.more_time_takes_nothing(
-    old @promises,
-    old @calendar,
-    @promises,
-    @calendar,
-    @now,
-    none,
-  )
+  proof recovery.full_after_refit(old @promises, old @calendar, @promises, @calendar, @now)
+  proof recovery.cut_is_at_most_time_taken(old @promises, old @calendar, @promises, @calendar, @now)
   proof time_taken(old @calendar, @calendar, @now, ahead)
   shortfalls
 }
@@ -620,7 +622,7 @@ pub fn Queue.advance(edit self, to: Moment) -> List<Shortfall> fails ClockWentBa
   @calendar.forget_before(to)
   if is_on_time {
     proof fits_with_more_time(@promises, followed.calendar, @calendar, to)
-    proof blocked_with_less_time(@promises, followed.calendar, @calendar, to)
+    proof full_with_less_time(@promises, followed.calendar, @calendar, to)
     proof following_keeps_schedule(old self, self)
     return []
   }
@@ -630,7 +632,7 @@ pub fn Queue.advance(edit self, to: Moment) -> List<Shortfall> fails ClockWentBa
   proof fits_after_trim(
     followed.promises, @promises, followed.calendar, @calendar, followed.now, to,
   )
-  proof blocked_after_trim(followed, @promises, @calendar, to)
+  proof full_after_trim(followed, @promises, @calendar, to)
   prove followed.promises == owed
   proof cut_is_at_most_time_lost(followed, @calendar, to, shortfalls)
   shortfalls
@@ -652,7 +654,7 @@ fn Queue.follow(edit self, to: Moment) {
   }
 
   proof fits_after_step(old self, @promises, to)
-  proof blocked_after_step(old self, @promises, to)
+  proof full_after_step(old self, @promises, to)
   @now = to
 }
 
@@ -684,6 +686,7 @@ pub fn Queue.remove(edit self, id: JobId) -> Bool {
   place = @promises.find_where(promise => promise.id == id) else return false
   @shortages.forget(id)
   removed = @promises.remove(place)
+  proof beside_another(@promises, old @promises, place, @calendar, @now)
   if removed.left > 0s {
     recovery.give_back(edit @promises, edit @shortages, @calendar, @now)
   }
@@ -740,13 +743,15 @@ pub fn Queue.short_jobs(self) -> List<Shortfall> {
     .map(promise => Shortfall { id: promise.id, work: @shortages.of(promise.id) })
 }
 
-fn Queue.bottleneck(self, start: Moment, work: Work) -> admission.Bottleneck {
-  claim result.is_right(@promises, @calendar, @now, max(start, @now), work)
+fn Queue.bottleneck(self, promises: [Promise], start: Moment, work: Work) -> admission.Bottleneck {
+  proved require in_deadline_order(promises), fits(promises, @calendar, @now)
+  claim result.is_right(promises, @calendar, @now, max(start, @now), work)
   claim every deadline: Moment {
-    @has_room_for(start, work, deadline) == (@calendar.counted(deadline) >= result.finish)
+    has_room(promises, @calendar, @now, start, work, deadline)
+      == (@calendar.counted(deadline) >= result.finish)
   } by {
-    admission.finish_decides(result, @promises, @calendar, @now, start, work, deadline)
+    admission.finish_decides(result, promises, @calendar, @now, start, work, deadline)
   }
 
-  admission.find_bottleneck(@promises, @calendar, @now, max(start, @now), work)
+  admission.find_bottleneck(promises, @calendar, @now, max(start, @now), work)
 }

@@ -7,7 +7,7 @@
 part proofs/demand
 
 import ./calendar { Calendar, end_of_time, uptime_never_falls }
-import ./jobs { Promise }
+import ./jobs { Promise, Work }
 
 // The microseconds that a promise has to have between `from` and `to`.
 pub spec fn share(promise: Promise, now: Moment, from: Moment, to: Moment) -> Int {
@@ -56,6 +56,24 @@ pub spec fn is_full(
   deadline: Moment,
 ) -> Bool {
   not has_room(promises, calendar, now, start, 1us, deadline)
+}
+
+// Whether every window that was full at one time is still full at another.
+pub spec fn stays_full(
+  before: [Promise],
+  planned: Calendar,
+  now: Moment,
+  after: [Promise],
+  kept: Calendar,
+  later: Moment,
+) -> Bool {
+  every start: Moment {
+    every deadline: Moment {
+      if is_full(before, planned, now, start, deadline) {
+        is_full(after, kept, later, start, deadline)
+      }
+    }
+  }
 }
 
 pub spec fn in_deadline_order(promises: [Promise]) -> Bool {

@@ -44,6 +44,19 @@ pub fn Load.add(edit self, promise: Promise) {
   @added = proof_only(@added + [promise])
 }
 
+pub fn Load.add_all(edit self, promises: [Promise]) {
+  proved require every promise in promises { @beginnings.has(max(promise.start, @now)) }
+  proved require demand(@added + promises, @now, @now, end_of_time) <= 1 << 60
+  claim @added == old @added + promises and @beginnings == old @beginnings
+  claim identical(@calendar, old @calendar) and @now == old @now
+
+  for done, promise in promises {
+    invariant @added == old @added + promises[..done]
+
+    @add(promise)
+  }
+}
+
 // Returns how much more work could be done between `start` and `deadline`, if all of the load is
 // due by then too.
 pub fn Load.room(self, start: Moment, deadline: Moment) -> Duration {

@@ -1,7 +1,9 @@
 // What the queue could promise a job in place of the terms that were asked for.
 
-import ./calendar { Calendar }
-import ./demand { fits, has_room, in_deadline_order }
+import ./calendar { Calendar, end_of_time }
+import ./demand {
+  fits, has_room, in_deadline_order, prefix_is_due, room_when_all_due, room_with_one_more,
+}
 import ./jobs { Promise, Work }
 import ./load { Load }
 
@@ -34,7 +36,16 @@ pub fn most_work(
 
   var due = Load.new(promises + [wanted], calendar, now)
   var most = due.room(wanted.start, wanted.deadline)
-  for promise in promises {
+  proof room_when_all_due(promises[..0], calendar, now, wanted.start, wanted.deadline)
+  for done, promise in promises {
+    invariant due.added == promises[..done] and most >= 0s
+    invariant every work: Work {
+      has_room(promises[..done], calendar, now, wanted.start, work, wanted.deadline)
+        == (work <= most)
+    }
+
+    proof prefix_is_due(promises, done + 1, now, now, end_of_time)
+    proof room_with_one_more(promises, done, calendar, now, wanted.start, wanted.deadline)
     due.add(promise)
     most = min(most, due.room(wanted.start, max(promise.deadline, wanted.deadline)))
   }

@@ -3,8 +3,12 @@
 // This is the plan in reverse. It goes back from the last deadline, and gives the time to the job
 // with the latest start, which has the least chance of running sooner.
 
-import ./calendar { Calendar, Interval, end_of_time }
-import ./demand { demand, in_deadline_order, share }
+part proofs/postponing
+
+import ./calendar { Calendar, Interval, end_of_time, uptime_never_falls }
+import ./demand {
+  demand, demand_of_one_more, in_deadline_order, only_prefix_is_due, prefix_is_due, share,
+}
 import ./jobs { Promise }
 
 // Of the promises from `place` on that can't begin before `from`, the microseconds that have to be
@@ -23,6 +27,20 @@ pub spec fn brought_forward(
   waiting = brought_forward(promises, place + 1, calendar, now, from)
     + share(promises[place], now, from, end_of_time)
   max(waiting - calendar.supply(promises[place - 1].deadline, promises[place].deadline), 0)
+}
+
+// The microseconds of work that can't begin before `from`, and has to be done by the deadline of
+// the last of the first `count` promises.
+pub spec fn due_by(
+  promises: [Promise],
+  count: Int,
+  calendar: Calendar,
+  now: Moment,
+  from: Moment,
+) -> Int {
+  if count < 0 or count > promises.size { return 0 }
+  demand(promises[..count], now, from, end_of_time)
+    + brought_forward(promises, count, calendar, now, from)
 }
 
 // Whether each part may start when one of the promises does.
@@ -57,10 +75,21 @@ pub fn stages(promises: [Promise], calendar: Calendar, now: Moment) -> List<List
   var found = List.filled(promises.size, List<Promise>()), waiting = Heap<Promise>()
   if promises.is_empty() { return found }
 
+  proof uptime_never_falls(calendar)
   for place in reverse 1..promises.size {
+    invariant found.size == promises.size
+    invariant is_heap(waiting.items(), starts_later) and are_parts_of(waiting.items(), promises)
+    invariant every from: Moment {
+      demand(waiting.items(), now, from, end_of_time)
+        == brought_forward(promises, place, calendar, now, from)
+    }
+
+    invariant every i in place..promises.size { is_stage(found[i], promises, i, calendar, now) }
+
     waiting.push(promises[place], starts_later)
+    prove promises[place - 1].deadline <= promises[place].deadline
     between = Interval { from: promises[place - 1].deadline, to: promises[place].deadline }
-    found[place] = take_latest(edit waiting, calendar.available(between))
+    found[place] = take_latest(edit waiting, calendar.available(between), proof_only(now))
   }
 
   found[0] = waiting.into_list() + [promises[0]]
@@ -68,17 +97,52 @@ pub fn stages(promises: [Promise], calendar: Calendar, now: Moment) -> List<List
 }
 
 // Takes out as much work as there's time for, the latest start first.
-fn take_latest(edit waiting: Heap<Promise>, time: Duration) -> List<Promise> {
+fn take_latest(
+  edit waiting: Heap<Promise>,
+  time: Duration,
+  now: ProofOnly<Moment>,
+) -> List<Promise> {
+  proved require time >= 0s, is_heap(waiting.items(), starts_later)
+  spec all = (old waiting).items()
+  claim is_heap(waiting.items(), starts_later)
+  claim are_parts_of(result, all) and are_parts_of(waiting.items(), all)
+  claim every from: Moment {
+    demand(result, now, from, end_of_time)
+        == min(demand(all, now, from, end_of_time), time.micros())
+      and demand(result, now, from, end_of_time) + demand(waiting.items(), now, from, end_of_time)
+        == demand(all, now, from, end_of_time)
+  }
+
   var parts = List<Promise>(), unused = time
   while unused > 0s {
     decreases waiting.size + if unused > 0s { 1 } else { 0 }
+    invariant 0s <= unused <= time and is_heap(waiting.items(), starts_later)
+    invariant are_parts_of(parts, all) and are_parts_of(waiting.items(), all)
+    invariant every from: Moment {
+      (taken, rest) =
+        (demand(parts, now, from, end_of_time), demand(waiting.items(), now, from, end_of_time))
+      taken + rest == demand(all, now, from, end_of_time)
+        and taken <= (time - unused).micros()
+        and (rest == 0 or taken == (time - unused).micros())
+    }
 
+    spec before = waiting.items()
     latest = waiting.pop(starts_later) else break
+    spec popped = waiting.items()
+    proof one_more_in_any_order(popped, latest, before, now)
+    proof latest_is_in_every_demand(waiting.items(), latest, now)
     part = Promise { ..latest, left: min(latest.left, unused) }
     if part.left < latest.left {
       waiting.push(Promise { ..latest, left: latest.left - part.left }, starts_later)
+      proof one_more_in_any_order(
+        popped,
+        Promise { ..latest, left: latest.left - part.left },
+        waiting.items(),
+        now,
+      )
     }
 
+    proof one_more_in_any_order(parts, part, parts + [part], now)
     if part.left > 0s { parts.push(part) }
     unused -= part.left
   }

@@ -1,13 +1,15 @@
 // Fits the promises to the time that there is, after some has been lost or freed.
 
-part proofs/recovery
+part proofs/giving_back, proofs/recovery
 
 import ./calendar { Calendar, Interval, end_of_time, supply_is_at_most, uptime_never_falls }
 import ./demand {
   busy_never_falls, busy_until, busy_with_one_more, demand, demand_is_at_most, demand_of_one_more,
-  done_when_due, fits, idle_without_work, in_deadline_order, is_blocked, is_full, prefix_is_due,
+  done_when_due, fits, idle_without_work, in_deadline_order, is_blocked, is_full, busy_since,
+  has_room, overdue_are_full, stays_full, with_extra_work, work_ends, full_when_busy,
+  full_intervals_stay_full, only_prefix_is_due, prefix_is_due,
 }
-import ./jobs { JobId, Promise }
+import ./jobs { JobId, Promise, Work }
 import ./load { Load }
 import ./postponing
 import ./shortages { Shortages }
@@ -265,7 +267,7 @@ pub fn give_back(
 ) {
   proved require in_deadline_order(promises), fits(promises, calendar, now)
   proved require every i, promise in promises {
-    every j in 0..i { promises[j].id != promise.id }
+    unfinished(promise, shortages) <= 1 << 60 and every j in 0..i { promises[j].id != promise.id }
   }
 
   claim is_cut_from(old promises, promises) and fits(promises, calendar, now)
@@ -276,20 +278,37 @@ pub fn give_back(
 
   claim every id: JobId { shortages.of(id) <= (old shortages).of(id) }
 
+  proof overdue_are_full(promises, calendar, now)
   if not is_any_short_in_time(promises, shortages, now) { return }
 
   stages = postponing.stages(promises, calendar, now)
   var due = Load.new(promises, calendar, now)
   for done, parts in stages {
-    for part in parts { due.add(part) }
+    invariant is_cut_from(old promises, promises) and fits(promises, calendar, now)
+    invariant is_due_load(due.added, promises, done, calendar, now)
+    invariant every i, before in old promises {
+      unfinished(promises[i], shortages) == unfinished(before, old shortages)
+        and (i < done or promises[i] == before)
+    }
 
+    invariant every id: JobId { shortages.of(id) <= (old shortages).of(id) }
+    invariant every i in 0..done {
+      shortages.of(promises[i].id) == 0s
+        or is_full(promises, calendar, now, promises[i].start, promises[i].deadline)
+    }
+
+    proof load_with_next_stage(due.added, parts, old promises, promises, done, calendar, now)
+    due.add_all(parts)
+    proof room_is_exact(due.added, promises, done, calendar, now)
     promise = promises[done]
     short_by = shortages.of(promise.id)
     if short_by == 0s { continue }
 
     more = min(short_by, due.room(promise.start, promise.deadline))
     if more > 0s {
+      spec before = promises
       promises[done].left += more
+      proof after_giving(due.added, before, promises, done, more, calendar, now)
       shortages.make_good(promise.id, more)
       due.add(Promise { ..promise, left: more })
     }

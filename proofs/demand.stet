@@ -34,6 +34,18 @@ pub proof fn prefix_is_due(promises: [Promise], count: Int, now: Moment, from: M
   claim demand(promises[..count], now, from, end_of_time) <= demand(promises, now, from, to)
 }
 
+// If the rest are due later, the first promises are all the demand that there is.
+pub proof fn only_prefix_is_due(
+  promises: [Promise],
+  count: Int,
+  now: Moment,
+  from: Moment,
+  to: Moment,
+) {
+  require 0 <= count <= promises.size, every i in count..promises.size { to < promises[i].deadline }
+  claim demand(promises, now, from, to) <= demand(promises[..count], now, from, end_of_time)
+}
+
 // Compares an interval's demand at two times, promise by promise.
 pub proof fn demand_shrinks(
   before: [Promise],
@@ -117,5 +129,137 @@ pub proof fn done_when_due(promises: [Promise], count: Int, calendar: Calendar, 
       busy_since(promises[..count], calendar, now, later),
       max(later, now),
     )
+  }
+}
+
+// More work fits if there was room for it, and it leaves no window with more room than it had.
+pub proof fn with_extra_work(
+  before: [Promise],
+  after: [Promise],
+  extra: Promise,
+  calendar: Calendar,
+  now: Moment,
+) {
+  require every from: Moment {
+    every to: Moment {
+      demand(after, now, from, to) == demand(before, now, from, to) + share(extra, now, from, to)
+    }
+  }
+
+  claim stays_full(before, calendar, now, after, calendar, now)
+  claim if fits(before, calendar, now)
+      and has_room(before, calendar, now, extra.start, extra.left, extra.deadline) {
+    fits(after, calendar, now)
+  }
+
+  claim has_room(before, calendar, now, extra.start, extra.left + 1us, extra.deadline)
+    or is_full(after, calendar, now, extra.start, extra.deadline)
+}
+
+// A window is full if the work that's due by some time after it keeps the worker busy until then.
+pub proof fn full_when_busy(
+  promises: [Promise],
+  count: Int,
+  calendar: Calendar,
+  now: Moment,
+  from: Moment,
+  to: Moment,
+) {
+  require 0 <= count <= promises.size, in_deadline_order(promises)
+  require count == 0 or promises[count - 1].deadline <= to
+  require busy_until(promises[..count], calendar, now, from) >= calendar.counted(to)
+  claim is_full(promises, calendar, now, from, to)
+
+  since = busy_since(promises[..count], calendar, now, from)
+  end = max(to, since)
+  if count > 0 { prefix_is_due(promises, count, now, since, end) }
+  prove demand(promises, now, since, end) >= calendar.supply(since, end)
+}
+
+// A window is full because some interval around it is, so it's enough to follow those intervals.
+pub proof fn full_intervals_stay_full(
+  before: [Promise],
+  planned: Calendar,
+  now: Moment,
+  after: [Promise],
+  kept: Calendar,
+  later: Moment,
+) {
+  require now <= later
+  require every from: Moment {
+    every to: Moment {
+      if now <= from <= to and demand(before, now, from, to) >= planned.supply(from, to) {
+        is_full(after, kept, later, from, to)
+      }
+    }
+  }
+
+  claim stays_full(before, planned, now, after, kept, later)
+}
+
+pub proof fn overdue_are_full(promises: [Promise], calendar: Calendar, now: Moment) {
+  claim every promise in promises {
+    now < promise.deadline or is_full(promises, calendar, now, promise.start, promise.deadline)
+  }
+
+  prove demand(promises, now, now, now) >= calendar.supply(now, now)
+}
+
+// The room in a window is the least that's left at any deadline from its end on.
+pub proof fn room_with_one_more(
+  promises: [Promise],
+  done: Int,
+  calendar: Calendar,
+  now: Moment,
+  start: Moment,
+  deadline: Moment,
+) {
+  require 0 <= done < promises.size, in_deadline_order(promises)
+
+  spec after = promises[..done + 1]
+  spec due = max(promises[done].deadline, deadline)
+  claim every work: Work {
+    has_room(after, calendar, now, start, work, deadline)
+      == (has_room(promises[..done], calendar, now, start, work, deadline)
+        and work.micros() <= calendar.counted(due) - busy_until(after, calendar, now, start))
+  } by {
+    demand_of_one_more(promises, done, now)
+    room_when_all_due(after, calendar, now, start, due)
+    prove has_room(after, calendar, now, start, work, deadline)
+      == (has_room(promises[..done], calendar, now, start, work, deadline)
+        and has_room(after, calendar, now, start, work, due))
+  }
+}
+
+pub proof fn room_when_all_due(
+  promises: [Promise],
+  calendar: Calendar,
+  now: Moment,
+  start: Moment,
+  deadline: Moment,
+) {
+  require every promise in promises { promise.deadline <= deadline }
+  claim every work: Work {
+    has_room(promises, calendar, now, start, work, deadline)
+      == (work.micros() <= calendar.counted(deadline) - busy_until(promises, calendar, now, start))
+  } by {
+    uptime_never_falls(calendar)
+    if work.micros() <= calendar.counted(deadline) - busy_until(promises, calendar, now, start) {
+      prove every from: Moment {
+        every to: Moment {
+          if now <= from <= max(start, now) and deadline <= to {
+            demand(promises, now, from, to) + work.micros() <= calendar.supply(from, to)
+          }
+        }
+      } by {
+        demand_is_at_most(promises, now, from, to, from, end_of_time)
+        prove work_ends(promises, calendar, now, from) <= busy_until(promises, calendar, now, start)
+      }
+    } else {
+      since = busy_since(promises, calendar, now, start)
+      end = max(deadline, since)
+      demand_is_at_most(promises, now, since, end_of_time, since, end)
+      prove demand(promises, now, since, end) + work.micros() > calendar.supply(since, end)
+    }
   }
 }

@@ -1,4 +1,4 @@
-// Why one pass, which never looks at the later jobs, is right both for cutting and for giving back.
+// Why one pass, which never looks at the later jobs, cuts no more than it has to.
 
 part of recovery
 
@@ -47,6 +47,7 @@ proof fn one_more_reported(
 
   spec cut = Shortfall { id: original[done].id, work: original[done].left - after[done].left }
 
+  require cut.work >= 0s
   require shortfalls == if cut.work > 0s { reported + [cut] } else { reported }
 
   claim are_reported(shortfalls, original[..done + 1], after[..done + 1])
@@ -86,41 +87,36 @@ spec fn leaves_more_free(
   }
 }
 
-// Whether two lists give each job as much of the same work as fits beside those before it, each in
-// its own calendar. The job at `dropped`, if there is one, only wants its work in the tight one.
+// Whether `less` is what's left of `more` once it has been cut to fit a tighter calendar.
 pub spec fn are_both_fitted(
   more: [Promise],
   ample: Calendar,
   less: [Promise],
   tight: Calendar,
   now: Moment,
-  dropped: Int?,
 ) -> Bool {
-  are_same_jobs(less, more)
+  is_cut_from(less, more)
     and in_deadline_order(less)
     and in_deadline_order(more)
     and fits(more, ample, now)
     and fits(less, tight, now)
     and every i, promise in less {
-      (more[i].left <= promise.left or is_blocked(less, i, tight, now))
-        and (more[i].left >= promise.left or dropped == i or is_blocked(more, i, ample, now))
+      more[i].left == promise.left or is_blocked(less, i, tight, now)
     }
 }
 
-// If the jobs so far leave more free, the next one gets at least as much. It only gets more if it
-// took all that was free in its window, so it still leaves at least as much.
+// If the jobs so far left more free before the cut, so does one more, since it was only cut if it
+// now takes all that's free in its window.
 proof fn one_more_leaves_more_free(
   more: [Promise],
   ample: Calendar,
   less: [Promise],
   tight: Calendar,
   now: Moment,
-  dropped: Int?,
   done: Int,
 ) {
-  require are_both_fitted(more, ample, less, tight, now, dropped), 0 <= done < less.size
+  require are_both_fitted(more, ample, less, tight, now), 0 <= done < less.size
   require leaves_more_free(more[..done], ample, less[..done], tight, now)
-  claim more[done].left >= less[done].left or dropped == done
   claim leaves_more_free(more[..done + 1], ample, less[..done + 1], tight, now)
 
   (start, deadline) = (less[done].start, less[done].deadline)
@@ -203,18 +199,16 @@ proof fn all_leave_more_free(
   less: [Promise],
   tight: Calendar,
   now: Moment,
-  dropped: Int?,
   count: Int,
 ) {
-  require are_both_fitted(more, ample, less, tight, now, dropped), has_more_time(ample, tight, now)
+  require are_both_fitted(more, ample, less, tight, now), has_more_time(ample, tight, now)
   require 0 <= count <= less.size
   decreases count
-  claim every i in 0..count { more[i].left >= less[i].left or dropped == i }
   claim leaves_more_free(more[..count], ample, less[..count], tight, now)
 
   if count > 0 {
-    all_leave_more_free(more, ample, less, tight, now, dropped, count - 1)
-    one_more_leaves_more_free(more, ample, less, tight, now, dropped, count - 1)
+    all_leave_more_free(more, ample, less, tight, now, count - 1)
+    one_more_leaves_more_free(more, ample, less, tight, now, count - 1)
   } else {
     idle_without_work(more[..count], ample, now)
     idle_without_work(less[..count], tight, now)
@@ -231,22 +225,65 @@ proof fn all_leave_more_free(
   }
 }
 
-// With more time, or one job fewer, no job gets less, and together they gain no more than the time.
-pub proof fn more_time_takes_nothing(
+// Together the jobs lose no more than the time that was taken.
+pub proof fn cut_is_at_most_time_taken(
   more: [Promise],
   ample: Calendar,
   less: [Promise],
   tight: Calendar,
   now: Moment,
-  dropped: Int?,
 ) {
-  require are_both_fitted(more, ample, less, tight, now, dropped), has_more_time(ample, tight, now)
-  claim every i, promise in less { more[i].left >= promise.left or dropped == i }
+  require are_both_fitted(more, ample, less, tight, now), has_more_time(ample, tight, now)
   claim total_left(more) - total_left(less)
     <= ample.supply(now, end_of_time) - tight.supply(now, end_of_time)
 
-  all_leave_more_free(more, ample, less, tight, now, dropped, less.size)
+  all_leave_more_free(more, ample, less, tight, now, less.size)
   all_free_time(less, tight, now)
+}
+
+// A cut frees no time, so a breakdown never has anything to give back.
+pub proof fn full_after_refit(
+  more: [Promise],
+  ample: Calendar,
+  less: [Promise],
+  tight: Calendar,
+  now: Moment,
+) {
+  require are_both_fitted(more, ample, less, tight, now), has_more_time(ample, tight, now)
+  claim every i, promise in less {
+    more[i].left == promise.left or is_full(less, tight, now, promise.start, promise.deadline)
+  } by {
+    if more[i].left != promise.left {
+      full_when_busy(less, i + 1, tight, now, promise.start, promise.deadline)
+    }
+  }
+
+  claim stays_full(more, ample, now, less, tight, now)
+
+  prove every from: Moment {
+    every to: Moment {
+      if now <= from <= to and demand(more, now, from, to) >= ample.supply(from, to) {
+        is_full(less, tight, now, from, to)
+      }
+    }
+  } by {
+    count = more.find_where(promise => to < promise.deadline) else more.size
+    only_prefix_is_due(more, count, now, from, to)
+    if count > 0 {
+      done_when_due(more, count, ample, now)
+    } else {
+      idle_without_work(more[..count], ample, now)
+    }
+
+    prove work_ends(more[..count], ample, now, from) >= ample.counted(to)
+    prove free_time(more[..count], ample, now, from, to) <= 0
+    all_leave_more_free(more, ample, less, tight, now, count)
+    prove free_time(less[..count], tight, now, from, to) <= 0
+    busy_never_falls(less[..count], tight, now)
+    full_when_busy(less, count, tight, now, from, to)
+  }
+
+  full_intervals_stay_full(more, ample, now, less, tight, now)
 }
 
 proof fn all_free_time(promises: [Promise], calendar: Calendar, now: Moment) {
