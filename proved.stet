@@ -2,12 +2,13 @@
 // user would. It's only here for its proofs, and users can't import it.
 
 import ./deadlines {
-  Interval, Job, JobId, Queue, Shortfall, Work, end_of_time, next_step_differs,
+  Interval, Job, JobId, Queue, Shortfall, Terms, Work, end_of_time, next_step_differs,
   nothing_is_owed_late, short_job_has_no_room, shown_at, step_follows_schedule,
 }
 
 pub type Call =
   | submit(Job)
+  | change(JobId, Job)
   | add_outage(Interval)
   | add_breakdown(Interval)
   | cancel_outages(Interval)
@@ -17,6 +18,7 @@ pub type Call =
 fn make(edit queue: Queue, call: Call) {
   match call {
     :submit(job) => _ = queue.submit(job) catch _ { return }
+    :change(id, job) => queue.change(id, job) catch _ { return }
     :add_outage(outage) => queue.add_outage(outage) catch _ { return }
     :add_breakdown(breakdown) => _ = queue.add_breakdown(breakdown)
     :cancel_outages(interval) => queue.cancel_outages(interval)
@@ -25,8 +27,9 @@ fn make(edit queue: Queue, call: Call) {
   }
 }
 
-// What became of one job's declared work.
+// What became of one job's declared work, since its terms were last accepted.
 pub data Account {
+  job: Job,              // Those terms.
   given: Duration = 0s,  // The time that it was run for, between its start and its deadline.
   cut: Duration = 0s,    // The total of its shortfalls, less what it was promised again.
   lost: Duration = 0s,   // The time in breakdowns, and past the ends of steps.
@@ -39,19 +42,19 @@ fn cut_from(id: JobId, shortfalls: [Shortfall]) -> Duration {
 // Submits a job, and makes any calls that leave it in the queue. Once its deadline has come, it has
 // had all of its declared work, whatever the other jobs did, less what the caller was told of. That
 // is no more than the time that was lost, so it's nothing if the plan was followed with no
-// breakdown.
+// breakdown. If the job is changed, the same holds of its new terms, counting from the change.
 pub fn time_given(edit queue: Queue, job: Job, calls: [Call]) -> Account? {
   claim if result is some(account) {
     0s <= account.cut <= account.lost
-      and (queue.now < job.deadline or account.given == job.work - account.cut)
+      and (queue.now < account.job.deadline or account.given == account.job.work - account.cut)
   }
 
   id = queue.submit(job) catch _ { return none }
-  var account = Account {}
+  var account = Account { job }
   for call in calls {
     invariant 0s <= account.given and 0s <= account.cut <= account.lost
-    invariant account.given.micros() + account.cut.micros() <= job.work.micros()
-    invariant queue.owes(id, job, job.work - account.given - account.cut)
+    invariant account.given.micros() + account.cut.micros() <= account.job.work.micros()
+    invariant queue.owes(id, account.job, account.job.work - account.given - account.cut)
     invariant queue.short_by(id) <= account.cut
 
     match call {
@@ -59,7 +62,9 @@ pub fn time_given(edit queue: Queue, job: Job, calls: [Call]) -> Account? {
         (from, step) = (queue.now, queue.next_step())
         shortfalls = queue.advance(to) catch _ { continue }
         stopped = min(to, step.until)
-        if step.action == :run(id) and job.start <= from and stopped <= job.deadline {
+        if step.action == :run(id)
+            and account.job.start <= from
+            and stopped <= account.job.deadline {
           account.given += stopped - from
         }
 
@@ -70,8 +75,12 @@ pub fn time_given(edit queue: Queue, job: Job, calls: [Call]) -> Account? {
         account.lost += breakdown.to - breakdown.from
         account.cut += cut_from(id, queue.add_breakdown(breakdown))
       }
+      :change(changed, wanted) if changed == id => {
+        queue.change(id, wanted) catch _ { continue }
+        account = Account { job: wanted }
+      }
       else => if call != :remove(id) {
-        left = job.work - account.given - account.cut
+        left = account.job.work - account.given - account.cut
         make(edit queue, call)
         if queue.work_left(id) is some(promised) and promised > left {
           account.cut -= promised - left
@@ -80,7 +89,7 @@ pub fn time_given(edit queue: Queue, job: Job, calls: [Call]) -> Account? {
     }
   }
 
-  proof nothing_is_owed_late(queue, id, job, job.work - account.given - account.cut)
+  proof nothing_is_owed_late(queue, id, account.job, account.job.work - account.given - account.cut)
   account
 }
 
@@ -98,22 +107,72 @@ pub fn retry_agrees_with_offer(edit queue: Queue, job: Job, deadline: Moment) ->
   true
 }
 
-// Submits a job, and makes any calls. If it's then short, no more work is accepted in its window,
-// however little, so it wasn't left short while there was time for it.
+// Asks for a job's offers, and changes it to that work with any deadline. That's accepted exactly
+// if the deadline is no earlier than the one that was offered.
+pub fn change_agrees_with_offered_deadline(
+  edit queue: Queue,
+  id: JobId,
+  job: Job,
+  deadline: Moment,
+) -> Bool {
+  claim result
+
+  offers = queue.offers(id, job) catch _ { return queue.terms(id) is none }
+  is_late_enough = offers.earliest_deadline is some(offer) and offer <= deadline
+  queue.change(id, Job { ..job, deadline }) catch _ { return not is_late_enough }
+  is_late_enough
+}
+
+// The same, with any work. That's accepted exactly if it's no more than was offered.
+pub fn change_agrees_with_offered_work(edit queue: Queue, id: JobId, job: Job, work: Work) -> Bool {
+  claim result
+
+  offers = queue.offers(id, job) catch _ { return queue.terms(id) is none }
+  queue.change(id, Job { ..job, work }) catch _ { return work > offers.most_work }
+  work <= offers.most_work
+}
+
+// Tries to change a job, and reads any job's terms before and after. A refusal changes none. If
+// it's accepted, the job has all that was asked for, and no other has lost anything.
+pub fn change_takes_nothing(edit queue: Queue, id: JobId, job: Job, watched: JobId) -> Bool {
+  claim result
+
+  before = queue.terms(watched) else return true
+  queue.change(id, job) catch _ { return queue.terms(watched) == before }
+  after = queue.terms(watched) else return false
+  if watched == id {
+    return after
+      == Terms { id, start: job.start, deadline: job.deadline, work_left: job.work, short_by: 0s }
+  }
+
+  after.start == before.start
+    and after.deadline == before.deadline
+    and after.work_left >= before.work_left
+    and after.work_left - before.work_left == before.short_by - after.short_by
+}
+
+// Submits a job, and makes any calls. If it's then short, no more work is accepted in the window
+// that it was last given, however little, so it wasn't left short while there was time for it.
 pub fn short_job_has_all_that_fits(edit queue: Queue, job: Job, calls: [Call], work: Work) -> Bool {
   claim result
 
   id = queue.submit(job) catch _ { return true }
+  var latest = job
   for call in calls {
-    invariant queue.has_issued(id) and queue.knows_window(id, job)
+    invariant queue.has_issued(id) and queue.knows_window(id, latest)
 
-    make(edit queue, call)
+    if call is :change(changed, wanted) and changed == id {
+      queue.change(id, wanted) catch _ { continue }
+      latest = wanted
+    } else {
+      make(edit queue, call)
+    }
   }
 
   if not queue.short_jobs().any(short => short.id == id) { return true }
 
-  proof short_job_has_no_room(queue, id, job, work)
-  _ = queue.submit(Job { ..job, work }) catch _ { return true }
+  proof short_job_has_no_room(queue, id, latest, work)
+  _ = queue.submit(Job { ..latest, work }) catch _ { return true }
   false
 }
 
@@ -134,8 +193,8 @@ pub fn numbers_only_rise(edit queue: Queue, first: Job, calls: [Call], second: J
 }
 
 // Keeps the id of a job that has left the queue, makes any calls, and then tries the id again. It
-// never finds or removes someone else's job.
-pub fn old_id_is_harmless(edit queue: Queue, id: JobId, calls: [Call]) -> Bool {
+// never finds, changes or removes someone else's job.
+pub fn old_id_is_harmless(edit queue: Queue, id: JobId, calls: [Call], job: Job) -> Bool {
   claim result
 
   if not queue.remove(id) { return true }
@@ -145,7 +204,11 @@ pub fn old_id_is_harmless(edit queue: Queue, id: JobId, calls: [Call]) -> Bool {
     make(edit queue, call)
   }
 
-  queue.work_left(id) is none and not queue.remove(id)
+  queue.change(id, job) catch _ {
+    return queue.terms(id) is none and queue.work_left(id) is none and not queue.remove(id)
+  }
+
+  false
 }
 
 // Follows a step to its end. There's then something else to do, so the worker is never stopped just

@@ -178,7 +178,7 @@ proof fn backlog_after_trim(
   }
 }
 
-// Whether the job, if it's still in the queue, has the start and the deadline that it came with.
+// Whether the job, if it's still in the queue, has the start and the deadline of these terms.
 pub spec fn Queue.knows_window(self, id: JobId, job: Job) -> Bool {
   every promise in @promises {
     promise.id != id or (promise.start == job.start and promise.deadline == job.deadline)
