@@ -14,7 +14,7 @@ import ./admission
 import ./calendar { Calendar }
 import ./demand {
   busy_never_falls, busy_since, busy_until, busy_with_one_more, demand, demand_is_at_most,
-  demand_shrinks, fits, has_room, in_deadline_order, is_full, full_intervals_stay_full,
+  demand_shrinks, fits, has_room, in_deadline_order, is_blocked, is_full, full_intervals_stay_full,
   full_when_busy, only_prefix_is_due, stays_full, with_extra_work, prefix_is_due, share, work_ends,
 }
 import ./dispatch { goes_before }
@@ -222,6 +222,11 @@ spec fn Queue.carries_on(self, promise: Promise, before: Queue, earlier: Promise
     and recovery.unfinished(promise, @shortages) == recovery.unfinished(earlier, before.shortages)
 }
 
+// Whether what's promised beyond these went to the short jobs in order.
+spec fn Queue.gave_in_order(self, before: [Promise]) -> Bool {
+  recovery.are_given_in_order(before, @promises, @shortages, @calendar, @now)
+}
+
 // Whether the same outages are planned from now on.
 spec fn Queue.keeps_outages(self, before: Queue) -> Bool {
   every moment: Moment {
@@ -345,6 +350,13 @@ pub fn Queue.change(edit self, id: JobId, job: Job) fails ChangeRefusal | NoSuch
     promise.id == id or any earlier in old @promises { @carries_on(promise, old self, earlier) }
   }
 
+  spec kept = (old self).others(id)
+  claim if succeeds {
+    any at, changed in @promises {
+      changed.id == id and at <= kept.size and @gave_in_order(kept[..at] + [changed] + kept[at..])
+    }
+  }
+
   claim @now == old @now and identical(@calendar, old @calendar)
 
   others = @set_aside(id)
@@ -356,13 +368,14 @@ pub fn Queue.change(edit self, id: JobId, job: Job) fails ChangeRefusal | NoSuch
   place = others.partition_point(other => (other.deadline, Int(other.id)) < (job.deadline, Int(id)))
   @promises = others
   @promises.insert(place, Promise { id, start: job.start, deadline: job.deadline, left: job.work })
-  proof beside_another((old self).others(id), @promises, place, @calendar, @now)
+  proof beside_another(kept, @promises, place, @calendar, @now)
   spec placed = @promises
   prove placed[place].id == id
   prove every earlier in old @promises { earlier.id == id or placed.has(earlier) }
   prove every promise in placed { promise.id == id or (old @promises).has(promise) }
   @shortages.forget(id)
   recovery.give_back(edit @promises, edit @shortages, @calendar, @now)
+  prove placed == kept[..place] + [@promises[place]] + kept[place..]
   prove every earlier in old @promises { @promises.any(promise => promise.id == earlier.id) }
 }
 
@@ -440,6 +453,11 @@ pub fn Queue.add_breakdown(edit self, breakdown: Interval) -> List<Shortfall> {
         == recovery.unfinished(promise, old @shortages)
   }
 
+  // A job is only cut if it and the jobs before it fill some interval that holds its window.
+  claim every i, promise in old @promises {
+    @promises[i].left == promise.left or is_blocked(@promises, i, @calendar, @now)
+  }
+
   claim recovery.are_real(result, old @promises, @promises)
   claim recovery.total_cut(result)
     == recovery.total_left(old @promises) - recovery.total_left(@promises)
@@ -475,6 +493,7 @@ pub fn Queue.cancel_outages(edit self, interval: Interval) {
   claim terminates
   claim @is_marked(old self, interval, false) and @promises.size == old @promises.size
   claim every i, earlier in old @promises { @carries_on(@promises[i], old self, earlier) }
+  claim @gave_in_order(old @promises)
 
   @calendar = @calendar.marked(interval, is_down: false)
   proof fits_with_more_time(@promises, old @calendar, @calendar, @now)
@@ -677,6 +696,7 @@ pub fn Queue.remove(edit self, id: JobId) -> Bool {
       and every promise in @promises { (old @promises).has(promise) }
   }
 
+  claim if result { @gave_in_order((old self).others(id)) }
   claim result or identical(self, old self)
   claim @now == old @now and identical(@calendar, old @calendar)
   claim if (old self).work_left(id) == 0s { @keeps_schedule(old self) } by {
@@ -687,6 +707,7 @@ pub fn Queue.remove(edit self, id: JobId) -> Bool {
   @shortages.forget(id)
   removed = @promises.remove(place)
   proof beside_another(@promises, old @promises, place, @calendar, @now)
+  proof recovery.full_had_their_turn(@promises, @calendar, @now)
   if removed.left > 0s {
     recovery.give_back(edit @promises, edit @shortages, @calendar, @now)
   }

@@ -108,6 +108,39 @@ pub spec fn have_all_that_fits(
   }
 }
 
+// Whether a job's window is full even without what the jobs after it were given back, so that none
+// of them was given time that it could have had.
+pub spec fn had_its_turn(
+  before: [Promise],
+  after: [Promise],
+  place: Int,
+  calendar: Calendar,
+  now: Moment,
+) -> Bool {
+  0 <= place < after.size
+    and before.size == after.size
+    and is_full(
+      after[..place + 1] + before[place + 1..],
+      calendar,
+      now,
+      after[place].start,
+      after[place].deadline,
+    )
+}
+
+// Whether work was given back in order of deadline, and then of acceptance.
+pub spec fn are_given_in_order(
+  before: [Promise],
+  after: [Promise],
+  shortages: Shortages,
+  calendar: Calendar,
+  now: Moment,
+) -> Bool {
+  every place, promise in after {
+    shortages.of(promise.id) == 0s or had_its_turn(before, after, place, calendar, now)
+  }
+}
+
 // Cuts each promise down to what fits before its deadline, after those that come before it.
 //
 // Lost time only adds to the load on intervals that begin now, so no others need to be checked.
@@ -272,6 +305,7 @@ pub fn give_back(
 
   claim is_cut_from(old promises, promises) and fits(promises, calendar, now)
   claim have_all_that_fits(promises, shortages, calendar, now)
+  claim are_given_in_order(old promises, promises, shortages, calendar, now)
   claim every i, before in old promises {
     unfinished(promises[i], shortages) == unfinished(before, old shortages)
   }
@@ -279,6 +313,7 @@ pub fn give_back(
   claim every id: JobId { shortages.of(id) <= (old shortages).of(id) }
 
   proof overdue_are_full(promises, calendar, now)
+  proof full_had_their_turn(promises, calendar, now)
   if not is_any_short_in_time(promises, shortages, now) { return }
 
   stages = postponing.stages(promises, calendar, now)
@@ -294,7 +329,8 @@ pub fn give_back(
     invariant every id: JobId { shortages.of(id) <= (old shortages).of(id) }
     invariant every i in 0..done {
       shortages.of(promises[i].id) == 0s
-        or is_full(promises, calendar, now, promises[i].start, promises[i].deadline)
+        or (is_full(promises, calendar, now, promises[i].start, promises[i].deadline)
+          and had_its_turn(old promises, promises, i, calendar, now))
     }
 
     proof load_with_next_stage(due.added, parts, old promises, promises, done, calendar, now)
@@ -304,13 +340,15 @@ pub fn give_back(
     short_by = shortages.of(promise.id)
     if short_by == 0s { continue }
 
+    spec before = promises
     more = min(short_by, due.room(promise.start, promise.deadline))
     if more > 0s {
-      spec before = promises
       promises[done].left += more
       proof after_giving(due.added, before, promises, done, more, calendar, now)
       shortages.make_good(promise.id, more)
       due.add(Promise { ..promise, left: more })
     }
+
+    proof one_more_turn(old promises, before, promises, done, calendar, now)
   }
 }

@@ -147,3 +147,40 @@ proof fn after_giving(
 
   due_load_is_bounded(added + [extra], after, done + 1, calendar, now)
 }
+
+// If nothing is given back, a job whose window is full has had its turn.
+pub proof fn full_had_their_turn(promises: [Promise], calendar: Calendar, now: Moment) {
+  claim every place, promise in promises {
+    if is_full(promises, calendar, now, promise.start, promise.deadline) {
+      had_its_turn(promises, promises, place, calendar, now)
+    }
+  } by {
+    prove promises[..place + 1] + promises[place + 1..] == promises
+  }
+}
+
+proof fn one_more_turn(
+  original: [Promise],
+  before: [Promise],
+  after: [Promise],
+  done: Int,
+  calendar: Calendar,
+  now: Moment,
+) {
+  require 0 <= done < original.size, before.size == original.size, after.size == original.size
+  require every i, promise in after {
+    (i >= done or promise == before[i]) and (i <= done or promise == original[i])
+  }
+
+  claim every i in 0..done {
+    had_its_turn(original, after, i, calendar, now)
+      == had_its_turn(original, before, i, calendar, now)
+  } by {
+    prove after[..i + 1] == before[..i + 1]
+  }
+
+  claim had_its_turn(original, after, done, calendar, now)
+    == is_full(after, calendar, now, after[done].start, after[done].deadline)
+
+  prove after[..done + 1] + original[done + 1..] == after
+}
