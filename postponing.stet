@@ -68,7 +68,7 @@ pub spec fn is_stage(
 // Returns a stage for each promise: the parts of it, and of later ones, that would run between the
 // deadline before and its own. There are at most 2n parts, and it takes O(n log n) time.
 pub fn stages(promises: [Promise], calendar: Calendar, now: Moment) -> List<List<Promise>> {
-  proved require in_deadline_order(promises)
+  proved require in_deadline_order(promises), demand(promises, now, now, end_of_time) <= 1 << 60
   claim result.size == promises.size
   claim every place, parts in result { is_stage(parts, promises, place, calendar, now) }
 
@@ -84,9 +84,11 @@ pub fn stages(promises: [Promise], calendar: Calendar, now: Moment) -> List<List
         == brought_forward(promises, place, calendar, now, from)
     }
 
+    invariant brought_forward(promises, place, calendar, now, now)
+      <= demand(promises[place..], now, now, end_of_time)
     invariant every i in place..promises.size { is_stage(found[i], promises, i, calendar, now) }
 
-    waiting.push(promises[place], starts_later)
+    put_off(edit waiting, promises[place], now)
     prove promises[place - 1].deadline <= promises[place].deadline
     between = Interval { from: promises[place - 1].deadline, to: promises[place].deadline }
     found[place] = take_latest(edit waiting, calendar.available(between), proof_only(now))
@@ -94,6 +96,30 @@ pub fn stages(promises: [Promise], calendar: Calendar, now: Moment) -> List<List
 
   found[0] = waiting.into_list() + [promises[0]]
   found
+}
+
+// Adds to the work that's waiting. Only the start matters, so work that may begin together becomes
+// one part where that's easy. It keeps the heap tiny when all the jobs may start now.
+fn put_off(edit waiting: Heap<Promise>, promise: Promise, now: Moment) {
+  spec all = (old waiting).items()
+  proved require is_heap(waiting.items(), starts_later)
+  proved require demand(waiting.items(), now, now, end_of_time) + promise.left.micros() <= 1 << 60
+  claim is_heap(waiting.items(), starts_later) and are_parts_of(waiting.items(), all + [promise])
+  claim every from: Moment {
+    demand(waiting.items(), now, from, end_of_time)
+      == demand(all, now, from, end_of_time) + share(promise, now, from, end_of_time)
+  }
+
+  if waiting.peek() is some(latest) and max(latest.start, now) == max(promise.start, now) {
+    prove share(all[0], now, now, end_of_time) <= demand(all, now, now, end_of_time)
+    joined = Promise { ..latest, left: latest.left + promise.left }
+    waiting.replace_first(joined, starts_later)
+    proof one_more_in_any_order(all.without(0), all[0], all, now)
+    proof one_more_in_any_order(all.without(0), joined, waiting.items(), now)
+  } else {
+    waiting.push(promise, starts_later)
+    proof one_more_in_any_order(all, promise, waiting.items(), now)
+  }
 }
 
 // Takes out as much work as there's time for, the latest start first.
