@@ -3,7 +3,8 @@
 An earliest-deadline-first queue for one worker, for a service that promises finish times. Each job
 has an earliest start, a maximum amount of work and a deadline, and may be interrupted and resumed.
 The queue accepts a job only if every promise still fits around the planned outages. Otherwise it
-names the overloaded interval, and offers the earliest deadline that it would accept.
+names the overloaded interval, and offers the earliest deadline that it would accept. A job can be
+changed on the same conditions, without giving up its promise.
 
 It runs nothing and reads no clock: you tell it the time, and it tells you what to run.
 
@@ -12,7 +13,7 @@ It runs nothing and reads no clock: you tell it the time, and it tells you what 
 Add this folder to your project with `stet add DIR team/deadlines`.
 
 ```stet
-import team/deadlines { Interval, Job, JobId, Queue, end_of_time }
+import team/deadlines { ChangeRefusal, Interval, Job, JobId, Queue, Work, end_of_time }
 
 // Put your own work here. It has to stop by `until`, and says whether the job is done.
 fn work_on(id: JobId, until: Moment) -> Bool {
@@ -66,6 +67,22 @@ fn report_stall(edit queue: Queue, stall: Interval) {
 }
 ```
 
+A job that overruns only gets spare time, so it may wait behind the whole backlog. To get it more
+time, advance the queue and then change the job to the work that it still needs:
+
+```stet
+fn get_more_time(edit queue: Queue, id: JobId, needed: Work) {
+  terms = queue.terms(id) else return
+  var job = Job { start: terms.start, work: needed, deadline: terms.deadline }
+  queue.change(id, job) catch ChangeRefusal(refusal) {
+    // If the deadline can't move, ask for `refusal.offers.most_work` instead, unless that's 0s.
+    job.deadline = refusal.offers.earliest_deadline else fail refusal
+    queue.change(id, job)
+    Log.line("job {id} is now due {job.deadline - terms.deadline} later")
+  }
+}
+```
+
 test/readme.sh builds and runs those examples in a new project. demo/main.stet is a longer one, with
 an interruption and an overrun. Build it with `stet build demo/main.stet -o tmp/demo`, and run
 `tmp/demo`.
@@ -74,6 +91,8 @@ an interruption and an overrun. Build it with `stet build demo/main.stet -o tmp/
 |-|-|
 | `submit(job)` | Returns the job's id, or fails with a `Refusal`, which has the `overload` and the `earliest_deadline`. |
 | `earliest_deadline(start, work)` | Makes the same offer, without submitting anything. |
+| `change(id, job)` | Gives a job new terms. It fails with a `ChangeRefusal`, which has the `overload` and the `offers`, or with `NoSuchJob`. |
+| `offers(id, job)` | Returns those `Offers` without changing anything: the `earliest_deadline` for that start and work, and the `most_work` for that start and deadline. It fails with `NoSuchJob`. |
 | `add_outage(interval)` | Plans an outage, or fails with an `Overload` if that would make a job late. |
 | `add_breakdown(interval)` | Records an outage that's never refused, and returns a `Shortfall` for each promise that it cuts. |
 | `cancel_outages(interval)` | Makes the worker available throughout an interval, even in a breakdown. |
@@ -81,6 +100,8 @@ an interruption and an overrun. Build it with `stet build demo/main.stet -o tmp/
 | `advance(to)` | Moves the queue's clock on, and charges the job that ran. It fails if `to` is before `queue.now`. |
 | `remove(id)` | Takes out a job that's done or canceled, and frees the time that it didn't use. |
 | `work_left(id)` | Returns the work that a job is still promised. |
+| `terms(id)` | Returns a job's `Terms`: its `id`, its `start` and `deadline` as last accepted, its `work_left`, and what it's `short_by`. |
+| `jobs()` | Lists every job's `Terms`, in order of deadline and then of acceptance. |
 | `short_jobs()` | Lists the jobs that are short, each with the work that was cut and hasn't been made good. |
 | `plan()` | Lists when each job will run, if they all take their promised work. |
 
@@ -93,16 +114,20 @@ an interruption and an overrun. Build it with `stet build demo/main.stet -o tmp/
   and remove the job if they decline.
 - **A job stays until you remove it.** Once it has had its declared work, it's only given spare
   time.
+- **A change** is accepted if it fits around the outages and the other jobs' promises. Its work is
+  all that the job is to have from now on, so the job is no longer short or an overrun. It keeps its
+  id and its place in the order of acceptance. If it's refused, it keeps its old promise.
 - **If you're late,** the time past the step's end is lost. Slack absorbs what it can, and `advance`
   returns a `Shortfall` for each job that's now promised less work. Switching jobs takes time too,
   so declare a little more work than a job needs.
 - **A breakdown** may be ahead, and may overlap outages. Any part that has passed is ignored, and it
   doesn't move the clock. In order of deadline, and then of acceptance, each job keeps as much as
   fits beside those before it.
-- **A job that's cut is short** until that's made good. When `remove` or `cancel_outages` frees
-  time, short jobs are at once promised as much as fits by their deadlines, in that same order.
-  Otherwise they get spare time, ahead of any overrun. Short work isn't promised, so it's not in the
-  plan, it never causes a refusal or moves an offer, and it may be done long after its deadline.
+- **A job that's cut is short** until that's made good. When `remove`, `change` or `cancel_outages`
+  frees time, short jobs are at once promised as much as fits by their deadlines, in that same
+  order, and never out of another promise. Otherwise they get spare time, ahead of any overrun.
+  Short work isn't promised, so it's not in the plan, it never causes a refusal or moves an offer,
+  and it may be done long after its deadline.
 - **Times are exact to the microsecond.** Work has to be more than 0s, so check a client's number
   with `Work.of`, and an interval can't end before it begins.
 
@@ -110,13 +135,22 @@ an interruption and an overrun. Build it with `stet build demo/main.stet -o tmp/
 
 - If you follow the plan, and there's no breakdown, an accepted job has been run for all its
   declared work, between its start and its deadline, by the time that deadline comes. That holds
-  whatever planned outages and other jobs come and go meanwhile, and however long those jobs
+  whatever planned outages and other jobs come, change and go meanwhile, and however long those jobs
   overrun. No job is run in an outage.
 - A job is refused exactly when it would overload some interval, and a planned outage only when it
   would. The interval that's named holds the refused work, its figures are true, and the queue is
   unchanged.
 - The offered deadline is accepted, as is any later one, and no earlier one is. There's no offer
   only if no deadline up to `end_of_time` would do.
+- A change is accepted exactly when it would overload no interval, with the job's old promise set
+  aside. The job then has all of its new promise and isn't short, and no other job has lost
+  anything. A refusal leaves the queue unchanged, and names an interval as above, without the old
+  promise. An id that isn't in the queue gets `NoSuchJob`, and changes nothing.
+- Both offers for a change are exact. The deadlines that are accepted are those from the offered one
+  on, and the amounts of work are those up to the offered one.
+- All that's said here holds after any changes. A changed job is held to its new terms, and its work
+  and its cuts are counted from the change.
+- `terms` and `jobs()` give each job's true terms, and `jobs()` lists them all, in order.
 - Spare time is only given while no promised work could run, and a job that has had its declared
   work never runs while a short job could. The worker is only idle while no job in the queue may
   start.
@@ -124,15 +158,17 @@ an interruption and an overrun. Build it with `stet build demo/main.stet -o tmp/
   was accepted first. Spare time goes to the short jobs in the same order, and then to the overruns.
 - A step only ends when there's something else to do, so an outage's step lasts until the worker is
   back.
-- Only being late or a breakdown cuts a promise. No job loses any of its promise without a
-  `Shortfall` for that amount, and what's still promised fits.
+- Only being late or a breakdown cuts a promise. Unless you change it, no job loses any of its
+  promise without a `Shortfall` for that amount, and what's still promised fits. A job is only cut
+  if it and the jobs that go before it fill some interval that holds its window.
 - Each `Shortfall` is for a job that really lost that much. Together they're no more than the time
   that you were late by, or the working time that the breakdown took, and no smaller total would
   fit.
 - A job is short by what was cut from it, less what it was promised again and the spare time that it
   has had. `short_jobs()` lists those jobs and amounts, and no others.
-- No job is ever short while more of its work could be promised: it and the jobs that go before it
-  fill some interval that holds its window. Giving work back takes nothing from another promise.
+- No job is ever short while more of its work could be promised: the promises fill some interval
+  that holds its window. Giving work back takes nothing from another promise, and no short job is
+  given time that one before it could have had.
 - However often time is lost, by its deadline a job has been run for its declared work, less the
   cuts that weren't promised again.
 - `plan()` shows at each moment the job that the steps will really run then, however long the plan
@@ -140,7 +176,7 @@ an interruption and an overrun. Build it with `stet build demo/main.stet -o tmp/
   nothing more. Its slots are in order, and give each job exactly the work that it's still promised,
   inside its window and outside the outages.
 - A queue numbers its jobs 1, 2, 3 and so on, whatever calls come in between. The id of a job that
-  was removed never finds or removes another.
+  was removed never finds, changes or removes another.
 - Every call ends, and no index or sum goes out of range, except for the count of jobs below.
 
 The claims on each call are in deadlines.stet, and the laws about several calls are in proved.stet.
@@ -165,7 +201,8 @@ copy carries on from the same count. Nothing is proved about how much time or me
   compared with a model that runs a tick at a time, with ticks from a microsecond to 50 years.
 - By example: that outages which are over are freed, the amount in `ClockWentBack`, and the wording
   of failures.
-- That `plan()` stays quick with a year of hourly outages, and giving work back with 30,000 jobs.
+- That `plan()` stays quick with a year of hourly outages, and changing a job and giving work back
+  with 30,000 jobs.
 
 ## Speed
 
@@ -186,3 +223,7 @@ The figures for `submit` and a step are means over filling the queue and emptyin
 A breakdown takes time in proportion to n log n, however many jobs it cuts. So does freeing time
 while a job is short and its deadline is still to come. With 30,000 jobs, half or all of them short,
 bench/short_jobs.stet takes about 10 ms for either, and under 1 ms for a step of spare time.
+
+A change, or asking for its offers, also takes time in proportion to n log n. With 30,000 jobs, half
+of them short, bench/changes.stet takes about 10 ms for a change, or for a removal, a breakdown or a
+cancellation after it, and about 15 ms for a change that's refused.

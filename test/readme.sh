@@ -38,6 +38,20 @@ test "a stall is reported as a shortfall, and isn't charged to the job" {
   expect log.lines == ["we stalled, and job 1 has lost 1200s"]
   expect queue.now == Moment.epoch() + 20m and queue.work_left(id) == 40m
 }
+
+test "an overrun gets more time by its deadline if that fits, and otherwise the offered one" {
+  var log = FakeLog.new(), queue = Queue.new(Moment.epoch())
+  id = queue.submit(Job { start: queue.now, work: 1h, deadline: queue.now + 2h })
+  _ = queue.submit(Job { start: queue.now, work: 8h, deadline: queue.now + 10h })
+  expect queue.advance(queue.now + 1h) == []
+
+  with Log = edit log { get_more_time(edit queue, id, 10m) }
+  expect log.lines.is_empty()
+  expect queue.next_step().action == :run(id) and queue.next_step().until == queue.now + 10m
+
+  with Log = edit log { get_more_time(edit queue, id, 90m) }
+  expect log.lines == ["job 1 is now due 30600s later"] and queue.work_left(id) == 90m
+}
 END
 stet test
 
