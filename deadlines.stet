@@ -13,9 +13,9 @@ part proofs/full, proofs/deadlines
 import ./admission
 import ./calendar { Calendar }
 import ./demand {
-  busy_never_falls, busy_since, busy_until, busy_with_one_more, demand, demand_is_at_most,
-  demand_shrinks, fits, has_room, in_deadline_order, is_blocked, is_full, full_intervals_stay_full,
-  full_when_busy, only_prefix_is_due, stays_full, with_extra_work, prefix_is_due, share, work_ends,
+  busy_never_falls, busy_until, busy_with_one_more, demand, demand_is_at_most, demand_shrinks, fits,
+  full_when_busy, has_room, in_deadline_order, is_blocked, is_full, only_prefix_is_due,
+  prefix_is_due, share, stays_full, work_ends,
 }
 import ./dispatch { goes_before }
 import ./jobs { Promise }
@@ -370,7 +370,6 @@ pub fn Queue.change(edit self, id: JobId, job: Job) fails ChangeRefusal | NoSuch
   @promises.insert(place, Promise { id, start: job.start, deadline: job.deadline, left: job.work })
   proof beside_another(kept, @promises, place, @calendar, @now)
   spec placed = @promises
-  prove placed[place].id == id
   prove every earlier in old @promises { earlier.id == id or placed.has(earlier) }
   prove every promise in placed { promise.id == id or (old @promises).has(promise) }
   @shortages.forget(id)
@@ -405,7 +404,6 @@ fn Queue.set_aside(self, id: JobId) -> List<Promise> fails NoSuchJob {
   place = @promises.find_where(promise => promise.id == id) else fail NoSuchJob { id }
   var others = copy @promises
   _ = others.remove(place)
-  proof beside_another(others, @promises, place, @calendar, @now)
   others
 }
 

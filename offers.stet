@@ -39,6 +39,8 @@ pub fn most_work(
   proof room_when_all_due(promises[..0], calendar, now, wanted.start, wanted.deadline)
   for done, promise in promises {
     invariant due.added == promises[..done] and most >= 0s
+
+    // It's the right answer for the promises so far.
     invariant every work: Work {
       has_room(promises[..done], calendar, now, wanted.start, work, wanted.deadline)
         == (work <= most)

@@ -6,9 +6,7 @@
 part proofs/postponing
 
 import ./calendar { Calendar, Interval, end_of_time, uptime_never_falls }
-import ./demand {
-  demand, demand_of_one_more, in_deadline_order, only_prefix_is_due, prefix_is_due, share,
-}
+import ./demand { demand, in_deadline_order, only_prefix_is_due, prefix_is_due, share }
 import ./jobs { Promise }
 
 // Of the promises from `place` on that can't begin before `from`, the microseconds that have to be
@@ -77,7 +75,6 @@ pub fn stages(promises: [Promise], calendar: Calendar, now: Moment) -> List<List
 
   proof uptime_never_falls(calendar)
   for place in reverse 1..promises.size {
-    invariant found.size == promises.size
     invariant is_heap(waiting.items(), starts_later) and are_parts_of(waiting.items(), promises)
     invariant every from: Moment {
       demand(waiting.items(), now, from, end_of_time)
@@ -89,7 +86,6 @@ pub fn stages(promises: [Promise], calendar: Calendar, now: Moment) -> List<List
     invariant every i in place..promises.size { is_stage(found[i], promises, i, calendar, now) }
 
     put_off(edit waiting, promises[place], now)
-    prove promises[place - 1].deadline <= promises[place].deadline
     between = Interval { from: promises[place - 1].deadline, to: promises[place].deadline }
     found[place] = take_latest(edit waiting, calendar.available(between), proof_only(now))
   }
@@ -118,7 +114,6 @@ fn put_off(edit waiting: Heap<Promise>, promise: Promise, now: Moment) {
     proof one_more_in_any_order(all.without(0), joined, waiting.items(), now)
   } else {
     waiting.push(promise, starts_later)
-    proof one_more_in_any_order(all, promise, waiting.items(), now)
   }
 }
 
@@ -168,7 +163,6 @@ fn take_latest(
       )
     }
 
-    proof one_more_in_any_order(parts, part, parts + [part], now)
     if part.left > 0s { parts.push(part) }
     unused -= part.left
   }

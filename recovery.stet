@@ -4,10 +4,10 @@ part proofs/giving_back, proofs/recovery
 
 import ./calendar { Calendar, Interval, end_of_time, supply_is_at_most, uptime_never_falls }
 import ./demand {
-  busy_never_falls, busy_until, busy_with_one_more, demand, demand_is_at_most, demand_of_one_more,
-  done_when_due, fits, idle_without_work, in_deadline_order, is_blocked, is_full, busy_since,
-  has_room, overdue_are_full, stays_full, with_extra_work, work_ends, full_when_busy,
-  full_intervals_stay_full, only_prefix_is_due, prefix_is_due,
+  busy_never_falls, busy_since, busy_until, busy_with_one_more, demand, demand_is_at_most,
+  demand_of_one_more, done_when_due, fits, full_when_busy, has_room, idle_without_work,
+  in_deadline_order, is_blocked, is_full, only_prefix_is_due, overdue_are_full, prefix_is_due,
+  stays_full, with_extra_work, work_ends,
 }
 import ./jobs { JobId, Promise, Work }
 import ./load { Load }
@@ -265,6 +265,8 @@ pub fn refit(
   for done in 0..promises.size {
     invariant is_cut_from(promises, old promises)
     invariant kept.added == promises[..done] and fits(promises[..done], calendar, now)
+
+    // A job that was cut has all that fits beside those before it.
     invariant every i in 0..done {
       promises[i].left == (old promises)[i].left or is_blocked(promises, i, calendar, now)
     }
@@ -312,13 +314,14 @@ pub fn give_back(
 
   claim every id: JobId { shortages.of(id) <= (old shortages).of(id) }
 
+  // An overdue job has no time left in its window, so there's nothing to give it.
   proof overdue_are_full(promises, calendar, now)
-  proof full_had_their_turn(promises, calendar, now)
   if not is_any_short_in_time(promises, shortages, now) { return }
 
   stages = postponing.stages(promises, calendar, now)
   var due = Load.new(promises, calendar, now)
   for done, parts in stages {
+    // No promise has shrunk, and they all still fit, even those that are yet to be looked at.
     invariant is_cut_from(old promises, promises) and fits(promises, calendar, now)
     invariant is_due_load(due.added, promises, done, calendar, now)
     invariant every i, before in old promises {
@@ -326,7 +329,6 @@ pub fn give_back(
         and (i < done or promises[i] == before)
     }
 
-    invariant every id: JobId { shortages.of(id) <= (old shortages).of(id) }
     invariant every i in 0..done {
       shortages.of(promises[i].id) == 0s
         or (is_full(promises, calendar, now, promises[i].start, promises[i].deadline)

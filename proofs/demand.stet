@@ -90,13 +90,7 @@ pub proof fn busy_with_one_more(promises: [Promise], done: Int, calendar: Calend
       busy_until(before, calendar, now, min(start, promise.start)) + promise.left.micros(),
     )
   } by {
-    after = promises[..done + 1]
     demand_of_one_more(promises, done, now)
-    earlier = busy_since(before, calendar, now, start)
-    since = busy_since(after, calendar, now, start)
-    prove work_ends(after, calendar, now, earlier) >= work_ends(before, calendar, now, earlier)
-    prove work_ends(after, calendar, now, since)
-      == work_ends(before, calendar, now, since) + share(promise, now, since, end_of_time)
   }
 }
 
@@ -173,36 +167,12 @@ pub proof fn full_when_busy(
   since = busy_since(promises[..count], calendar, now, from)
   end = max(to, since)
   if count > 0 { prefix_is_due(promises, count, now, since, end) }
-  prove demand(promises, now, since, end) >= calendar.supply(since, end)
-}
-
-// A window is full because some interval around it is, so it's enough to follow those intervals.
-pub proof fn full_intervals_stay_full(
-  before: [Promise],
-  planned: Calendar,
-  now: Moment,
-  after: [Promise],
-  kept: Calendar,
-  later: Moment,
-) {
-  require now <= later
-  require every from: Moment {
-    every to: Moment {
-      if now <= from <= to and demand(before, now, from, to) >= planned.supply(from, to) {
-        is_full(after, kept, later, from, to)
-      }
-    }
-  }
-
-  claim stays_full(before, planned, now, after, kept, later)
 }
 
 pub proof fn overdue_are_full(promises: [Promise], calendar: Calendar, now: Moment) {
   claim every promise in promises {
     now < promise.deadline or is_full(promises, calendar, now, promise.start, promise.deadline)
   }
-
-  prove demand(promises, now, now, now) >= calendar.supply(now, now)
 }
 
 // The room in a window is the least that's left at any deadline from its end on.
@@ -223,7 +193,6 @@ pub proof fn room_with_one_more(
       == (has_room(promises[..done], calendar, now, start, work, deadline)
         and work.micros() <= calendar.counted(due) - busy_until(after, calendar, now, start))
   } by {
-    demand_of_one_more(promises, done, now)
     room_when_all_due(after, calendar, now, start, due)
     prove has_room(after, calendar, now, start, work, deadline)
       == (has_room(promises[..done], calendar, now, start, work, deadline)
@@ -253,13 +222,11 @@ pub proof fn room_when_all_due(
         }
       } by {
         demand_is_at_most(promises, now, from, to, from, end_of_time)
-        prove work_ends(promises, calendar, now, from) <= busy_until(promises, calendar, now, start)
       }
     } else {
       since = busy_since(promises, calendar, now, start)
       end = max(deadline, since)
       demand_is_at_most(promises, now, since, end_of_time, since, end)
-      prove demand(promises, now, since, end) + work.micros() > calendar.supply(since, end)
     }
   }
 }

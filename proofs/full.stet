@@ -33,13 +33,6 @@ proof fn beside_another(
       and has_room(fewer, calendar, now, extra.start, extra.left, extra.deadline) {
     fits(more, calendar, now)
   }
-
-  with_extra_work(fewer, more, extra, calendar, now)
-  prove every from: Moment {
-    every to: Moment {
-      demand(more, now, from, to) == demand(fewer, now, from, to) + share(extra, now, from, to)
-    }
-  }
 }
 
 // A full interval that begins now loses work no faster than time, and a later one loses none.
@@ -58,14 +51,8 @@ proof fn full_after_step(queue: Queue, after: [Promise], later: Moment) {
     }
   } by {
     step_supply(queue, later)
-    calendar.uptime_never_falls(queue.calendar)
-    (first, last) = (max(from, later), max(to, later))
     work_after_step(queue, after, later, after.size, from, to)
-    demand_is_at_most(after, later, first, to, first, last)
-    prove demand(after, later, first, last) >= queue.calendar.supply(first, last)
   }
-
-  full_intervals_stay_full(queue.promises, queue.calendar, queue.now, after, queue.calendar, later)
 }
 
 proof fn work_after_step(
@@ -109,7 +96,6 @@ proof fn full_after_trim(queue: Queue, after: [Promise], kept: Calendar, later: 
       or is_full(after, kept, later, promise.start, promise.deadline)
   } by {
     if after[place].left != promise.left {
-      calendar.uptime_never_falls(kept)
       busy_with_all(after[..place + 1], kept, later, promise.start)
       full_when_busy(after, place + 1, kept, later, promise.start, promise.deadline)
     }
@@ -129,13 +115,10 @@ proof fn full_after_trim(queue: Queue, after: [Promise], kept: Calendar, later: 
     begun = max(from, later)
     only_prefix_is_due(queue.promises, count, queue.now, from, to)
     backlog_after_trim(queue, after, kept, later, count, from)
-    busy_never_falls(after[..count], kept, later)
     calendar.uptime_never_falls(kept)
     calendar.supply_is_at_most(kept, queue.calendar, begun, max(to, begun))
     full_when_busy(after, count, kept, later, begun, to)
   }
-
-  full_intervals_stay_full(queue.promises, queue.calendar, queue.now, after, kept, later)
 }
 
 proof fn busy_with_all(promises: [Promise], calendar: Calendar, now: Moment, start: Moment) {
@@ -188,6 +171,4 @@ pub spec fn Queue.knows_window(self, id: JobId, job: Job) -> Bool {
 pub proof fn short_job_has_no_room(queue: Queue, id: JobId, job: Job, work: Work) {
   require queue.knows_window(id, job), queue.short_by(id) > 0s
   claim not queue.has_room_for(job.start, work, job.deadline)
-
-  prove is_full(queue.promises, queue.calendar, queue.now, job.start, job.deadline)
 }

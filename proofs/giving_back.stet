@@ -33,22 +33,6 @@ proof fn load_with_next_stage(
   claim is_due_load(added + parts, promises, done + 1, calendar, now)
   claim demand(added + parts, now, now, end_of_time) <= 1 << 60
 
-  demand_of_one_more(promises, done, now)
-  prove every from: Moment {
-    demand(added + parts, now, from, end_of_time)
-      == postponing.due_by(promises, done + 1, calendar, now, from)
-  } by {
-    postponing.earlier_work_brings_nothing_forward(original, promises, done, calendar, now, from)
-    postponing.earlier_work_brings_nothing_forward(
-      original,
-      promises,
-      done + 1,
-      calendar,
-      now,
-      from,
-    )
-  }
-
   due_load_is_bounded(added + parts, promises, done + 1, calendar, now)
 }
 
@@ -95,14 +79,10 @@ proof fn room_is_exact(
         }
       } by {
         postponing.enough_is_brought_forward(promises, done + 1, calendar, now, from, to)
-        prove work_ends(added, calendar, now, from)
-          <= busy_until(added, calendar, now, promise.start)
       }
     } else {
       since = busy_since(added, calendar, now, promise.start)
       postponing.no_more_is_brought_forward(promises, done + 1, calendar, now, since)
-      end = max(postponing.tightest_end(promises, done + 1, calendar, now, since), since)
-      prove demand(promises, now, since, end) + work.micros() > calendar.supply(since, end)
     }
   }
 }
@@ -154,8 +134,6 @@ pub proof fn full_had_their_turn(promises: [Promise], calendar: Calendar, now: M
     if is_full(promises, calendar, now, promise.start, promise.deadline) {
       had_its_turn(promises, promises, place, calendar, now)
     }
-  } by {
-    prove promises[..place + 1] + promises[place + 1..] == promises
   }
 }
 
@@ -175,12 +153,8 @@ proof fn one_more_turn(
   claim every i in 0..done {
     had_its_turn(original, after, i, calendar, now)
       == had_its_turn(original, before, i, calendar, now)
-  } by {
-    prove after[..i + 1] == before[..i + 1]
   }
 
   claim had_its_turn(original, after, done, calendar, now)
     == is_full(after, calendar, now, after[done].start, after[done].deadline)
-
-  prove after[..done + 1] + original[done + 1..] == after
 }

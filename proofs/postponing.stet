@@ -22,7 +22,6 @@ pub proof fn enough_is_brought_forward(
   uptime_never_falls(calendar)
   if count < promises.size and promises[count].deadline <= to {
     enough_is_brought_forward(promises, count + 1, calendar, now, from, to)
-    demand_of_one_more(promises, count, now)
   } else {
     only_prefix_is_due(promises, count, now, from, to)
   }
@@ -65,7 +64,6 @@ pub proof fn no_more_is_brought_forward(
 
   if count < promises.size and brought_forward(promises, count, calendar, now, from) > 0 {
     no_more_is_brought_forward(promises, count + 1, calendar, now, from)
-    demand_of_one_more(promises, count, now)
   } else {
     prefix_is_due(promises, count, now, from, to)
   }

@@ -276,14 +276,10 @@ pub proof fn full_after_refit(
     }
 
     prove work_ends(more[..count], ample, now, from) >= ample.counted(to)
-    prove free_time(more[..count], ample, now, from, to) <= 0
     all_leave_more_free(more, ample, less, tight, now, count)
     prove free_time(less[..count], tight, now, from, to) <= 0
-    busy_never_falls(less[..count], tight, now)
     full_when_busy(less, count, tight, now, from, to)
   }
-
-  full_intervals_stay_full(more, ample, now, less, tight, now)
 }
 
 proof fn all_free_time(promises: [Promise], calendar: Calendar, now: Moment) {
@@ -329,7 +325,6 @@ proof fn keeps_the_most_so_far(
     busy_with_one_more(other, done, calendar, now)
     done_when_due(kept, count, calendar, now)
     done_when_due(other, count, calendar, now)
-    busy_never_falls(kept[..done], calendar, now)
   }
 }
 
