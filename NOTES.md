@@ -1,15 +1,20 @@
 # Notes
 
 ## Open questions about the spec
-None.
+- Should a move be the same as a cancellation and then a plan, even where that breaks rule 3? The
+  ticket says that it "cancels the old time, and then plans the new one". But then a refused move
+  would lose the old outage, and short jobs could take the freed time and so get the new time
+  refused, for work that wasn't promised. Rule 3 is kept: a refused move changes nothing, and short
+  jobs get what's free once the new time is planned. Wherever the two calls would succeed, a move
+  has the same result.
 
 ## Rules that must always hold
 They all hold after any changes, with a changed job held to its new terms.
 
 1. If I follow the plan, and there's no breakdown, a job that was accepted gets all its declared
    work between its earliest start and its deadline, and none of it in an outage.
-2. Nothing that's accepted later, whether a job, a change to another job or a planned outage, takes
-   that promise away. Nor does work that's given back to another job.
+2. Nothing that's accepted later, whether a job, a change to another job, a planned outage or a move
+   of one, takes that promise away. Nor does work that's given back to another job.
 3. I'm only refused if the work really doesn't fit, and the interval that's named really is
    overloaded. A refusal changes nothing.
 4. The deadline that I'm offered would be accepted, and no earlier one would. So would the work that
@@ -25,6 +30,8 @@ They all hold after any changes, with a changed job held to its new terms.
 11. No job is ever short while more of its work could be promised.
 12. A job that has had all its declared work never runs while a short job could.
 13. A job that I change has either all of its new promise or, if I'm refused, all of its old one.
+14. Once an outage has moved, the worker is down for all that's left of the new time, and available
+    for the rest of the old time. No other time is touched.
 
 ## Other rules
 - Of two jobs with the same deadline, the one that was accepted first runs first.
@@ -38,9 +45,9 @@ They all hold after any changes, with a changed job held to its new terms.
   to the deadline that was asked for if it ends sooner.
 - After lost time or a breakdown, each job keeps as much as fits beside those before it, in order of
   deadline and then of acceptance. It stays in the queue, and is short by what was cut.
-- When removing a job, changing one or canceling outages frees time, short jobs are at once promised
-  as much as fits in their windows, in that same order. That never comes out of another promise,
-  even one that's due later.
+- When removing a job, changing one, or canceling or moving outages frees time, short jobs are at
+  once promised as much as fits in their windows, in that same order. That never comes out of
+  another promise, even one that's due later.
 - A change is accepted exactly when it fits around the outages and the other jobs' promises. The
   job's own old promise and any short work don't count, there or in a refusal's figures and offers.
 - A changed job keeps its id and its place in the order of acceptance. Its new work is all that it's
@@ -50,4 +57,8 @@ They all hold after any changes, with a changed job held to its new terms.
   its own, and not a refusal.
 - A breakdown is never refused, and doesn't move the clock. From then on it's an ordinary outage.
 - Outages may overlap, and any part of one that has passed is ignored.
+- A move frees the old time, whatever outages or breakdowns lie in it, if any. The two times may
+  differ in length, overlap or be empty, and any part of either that has passed is ignored.
+- A move is accepted exactly when the promises fit around the outages that it would leave. Short
+  work doesn't count, there or in a refusal's figures, which take the old time as available.
 - Jobs and shortfalls are listed in order of deadline, and then of acceptance.
