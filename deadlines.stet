@@ -498,6 +498,20 @@ pub fn Queue.cancel_outages(edit self, interval: Interval) {
   recovery.give_back(edit @promises, edit @shortages, @calendar, @now)
 }
 
+// Cancels the old time and plans the new one, unless that would make a job late, and then nothing
+// changes. The overload's figures count the old time as available. Short jobs are promised as much
+// of their work again as fits after the move.
+pub fn Queue.move_outage(edit self, old_time: Interval, new_time: Interval) fails Overload {
+  claim terminates
+
+  // The copy has no short jobs, or they could take the freed time that the new outage needs.
+  var trial = Queue { ..self, shortages: Shortages.new() }
+  trial.cancel_outages(old_time)
+  trial.add_outage(new_time)
+  @calendar = trial.calendar
+  recovery.give_back(edit @promises, edit @shortages, @calendar, @now)
+}
+
 // Says what to run now, and for how long. Ask again after any change to the queue.
 pub fn Queue.next_step(self) -> Step {
   claim terminates

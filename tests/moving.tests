@@ -1,0 +1,146 @@
+import deadlines { Overload, Queue, Shortfall, Slot, Step }
+import ./helpers { at, hour, hours, job, span }
+
+test "a move frees the old time and takes the new" {
+  var queue = Queue.new(hour(0))
+  queue.add_outage(hours(1, 2))
+  id = queue.submit(job(0, 2h, 4))
+  expect queue.plan() == [Slot { id, interval: hours(0, 1) }, Slot { id, interval: hours(2, 3) }]
+  queue.move_outage(hours(1, 2), hours(3, 4))
+  expect queue.plan() == [Slot { id, interval: hours(0, 2) }]
+  expect queue.earliest_deadline(hour(0), 2h) == hour(5)
+}
+
+test "a move may need the time that it frees" {
+  var queue = Queue.new(hour(0))
+  queue.add_outage(hours(1, 2))
+  id = queue.submit(job(0, 3h, 4))
+  expect queue.add_outage(hours(2, 3)) fails Overload { .. }
+  queue.move_outage(hours(1, 2), hours(2, 3))
+  expect queue.plan() == [Slot { id, interval: hours(0, 2) }, Slot { id, interval: hours(3, 4) }]
+}
+
+test "the new time may overlap the old, be the same, or be empty" {
+  var queue = Queue.new(hour(0))
+  queue.add_outage(hours(1, 3))
+  id = queue.submit(job(0, 3h, 6))
+  moved = [Slot { id, interval: hours(0, 2) }, Slot { id, interval: span(330, 430) }]
+  queue.move_outage(hours(1, 3), span(200, 330))
+  expect queue.plan() == moved
+  queue.move_outage(span(200, 330), span(200, 330))
+  expect queue.plan() == moved
+  queue.move_outage(span(200, 330), hours(2, 2))
+  expect queue.plan() == [Slot { id, interval: hours(0, 3) }]
+}
+
+test "the parts of outages that lie outside the old time stay" {
+  var queue = Queue.new(hour(0))
+  queue.add_outage(hours(1, 2))
+  queue.add_outage(hours(3, 4))
+  id = queue.submit(job(0, 4h, 8))
+  queue.move_outage(span(130, 330), hours(4, 5))
+  expect queue.plan() == [
+    Slot { id, interval: hours(0, 1) },
+    Slot { id, interval: span(130, 330) },
+    Slot { id, interval: hours(5, 6) },
+  ]
+
+  for time in [100, 130, 330] {
+    expect queue.next_step().until == at(time)
+    expect queue.advance(at(time)) == []
+  }
+
+  expect queue.next_step() == Step { action: :outage, until: hour(5) }
+}
+
+test "an outage that's under way can be moved, and one can be moved to a time that has begun" {
+  var queue = Queue.new(hour(0))
+  queue.add_outage(hours(0, 1))
+  id = queue.submit(job(0, 1h, 3))
+  expect queue.advance(at(20)) == []
+  queue.move_outage(hours(0, 1), hours(2, 3))
+  expect queue.next_step() == Step { action: :run(id), until: at(120) }
+  queue.move_outage(hours(2, 3), span(0, 30))
+  expect queue.next_step() == Step { action: :outage, until: at(30) }
+  expect queue.plan() == [Slot { id, interval: span(30, 130) }]
+}
+
+test "moving a breakdown gives back what it cut" {
+  var queue = Queue.new(hour(0))
+  id = queue.submit(job(0, 2h, 2))
+  expect queue.add_breakdown(span(100, 130)) == [Shortfall { id, work: 30m }]
+  queue.move_outage(span(100, 130), span(500, 530))
+  expect queue.short_jobs() == []
+  expect queue.plan() == [Slot { id, interval: hours(0, 2) }]
+}
+
+test "the old time needn't have an outage in it" {
+  var queue = Queue.new(hour(0))
+  _ = queue.submit(job(0, 2h, 2))
+  expect queue.move_outage(hours(5, 6), span(100, 130)) fails Overload {
+    interval: hours(0, 2),
+    promised: 2h,
+    requested: 30m,
+    available: 2h,
+  }
+
+  queue.move_outage(hours(5, 6), hours(2, 3))
+  expect queue.earliest_deadline(hour(0), 1h) == hour(4)
+}
+
+test "a refusal counts the old time as available, but leaves its outage in place" {
+  var queue = Queue.new(hour(0))
+  queue.add_outage(hours(1, 2))
+  id = queue.submit(job(0, 3h, 4))
+  expect queue.move_outage(hours(1, 2), span(130, 300)) fails Overload {
+    interval: hours(0, 4),
+    promised: 3h,
+    requested: 90m,
+    available: 4h,
+  }
+
+  expect queue.plan() == [Slot { id, interval: hours(0, 1) }, Slot { id, interval: hours(2, 4) }]
+}
+
+test "a refused move gives nothing back, and its figures leave out short work" {
+  var queue = Queue.new(hour(0))
+  id = queue.submit(job(0, 2h, 2))
+  _ = queue.add_breakdown(span(100, 130))
+  expect queue.move_outage(span(100, 130), hours(0, 1)) fails Overload {
+    interval: hours(0, 2),
+    promised: 90m,
+    requested: 1h,
+    available: 2h,
+  }
+
+  expect queue.short_jobs() == [Shortfall { id, work: 30m }]
+  expect queue.next_step() == Step { action: :run(id), until: hour(1) }
+}
+
+test "a short job can't get a move refused, and has what the new time leaves" {
+  var queue = Queue.new(hour(0))
+  id = queue.submit(job(0, 2h, 2))
+  _ = queue.add_breakdown(span(100, 130))
+  queue.move_outage(span(100, 130), each(span(100, 130), span(115, 145), span(0, 30)))
+  expect queue.short_jobs() == [Shortfall { id, work: 30m }]
+  queue.move_outage(hours(0, 2), span(150, 300))
+  expect queue.short_jobs() == [Shortfall { id, work: 10m }]
+  expect queue.plan() == [Slot { id, interval: span(0, 150) }]
+}
+
+test "short jobs get the old time even if the new one is empty, over, or already down" {
+  var queue = Queue.new(hour(1))
+  queue.add_outage(hours(5, 6))
+  id = queue.submit(job(1, 2h, 3))
+  _ = queue.add_breakdown(hours(1, 2))
+  queue.move_outage(hours(1, 2), each(hours(2, 2), hours(0, 1), hours(5, 6)))
+  expect queue.short_jobs() == []
+  expect queue.plan() == [Slot { id, interval: hours(1, 3) }]
+}
+
+test "an old time that's empty or over frees nothing" {
+  var queue = Queue.new(hour(1))
+  queue.add_outage(hours(0, 3))
+  queue.move_outage(each(hours(2, 2), hours(0, 1)), hours(3, 4))
+  expect queue.next_step() == Step { action: :outage, until: hour(4) }
+}
