@@ -143,6 +143,7 @@ fn Model.short_jobs(self, tick: Duration) -> List<Shortfall> {
 // Times are counted from now, so that a long run stays as crowded as a short one.
 type Offset = Int where -2 <= it <= 16
 type Length = Int where 1 <= it <= 5
+type LengthOrZero = Int where 0 <= it <= 8
 type Slack = Int where -2 <= it <= 12
 
 type Call =
@@ -154,6 +155,7 @@ type Call =
   | add_outage(Offset, Length)
   | add_breakdown(Offset, Length)
   | cancel_outages(Offset, Length)
+  | move_outage(Offset, LengthOrZero, Offset, LengthOrZero)
   | remove(u8)
   | follow(Length)
   | fall_behind(Length)
@@ -238,6 +240,29 @@ fn Pair.add_outage(edit self, from: Int, to: Int) {
 
   expect trial.is_on_time()
   @model = trial
+}
+
+fn Pair.move_outage(edit self, old_from: Int, old_to: Int, from: Int, to: Int) {
+  freed = Model { ..@model, down: @model.down.filter(tick => not old_from <= tick < old_to) }
+  var trial = copy freed
+  for tick in from..to { trial.down.add(tick) }
+
+  var in_two_calls = copy @queue
+  in_two_calls.cancel_outages(@scale.ticks(old_from, old_to))
+  @queue.move_outage(@scale.ticks(old_from, old_to), @scale.ticks(from, to)) catch overload {
+    expect not trial.is_on_time()
+    aside = Pair { ..self, model: freed }
+    aside.check_overload(overload, from, freed.available(max(from, freed.now), to), to)
+    return
+  }
+
+  expect trial.is_on_time()
+  @model = trial
+  @model.give_back()
+
+  // Wherever canceling and then planning succeeds, it comes to the same.
+  in_two_calls.add_outage(@scale.ticks(from, to)) catch _ { return }
+  expect @queue.jobs() == in_two_calls.jobs() and @queue.plan() == in_two_calls.plan()
 }
 
 fn Pair.add_breakdown(edit self, from: Int, to: Int) {
@@ -326,6 +351,10 @@ fn Pair.call(edit self, call: Call) {
       @model.down.retain(tick => not now + offset <= tick < now + offset + length)
       @model.give_back()
     }
+    :move_outage(old_offset, old_length, offset, length) => {
+      (old_from, from) = (now + old_offset, now + offset)
+      @move_outage(old_from, old_from + old_length, from, from + length)
+    }
     :remove(pick) => if not @model.jobs.is_empty() {
       expect @queue.remove(@model.jobs.remove(Int(pick) % @model.jobs.size).id)
       @model.give_back()
@@ -404,6 +433,24 @@ test "the queue agrees with the model when jobs are changed while others are sho
       9 => :change(pick, offset, length, rng.below(15) - 2)
       10 => :change_to_offered_deadline(pick, offset, length)
       else => :change_to_offered_work(pick, offset, rng.below(13))
+    })
+  }
+}
+
+// There's little slack, so a move is often refused, or only fits in the time that it frees.
+test "the queue agrees with the model when outages are moved while jobs are short" {
+  var rng = random.new(u64(each(0..60))), pair = Pair(each(scales))
+  for _ in 0..8 { pair.call(:take_offer(rng.below(12), rng.below(3) + 1)) }
+
+  for _ in 0..30 {
+    (offset, length) = (rng.below(15) - 2, rng.below(5) + 1)
+    pair.call(match rng.below(12) {
+      0 | 1 => :add_breakdown(offset, length)
+      2 => :change_to_offered_work(u8(rng.below(256)), offset, rng.below(13))
+      3 => :follow(length)
+      4 => :fall_behind(length)
+      5 => :take_offer(offset, length)
+      else => :move_outage(offset, rng.below(9), rng.below(15) - 2, rng.below(4))
     })
   }
 }
