@@ -1,0 +1,63 @@
+// Moves outages in a large backlog, half of which is short, with a year of hourly outages after it.
+
+import deadlines { Interval, Job, Queue }
+import random
+
+const count = 30_000
+const calls = 20
+
+fn minute(number: Int) -> Moment { Moment.epoch() + number * 1m }
+
+fn minutes(from: Int, to: Int) -> Interval { Interval { from: minute(from), to: minute(to) } }
+
+fn timed<E>(what: Str, call: fn(Int) fails E) fails E {
+  began = Clock.monotonic()
+  for number in 0..calls { call(number) }
+  mean = (Clock.monotonic() - began) / calls
+  Console.print("{what}: {mean} each")
+  if mean > 500ms { panic("that has to take well under a second") }
+}
+
+fn expect_short(queue: Queue, jobs: Int) {
+  if queue.short_jobs().size != jobs { panic("the wrong number of jobs are short") }
+}
+
+fn main() {
+  var queue = Queue.new(minute(0))
+  for hour in 1..=365 * 24 {
+    queue.add_outage(minutes(count + hour * 60 - 10, count + hour * 60))
+  }
+
+  // One job is due each minute. They start at random in the first half of that time, which a
+  // breakdown then takes. They're submitted latest start first, which is the quickest.
+  var rng = random.new(1), jobs = List<Job>()
+  for number in 0..count {
+    start = minute(rng.below(min(number + 1, count / 2)))
+    jobs.push(Job { start, work: 1m, deadline: minute(number + 1) })
+  }
+
+  for job in reverse jobs.sorted_by(each => each.start) { _ = queue.submit(job) }
+
+  _ = queue.add_breakdown(minutes(0, count / 2))
+  expect_short(queue, count / 2)
+
+  // The promises that are left have no slack.
+  timed("a refused move", number => {
+    queue.move_outage(minutes(number, number + 1), minutes(count - 2, count)) catch _ { return }
+    panic("it frees one minute, and takes two")
+  })
+
+  expect_short(queue, count / 2)
+  timed("a move that frees a minute", number => {
+    from = count / 4 + number
+    queue.move_outage(minutes(from, from + 2), minutes(from + 1, from + 2))
+  })
+
+  expect_short(queue, count / 2 - calls)
+
+  timed("a move that gives everything back", _ => {
+    var moved = copy queue
+    moved.move_outage(minutes(0, count), minutes(count, 2 * count))
+    expect_short(moved, 0)
+  })
+}
