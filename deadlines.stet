@@ -214,6 +214,17 @@ spec fn Queue.is_marked(self, before: Queue, interval: Interval, is_down: Bool) 
   }
 }
 
+// Whether the only change to the time from now on is that the worker is down throughout the new
+// time, and up for the rest of the old.
+spec fn Queue.is_moved(self, before: Queue, old_time: Interval, new_time: Interval) -> Bool {
+  every moment: Moment {
+    moment < @now
+      or @calendar.is_down(moment)
+        == (new_time.from <= moment < new_time.to
+          or (before.calendar.is_down(moment) and not old_time.from <= moment < old_time.to))
+  }
+}
+
 // Whether a job is as it was in an earlier queue, except that some of what it was short by may be
 // promised again.
 spec fn Queue.carries_on(self, promise: Promise, before: Queue, earlier: Promise) -> Bool {
@@ -504,10 +515,31 @@ pub fn Queue.cancel_outages(edit self, interval: Interval) {
 pub fn Queue.move_outage(edit self, old_time: Interval, new_time: Interval) fails Overload {
   claim terminates
 
+  spec freed = (old @calendar).marked(old_time, is_down: false)
+  spec moved = freed.marked(new_time, is_down: true)
+  claim succeeds == fits(old @promises, moved, old @now)
+  claim if fails Overload(overload) {
+    identical(self, old self)
+      and admission.is_real(overload, @promises, freed, @now)
+      and overload.interval.from <= max(new_time.from, @now)
+      and new_time.to <= overload.interval.to
+      and overload.requested.micros() == freed.supply(max(new_time.from, @now), new_time.to)
+  }
+
+  claim if succeeds {
+    @is_moved(old self, old_time, new_time) and @gave_in_order(old @promises)
+  }
+
+  claim @now == old @now and @promises.size == old @promises.size
+  claim every i, earlier in old @promises { @carries_on(@promises[i], old self, earlier) }
+
   // The copy has no short jobs, or they could take the freed time that the new outage needs.
   var trial = Queue { ..self, shortages: Shortages.new() }
   trial.cancel_outages(old_time)
+  proof same_supply(trial.calendar, freed, @now)
+  proof outage_needs_room(@promises, freed, moved, @now, new_time)
   trial.add_outage(new_time)
+  proof same_supply(trial.calendar, moved, @now)
   @calendar = trial.calendar
   recovery.give_back(edit @promises, edit @shortages, @calendar, @now)
 }

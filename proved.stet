@@ -12,6 +12,7 @@ pub type Call =
   | add_outage(Interval)
   | add_breakdown(Interval)
   | cancel_outages(Interval)
+  | move_outage(Interval, Interval)
   | remove(JobId)
   | advance(Moment)
 
@@ -22,6 +23,7 @@ fn make(edit queue: Queue, call: Call) {
     :add_outage(outage) => queue.add_outage(outage) catch _ { return }
     :add_breakdown(breakdown) => _ = queue.add_breakdown(breakdown)
     :cancel_outages(interval) => queue.cancel_outages(interval)
+    :move_outage(old_time, new_time) => queue.move_outage(old_time, new_time) catch _ { return }
     :remove(id) => _ = queue.remove(id)
     :advance(to) => _ = queue.advance(to) catch _ { return }
   }

@@ -56,6 +56,48 @@ proof fn fits_with_outage(
   }
 }
 
+// If the promises fit around an outage, every interval that holds it had its time to spare.
+proof fn outage_needs_room(
+  promises: [Promise],
+  before: Calendar,
+  after: Calendar,
+  now: Moment,
+  outage: Interval,
+) {
+  require every moment: Moment {
+    after.is_down(moment) == (outage.from <= moment < outage.to or before.is_down(moment))
+  }
+
+  spec begun = max(outage.from, now)
+  claim every from: Moment {
+    every to: Moment {
+      if now <= from <= begun and from <= to and outage.to <= to and fits(promises, after, now) {
+        demand(promises, now, from, to) + before.supply(begun, outage.to) <= before.supply(from, to)
+      }
+    }
+  } by {
+    calendar.uptime_never_falls(before)
+    if begun <= outage.to {
+      calendar.supply_is_at_most(after, before, from, begun)
+      calendar.supply_while_down(after, begun, outage.to)
+      calendar.supply_is_at_most(after, before, outage.to, to)
+    } else {
+      calendar.supply_is_at_most(after, before, from, to)
+    }
+  }
+}
+
+// Calendars that only differ in the past have the same time from now on.
+proof fn same_supply(one: Calendar, other: Calendar, now: Moment) {
+  require every moment: Moment { moment < now or one.is_down(moment) == other.is_down(moment) }
+  claim every to: Moment {
+    if now <= to { one.supply(now, to) == other.supply(now, to) }
+  } by {
+    calendar.supply_is_at_most(one, other, now, to)
+    calendar.supply_is_at_most(other, one, now, to)
+  }
+}
+
 proof fn step_supply(queue: Queue, to: Moment) {
   require queue.now <= to <= queue.next_step().until
   claim queue.calendar.supply(queue.now, to)
