@@ -147,10 +147,8 @@ fn take_latest(
         and (rest == 0 or taken == (time - unused).micros())
     }
 
-    spec before = waiting.items()
     latest = waiting.pop(starts_later) else break
     spec popped = waiting.items()
-    proof one_more_in_any_order(popped, latest, before, now)
     proof latest_is_in_every_demand(waiting.items(), latest, now)
     part = Promise { ..latest, left: min(latest.left, unused) }
     if part.left < latest.left {

@@ -78,6 +78,7 @@ proof fn outage_needs_room(
   } by {
     calendar.uptime_never_falls(before)
     if begun <= outage.to {
+      // There's no more time than there was before or after the outage, and none in it.
       calendar.supply_is_at_most(after, before, from, begun)
       calendar.supply_while_down(after, begun, outage.to)
       calendar.supply_is_at_most(after, before, outage.to, to)
