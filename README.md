@@ -96,6 +96,7 @@ an interruption and an overrun. Build it with `stet build demo/main.stet -o tmp/
 | `add_outage(interval)` | Plans an outage, or fails with an `Overload` if that would make a job late. |
 | `add_breakdown(interval)` | Records an outage that's never refused, and returns a `Shortfall` for each promise that it cuts. |
 | `cancel_outages(interval)` | Makes the worker available throughout an interval, even in a breakdown. |
+| `move_outage(old_time, new_time)` | Frees one interval and plans an outage in the other, or fails with an `Overload` if that would make a job late. |
 | `next_step()` | Says what to do now, and until when. |
 | `advance(to)` | Moves the queue's clock on, and charges the job that ran. It fails if `to` is before `queue.now`. |
 | `remove(id)` | Takes out a job that's done or canceled, and frees the time that it didn't use. |
@@ -123,11 +124,15 @@ an interruption and an overrun. Build it with `stet build demo/main.stet -o tmp/
 - **A breakdown** may be ahead, and may overlap outages. Any part that has passed is ignored, and it
   doesn't move the clock. In order of deadline, and then of acceptance, each job keeps as much as
   fits beside those before it.
-- **A job that's cut is short** until that's made good. When `remove`, `change` or `cancel_outages`
-  frees time, short jobs are at once promised as much as fits by their deadlines, in that same
-  order, and never out of another promise. Otherwise they get spare time, ahead of any overrun.
-  Short work isn't promised, so it's not in the plan, it never causes a refusal or moves an offer,
-  and it may be done long after its deadline.
+- **To reschedule an outage,** use `move_outage`. It frees the old time, whatever outages or
+  breakdowns lie in it, if any, and plans the new. The two may differ in length, overlap or be
+  empty, and any part that has passed is ignored. If it's refused, the old outage stays, though the
+  overload's figures count its time as available. Short jobs get what's free after the move.
+- **A job that's cut is short** until that's made good. When `remove`, `change`, `cancel_outages` or
+  `move_outage` frees time, short jobs are at once promised as much as fits by their deadlines, in
+  that same order, and never out of another promise. Otherwise they get spare time, ahead of any
+  overrun. Short work isn't promised, so it's not in the plan, it never causes a refusal or moves an
+  offer, and it may be done long after its deadline.
 - **Times are exact to the microsecond.** Work has to be more than 0s, so check a client's number
   with `Work.of`, and an interval can't end before it begins.
 
@@ -148,8 +153,12 @@ an interruption and an overrun. Build it with `stet build demo/main.stet -o tmp/
   promise. An id that isn't in the queue gets `NoSuchJob`, and changes nothing.
 - Both offers for a change are exact. The deadlines that are accepted are those from the offered one
   on, and the amounts of work are those up to the offered one.
-- All that's said here holds after any changes. A changed job is held to its new terms, and its work
-  and its cuts are counted from the change.
+- Once an outage has moved, the worker is down for all that's left of the new time, and available
+  for the rest of the old time. No other time from now on is touched, and no job loses anything.
+- A move is accepted exactly when the promises fit around the outages that it would leave. A refusal
+  leaves the queue unchanged, and names an interval as above, with the old time as available.
+- All that's said here holds after any changes and moves. A changed job is held to its new terms,
+  and its work and its cuts are counted from the change.
 - `terms` and `jobs()` give each job's true terms, and `jobs()` lists them all, in order.
 - Spare time is only given while no promised work could run, and a job that has had its declared
   work never runs while a short job could. The worker is only idle while no job in the queue may
@@ -199,10 +208,11 @@ copy carries on from the same count. Nothing is proved about how much time or me
 - Which interval a refusal names if several are overloaded, the order of the shortfalls and of
   `short_jobs()`, that it lists a job only once, and that slots aren't split needlessly. These are
   compared with a model that runs a tick at a time, with ticks from a microsecond to 50 years.
+- That a move has the same result as canceling and then planning, wherever those two calls succeed.
 - By example: that outages which are over are freed, the amount in `ClockWentBack`, and the wording
   of failures.
-- That `plan()` stays quick with a year of hourly outages, and changing a job and giving work back
-  with 30,000 jobs.
+- That `plan()` stays quick with a year of hourly outages, and changing a job, moving an outage and
+  giving work back with 30,000 jobs.
 
 ## Speed
 
@@ -227,3 +237,6 @@ bench/short_jobs.stet takes about 10 ms for either, and under 1 ms for a step of
 A change, or asking for its offers, also takes time in proportion to n log n. With 30,000 jobs, half
 of them short, bench/changes.stet takes about 10 ms for a change, or for a removal, a breakdown or a
 cancellation after it, and about 15 ms for a change that's refused.
+
+A move takes about as long as canceling one outage and planning another. With those 30,000 jobs and
+a year of hourly outages, bench/moves.stet takes under 15 ms for one, or about 4 ms if it's refused.
