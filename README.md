@@ -138,54 +138,69 @@ an interruption and an overrun. Build it with `stet build demo/main.stet -o tmp/
 
 ## What's proved
 
-- If you follow the plan, and there's no breakdown, an accepted job has been run for all its
-  declared work, between its start and its deadline, by the time that deadline comes. That holds
-  whatever planned outages and other jobs come, change and go meanwhile, and however long those jobs
-  overrun. No job is run in an outage.
-- A job is refused exactly when it would overload some interval, and a planned outage only when it
-  would. The interval that's named holds the refused work, its figures are true, and the queue is
-  unchanged.
-- The offered deadline is accepted, as is any later one, and no earlier one is. There's no offer
-  only if no deadline up to `end_of_time` would do.
-- A change is accepted exactly when it would overload no interval, with the job's old promise set
-  aside. The job then has all of its new promise and isn't short, and no other job has lost
-  anything. A refusal leaves the queue unchanged, and names an interval as above, without the old
-  promise. An id that isn't in the queue gets `NoSuchJob`, and changes nothing.
-- Both offers for a change are exact. The deadlines that are accepted are those from the offered one
-  on, and the amounts of work are those up to the offered one.
-- Once an outage has moved, the worker is down for all that's left of the new time, and available
-  for the rest of the old time. No other time from now on is touched, and no job loses anything.
-- A move is accepted exactly when the promises fit around the outages that it would leave. A refusal
-  leaves the queue unchanged, and names an interval as above, with the old time as available.
-- All that's said here holds after any changes and moves. A changed job is held to its new terms,
-  and its work and its cuts are counted from the change.
-- `terms` and `jobs()` give each job's true terms, and `jobs()` lists them all, in order.
-- Spare time is only given while no promised work could run, and a job that has had its declared
-  work never runs while a short job could. The worker is only idle while no job in the queue may
-  start.
-- Of the promised work that could run, the earliest deadline goes first, and in a tie, the job that
-  was accepted first. Spare time goes to the short jobs in the same order, and then to the overruns.
-- A step only ends when there's something else to do, so an outage's step lasts until the worker is
-  back.
-- Only being late or a breakdown cuts a promise. Unless you change it, no job loses any of its
-  promise without a `Shortfall` for that amount, and what's still promised fits. A job is only cut
-  if it and the jobs that go before it fill some interval that holds its window.
-- Each `Shortfall` is for a job that really lost that much. Together they're no more than the time
-  that you were late by, or the working time that the breakdown took, and no smaller total would
-  fit.
-- A job is short by what was cut from it, less what it was promised again and the spare time that it
-  has had. `short_jobs()` lists those jobs and amounts, and no others.
-- No job is ever short while more of its work could be promised: the promises fill some interval
-  that holds its window. Giving work back takes nothing from another promise, and no short job is
-  given time that one before it could have had.
+A job's *window* runs from its start, or from now if that has passed, to its deadline. An interval
+is *overloaded* if the jobs whose windows lie inside it need more time than the worker has there.
+The promises *fit* if no interval is overloaded. A changed job is held to its new terms, and its
+work and its cuts are counted from the change.
+
+**Keeping promises**
+
+- If you follow the plan, and there's no breakdown, a job that you leave in the queue gets all its
+  declared work inside its window. That holds whatever planned outages and other jobs come, change
+  and go meanwhile, and however long those jobs overrun.
+- No job is run in an outage.
+- Unless you change or remove a job, only being late or a breakdown cuts its promise, and you get a
+  `Shortfall` for every cut. What's still promised always fits.
 - However often time is lost, by its deadline a job has been run for its declared work, less the
   cuts that weren't promised again.
-- `plan()` shows at each moment the job that the steps will really run then, however long the plan
-  is. That holds while you follow it, and change nothing but to remove jobs that are promised
-  nothing more. Its slots are in order, and give each job exactly the work that it's still promised,
-  inside its window and outside the outages.
+
+**Accepting and refusing**
+
+- A job or a planned outage is accepted exactly when the promises would still fit.
+- So is a change, with the job's old promise set aside. The job then has all of its new promise and
+  isn't short, and no other job has lost anything. An id that isn't in the queue gets `NoSuchJob`,
+  and changes nothing.
+- A move is accepted exactly when the promises fit around the outages that it would leave. The
+  worker is then down for all that's left of the new time, and available for the rest of the old
+  time, even if another outage or a breakdown lay there too. No other time from now on is touched,
+  and no job loses anything.
+- A refusal leaves the queue unchanged. It names an interval that the refused job or outage would
+  overload, with true figures. Those leave out a changed job's old promise, and count a move's old
+  time as available.
+- Offers are exact, until the queue or its clock changes. The offered deadline is accepted, as is
+  any later one, and no earlier one is. If none is offered, none would do. For a change, the offered
+  work is accepted too, as is any less, and no more is. If that's 0s, no work would fit.
+
+**What runs next**
+
+- Of the promised work that could run, the earliest deadline goes first, and in a tie, the job that
+  was accepted first.
+- Spare time is only given while no promised work could run. It goes to the short jobs that may
+  start, in that same order, and only then to the overruns. The worker is only idle while no job in
+  the queue may start.
+- A step only ends when the action changes, so an outage's step lasts until the worker is back.
+  Going from `run` to `run_spare` counts as a change, even for the same job.
+- `plan()` shows, for each moment, the job whose promised work the steps will really run then. It
+  leaves out spare time. That holds while you follow it, and change nothing but to remove jobs that
+  are promised nothing more. Its slots are in order, and give each job exactly the work that it's
+  still promised, inside its window and outside the outages.
+
+**Cuts and short jobs**
+
+- A job is only cut by what won't fit beside the jobs that go before it.
+- Each `Shortfall` is for a job that really lost that much. Those from one call add up to no more
+  than the time that you were late by, or the working time that the breakdown took, and no smaller
+  total would fit.
+- A job is short by what was cut from it, less what it was promised again and the spare time that it
+  has had. `short_jobs()` lists those jobs and amounts, and no others.
+- No job is ever short while more of its work could be promised. Giving work back takes nothing from
+  another promise, and no short job is given time that one before it could have had.
+
+**Ids, terms and calls**
+
 - A queue numbers its jobs 1, 2, 3 and so on, whatever calls come in between. The id of a job that
-  was removed never finds, changes or removes another.
+  was removed never finds, changes or removes another in that queue.
+- `terms` and `jobs()` give each job's true terms, and `jobs()` lists them all, in order.
 - Every call ends, and no index or sum goes out of range, except for the count of jobs below.
 
 The claims on each call are in deadlines.stet, and the laws about several calls are in proved.stet.
@@ -205,14 +220,15 @@ copy carries on from the same count. Nothing is proved about how much time or me
 
 **Only tested:**
 
-- Which interval a refusal names if several are overloaded, the order of the shortfalls and of
-  `short_jobs()`, that it lists a job only once, and that slots aren't split needlessly. These are
-  compared with a model that runs a tick at a time, with ticks from a microsecond to 50 years.
+- Which interval is named for a refused job or change if several are overloaded, the order of the
+  shortfalls and of `short_jobs()`, that it lists a job only once, and that slots aren't split
+  needlessly. These are compared with a model that runs a tick at a time, with ticks from a
+  microsecond to 50 years.
 - That a move has the same result as canceling and then planning, wherever those two calls succeed.
 - By example: that outages which are over are freed, the amount in `ClockWentBack`, and the wording
   of failures.
-- That `plan()` stays quick with a year of hourly outages, and changing a job, moving an outage and
-  giving work back with 30,000 jobs.
+- That `plan()` stays quick with one job behind a year of hourly outages, and that changing a job,
+  moving an outage and giving work back stay quick with 30,000 jobs.
 
 ## Speed
 
