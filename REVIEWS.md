@@ -55,3 +55,57 @@ with a new queue at 0:00.
 
 On NOTES.md's open question: as built is the safer reading. In case 3, moving the breakdown onto
 itself is accepted, while canceling it and then planning the same time is refused, and loses it.
+
+## 2027-01-06, a second look, at 03cd0fe
+
+**No bug was found.**
+
+### What was tried
+This review looked where the first didn't. None of its programs is committed.
+
+- A worker that keeps its own record of the time that each job had. It's often late, and it reports
+  stalls and asks for more time as README.md shows. In 2,000,000 random turns, with 357,000 stalls,
+  what a job was promised and short by always added up to the work that it hadn't had, and no job
+  missed more by its deadline than had been reported.
+- That old programs still build and get the same answers. 300,000 random turns printed the same as
+  before changes (dfc19b5) and before moves (b14d4f1). Another 300,000, never late, printed the same
+  as before breakdowns (f386076), and bench/main.stet with 10,000 jobs is about as quick as it was.
+- Shipping: `stet release` of the package, and of README.md's program under `must only panic
+  explicitly`; `stet prove deps` in that project; and the tests as JavaScript and as Wasm. All pass.
+  In a `--dev` build, a move or a change among 30,000 jobs takes under 50 ms.
+- 5,000,000 jobs and as many breakdowns through one queue, whose memory stayed under 1 MB.
+- 200 tasks that book through one shared queue, with room for 60. Just 60 got in, with distinct ids.
+- Ids of 0, -1 and both ends of Int, and the wording of refusals for impossible windows.
+
+### For the owner to decide
+These go on from the list above. Again, each is as a ticket, README.md or NOTES.md says, and each
+case begins with a new queue at 0:00.
+
+12. **One wrong reading of the clock can't be undone.** A and B are 1 h each, due 2:00 and 3:00. The
+    wall clock jumps a day ahead, and is then put right. The advance reports B, 1 h, and charges A
+    all its work with no shortfall. With README.md's `max(Clock.now(), queue.now)`, the queue then
+    stays a day ahead, so at 0:10 it refuses 10 min that's due at 10:00.
+13. **Ending a breakdown of unknown length can cancel all planned maintenance.** Plan 2:00–3:00, and
+    record a breakdown from 0:00 to `end_of_time`. Advance to 0:20, and cancel the rest of the
+    breakdown. A job of 3 h, due 3:20, is then accepted, and planned through the maintenance. As in
+    case 1, the caller has to remember the outages, since no call lists them.
+14. **Saving is left to the caller, but `jobs()` isn't enough to restore from.** A `Queue` can't be
+    saved as `Bytes`, and no call sets a job's id or what it's short by. Submitting each job's
+    `work_left` to a new queue leaves out its short work, and panics on an overrun, where that's 0s.
+15. **Putting off a short job's deadline can silently drop its work.** A is 1 h, due 1:00, and a
+    breakdown for 0:00–0:20 cuts it. Change it to its own `work_left`, due 5:00. It has 40 min and
+    isn't short, though the whole hour would fit. The caller has to add `short_by`.
+16. **A missed `advance` charges the wrong job, with no warning.** A and B are 1 h each, due 1:00
+    and 2:00. A is done at 0:50. Remove it, and only then advance to 0:50. B has never run, but is
+    left 10 min, and isn't short.
+17. **A job that's accepted later goes ahead of short work, however much slack it has.** A is 1 h,
+    due 1:00, and a stall for 0:00–0:01 cuts it. At 1:00 the step is its last minute. Submit 8 h,
+    due in 99 h, and that minute waits until 9:00. So the wait in case 7 has no limit while new
+    work keeps the worker busy.
+18. **README.md's loop can log a loss that it at once makes good.** A is 1 h, due 2:00, B is 10 min,
+    from 0:30 to 1:00, and C is 50 min, due 2:00. A is done at 0:31. The advance reports C, 1 min,
+    and removing A gives that back without a word. So check `short_jobs()` before telling a client.
+19. **Some long runs are slow, though their calls take under 2 ms on average.** With 30,000 jobs in
+    the queue, planning 30,000 outages among them took about 53 s. Running those jobs then took
+    2.4 s on time, and 31 s if each advance was 1 µs late, as it may be on a real clock. README.md's
+    table gives no figure for a late step.
