@@ -9,7 +9,13 @@ import random
 
 data ModelJob { id: JobId, start: Int, deadline: Int, left: Int, short: Int = 0 }
 
-data Model { now: Int = 0, jobs: List<ModelJob> = [], down: Set<Int> = Set(), accepted: Int = 0 }
+data Model {
+  now: Int = 0,
+  jobs: List<ModelJob> = [],
+  planned: Set<Int> = Set(),  // The ticks that are in a planned outage.
+  broken: Set<Int> = Set(),   // Those that are in a breakdown.
+  accepted: Int = 0,
+}
 
 // Lays the model's ticks on the queue's clock.
 data Scale { origin: Moment, tick: Work }
@@ -43,8 +49,10 @@ fn ModelJob.rank(self) -> Int {
   if @left > 0 { 0 } else if @short > 0 { 1 } else { 2 }
 }
 
+fn Model.is_down(self, tick: Int) -> Bool { @planned.has(tick) or @broken.has(tick) }
+
 fn Model.action(self) -> Action {
-  if @down.has(@now) { return :outage }
+  if @is_down(@now) { return :outage }
   started = @jobs.filter(job => job.start <= @now)
   job = started.min_by(each => (each.rank(), each.deadline, Int(each.id))) else return :idle
   if job.left > 0 { :run(job.id) } else { :run_spare(job.id) }
@@ -63,7 +71,8 @@ fn Model.tick(edit self) {
 // Whether the worker will do the same thing from now on.
 fn Model.is_settled(self) -> Bool {
   @jobs.all(job => job.left == 0 and job.short == 0 and job.start <= @now)
-    and @down.all(tick => tick < @now)
+    and @planned.all(tick => tick < @now)
+    and @broken.all(tick => tick < @now)
 }
 
 fn Model.is_on_time(self) -> Bool {
@@ -99,7 +108,7 @@ fn Model.without(self, id: JobId) -> Model {
 }
 
 fn Model.available(self, from: Int, to: Int) -> Int {
-  to - from - @down.count(tick => from <= tick < to)
+  to - from - @planned.union(@broken).count(tick => from <= tick < to)
 }
 
 // Gives each job in turn, the most urgent first, as much of its work as can still be on time.
@@ -231,7 +240,7 @@ fn Pair.change(edit self, id: JobId, start: Int, work: Int, deadline: Int) {
 
 fn Pair.add_outage(edit self, from: Int, to: Int) {
   var trial = copy @model
-  for tick in from..to { trial.down.add(tick) }
+  for tick in from..to { trial.planned.add(tick) }
   @queue.add_outage(@scale.ticks(from, to)) catch overload {
     expect not trial.is_on_time()
     @check_overload(overload, from, @model.available(max(from, @model.now), to), to)
@@ -243,9 +252,9 @@ fn Pair.add_outage(edit self, from: Int, to: Int) {
 }
 
 fn Pair.move_outage(edit self, old_from: Int, old_to: Int, from: Int, to: Int) {
-  freed = Model { ..@model, down: @model.down.filter(tick => not old_from <= tick < old_to) }
+  freed = Model { ..@model, planned: @model.planned.filter(tick => not old_from <= tick < old_to) }
   var trial = copy freed
-  for tick in from..to { trial.down.add(tick) }
+  for tick in from..to { trial.planned.add(tick) }
 
   var in_two_calls = copy @queue
   in_two_calls.cancel_outages(@scale.ticks(old_from, old_to))
@@ -260,14 +269,15 @@ fn Pair.move_outage(edit self, old_from: Int, old_to: Int, from: Int, to: Int) {
   @model = trial
   @model.give_back()
 
-  // Wherever canceling and then planning succeeds, it comes to the same.
+  // Wherever canceling and then planning succeeds, and ends no breakdown, it comes to the same.
+  if @model.broken.any(tick => max(old_from, @model.now) <= tick < old_to) { return }
   in_two_calls.add_outage(@scale.ticks(from, to)) catch _ { return }
   expect @queue.jobs() == in_two_calls.jobs() and @queue.plan() == in_two_calls.plan()
 }
 
 fn Pair.add_breakdown(edit self, from: Int, to: Int) {
   taken = @model.available(max(from, @model.now), max(to, @model.now)) * @scale.tick
-  for tick in from..to { @model.down.add(tick) }
+  for tick in from..to { @model.broken.add(tick) }
   shortfalls = @queue.add_breakdown(@scale.ticks(from, to))
   expect shortfalls == @model.trim(@scale.tick)
   expect shortfalls.sum(shortfall => shortfall.work.micros()) <= taken.micros()
@@ -295,6 +305,21 @@ fn Pair.check_step(self) {
   while future.action() == action and not future.is_settled() { future.tick() }
   until = if future.action() == action { end_of_time } else { @scale.at(future.now) }
   expect @queue.next_step() == Step { action, until }
+}
+
+// The steps have to show the worker as down in just the model's ticks, even where no job would run.
+fn Pair.check_time_down(self) {
+  var future = copy @queue, down = Set<Int>()
+  while future.now < end_of_time {
+    step = future.next_step()
+    if step.action == :outage {
+      for tick in @scale.tick_at(future.now)..@scale.tick_at(step.until) { down.add(tick) }
+    }
+
+    expect future.advance(step.until) == []
+  }
+
+  expect down == @model.planned.union(@model.broken).filter(tick => tick >= @model.now)
 }
 
 fn Pair.check_terms(self) {
@@ -348,7 +373,8 @@ fn Pair.call(edit self, call: Call) {
     :add_breakdown(offset, length) => @add_breakdown(now + offset, now + offset + length)
     :cancel_outages(offset, length) => {
       @queue.cancel_outages(@scale.ticks(now + offset, now + offset + length))
-      @model.down.retain(tick => not now + offset <= tick < now + offset + length)
+      @model.planned.retain(tick => not now + offset <= tick < now + offset + length)
+      @model.broken.retain(tick => not now + offset <= tick < now + offset + length)
       @model.give_back()
     }
     :move_outage(old_offset, old_length, offset, length) => {
@@ -369,6 +395,7 @@ fn Pair.call(edit self, call: Call) {
   expect @queue.short_jobs() == @model.short_jobs(@scale.tick)
   @check_terms()
   @check_step()
+  @check_time_down()
   @check_plan()
 }
 
@@ -451,6 +478,28 @@ test "the queue agrees with the model when outages are moved while jobs are shor
       4 => :fall_behind(length)
       5 => :take_offer(offset, length)
       else => :move_outage(offset, rng.below(9), rng.below(15) - 2, rng.below(4))
+    })
+  }
+}
+
+// All of these calls fall in a few ticks, so the two kinds overlap in every way, and in either
+// order.
+test "the queue agrees with the model when outages and breakdowns overlap" {
+  var rng = random.new(u64(each(0..60))), pair = Pair(each(scales))
+  for _ in 0..4 {
+    pair.call(:submit(rng.below(6), rng.below(3) + 1, rng.below(9)))
+  }
+
+  for _ in 0..30 {
+    (offset, length) = (rng.below(10) - 2, rng.below(5) + 1)
+    pair.call(match rng.below(13) {
+      0 | 1 | 2 => :add_breakdown(offset, length)
+      3 | 4 | 5 => :add_outage(offset, length)
+      6 => :cancel_outages(offset, length)
+      7 => :follow(length)
+      8 => :fall_behind(length)
+      9 => :take_offer(offset, length)
+      else => :move_outage(offset, rng.below(9), rng.below(10) - 2, rng.below(4))
     })
   }
 }
