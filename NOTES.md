@@ -1,12 +1,7 @@
 # Notes
 
 ## Open questions about the spec
-- Should a move be the same as a cancellation and then a plan, even where that breaks rule 3? The
-  ticket says that it "cancels the old time, and then plans the new one". But then a refused move
-  would lose the old outage, and short jobs could take the freed time and so get the new time
-  refused, for work that wasn't promised. Rule 3 is kept: a refused move changes nothing, and short
-  jobs get what's free once the new time is planned. Wherever the two calls would succeed, a move
-  has the same result.
+None.
 
 ## Rules that must always hold
 They all hold after any changes, with a changed job held to its new terms.
@@ -31,7 +26,9 @@ They all hold after any changes, with a changed job held to its new terms.
 12. A job that has had all its declared work never runs while a short job could.
 13. A job that I change has either all of its new promise or, if I'm refused, all of its old one.
 14. Once an outage has moved, the worker is down for all that's left of the new time, and available
-    for the rest of the old time. No other time is touched.
+    for the rest of the old time, outside breakdowns. No other time is touched.
+15. The worker is down whenever there's a planned outage or a breakdown. Where they overlap, both
+    count, whichever came first, even if one lies wholly inside the other.
 
 ## Other rules
 - Of two jobs with the same deadline, the one that was accepted first runs first.
@@ -55,10 +52,12 @@ They all hold after any changes, with a changed job held to its new terms.
 - A job's terms show its start as it was last accepted, even if that had already passed.
 - An id that isn't in the queue has no terms. Changing it, or asking for its offers, is a failure of
   its own, and not a refusal.
-- A breakdown is never refused, and doesn't move the clock. From then on it's an ordinary outage.
-- Outages may overlap, and any part of one that has passed is ignored.
-- A move frees the old time, whatever outages or breakdowns lie in it, if any. The two times may
-  differ in length, overlap or be empty, and any part of either that has passed is ignored.
+- A breakdown is never refused, and doesn't move the clock.
+- Two planned outages that overlap become one, and so do two breakdowns. Any part of either kind
+  that has passed is ignored. Canceling frees the time of both kinds.
+- A move takes the planned outages out of the old time, if there are any. The two times may differ
+  in length, overlap or be empty, and any part of either that has passed is ignored.
 - A move is accepted exactly when the promises fit around the outages that it would leave. Short
-  work doesn't count, there or in a refusal's figures, which take the old time as available.
+  work doesn't count, there or in a refusal's figures, which take the old time as available, but for
+  its breakdowns. Short jobs get what's free once the new time is planned.
 - Jobs and shortfalls are listed in order of deadline, and then of acceptance.

@@ -96,7 +96,7 @@ an interruption and an overrun. Build it with `stet build demo/main.stet -o tmp/
 | `add_outage(interval)` | Plans an outage, or fails with an `Overload` if that would make a job late. |
 | `add_breakdown(interval)` | Records an outage that's never refused, and returns a `Shortfall` for each promise that it cuts. |
 | `cancel_outages(interval)` | Makes the worker available throughout an interval, even in a breakdown. |
-| `move_outage(old_time, new_time)` | Frees one interval and plans an outage in the other, or fails with an `Overload` if that would make a job late. |
+| `move_outage(old_time, new_time)` | Takes the planned outages out of one interval and plans one in the other, or fails with an `Overload` if that would make a job late. |
 | `next_step()` | Says what to do now, and until when. |
 | `advance(to)` | Moves the queue's clock on, and charges the job that ran. It fails if `to` is before `queue.now`. |
 | `remove(id)` | Takes out a job that's done or canceled, and frees the time that it didn't use. |
@@ -124,10 +124,10 @@ an interruption and an overrun. Build it with `stet build demo/main.stet -o tmp/
 - **A breakdown** may be ahead, and may overlap outages. Any part that has passed is ignored, and it
   doesn't move the clock. In order of deadline, and then of acceptance, each job keeps as much as
   fits beside those before it.
-- **To reschedule an outage,** use `move_outage`. It frees the old time, whatever outages or
-  breakdowns lie in it, if any, and plans the new. The two may differ in length, overlap or be
-  empty, and any part that has passed is ignored. If it's refused, the old outage stays, though the
-  overload's figures count its time as available. Short jobs get what's free after the move.
+- **To reschedule an outage,** use `move_outage`. It takes any planned outages out of the old time,
+  and plans the new. The two may differ in length, overlap or be empty, and any part that has passed
+  is ignored. If it's refused, the old outage stays, though the overload's figures leave it out.
+  Breakdowns stay either way, and count as down there. Short jobs get what's free after the move.
 - **A job that's cut is short** until that's made good. When `remove`, `change`, `cancel_outages` or
   `move_outage` frees time, short jobs are at once promised as much as fits by their deadlines, in
   that same order, and never out of another promise. Otherwise they get spare time, ahead of any
@@ -162,11 +162,10 @@ work and its cuts are counted from the change.
   and changes nothing.
 - A move is accepted exactly when the promises fit around the outages that it would leave. The
   worker is then down for all that's left of the new time, and available for the rest of the old
-  time, even if another outage or a breakdown lay there too. No other time from now on is touched,
-  and no job loses anything.
+  time, outside breakdowns. No other time from now on is touched, and no job loses anything.
 - A refusal leaves the queue unchanged. It names an interval that the refused job or outage would
   overload, with true figures. Those leave out a changed job's old promise, and count a move's old
-  time as available.
+  time as available, but for its breakdowns.
 - Offers are exact, until the queue or its clock changes. The offered deadline is accepted, as is
   any later one, and no earlier one is. If none is offered, none would do. For a change, the offered
   work is accepted too, as is any less, and no more is. If that's 0s, no work would fit.
@@ -224,7 +223,8 @@ copy carries on from the same count. Nothing is proved about how much time or me
   shortfalls and of `short_jobs()`, that it lists a job only once, and that slots aren't split
   needlessly. These are compared with a model that runs a tick at a time, with ticks from a
   microsecond to 50 years.
-- That a move has the same result as canceling and then planning, wherever those two calls succeed.
+- That a move has the same result as canceling and then planning, wherever those two calls succeed
+  and the old time holds no breakdown.
 - By example: that outages which are over are freed, the amount in `ClockWentBack`, and the wording
   of failures.
 - That `plan()` stays quick with one job behind a year of hourly outages, and that changing a job,

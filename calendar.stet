@@ -5,6 +5,8 @@
 
 part proofs/calendar
 
+import ./time_set { TimeSet }
+
 pub const beginning_of_time: Moment = Moment.epoch() - (1 << 59) * 1us
 pub const end_of_time: Moment = Moment.epoch() + (1 << 59) * 1us
 
@@ -110,6 +112,19 @@ pub fn Calendar.marked(self, interval: Interval, is_down: Bool) -> Calendar {
       == if interval.from <= moment < interval.to { is_down } else { @is_down(moment) }
   }
 
+  var down = TimeSet.new()
+  if is_down { down.add(interval) }
+  @marked_by(interval, down)
+}
+
+// Returns a calendar in which the worker is down for just the moments of an interval that are in
+// `down`, whatever was planned for it before.
+pub fn Calendar.marked_by(self, interval: Interval, down: TimeSet) -> Calendar {
+  claim every moment: Moment {
+    result.is_down(moment)
+      == if interval.from <= moment < interval.to { down.has(moment) } else { @is_down(moment) }
+  }
+
   var marked = Calendar.new()
   for done, outage in @outages {
     invariant every moment: Moment {
@@ -119,7 +134,24 @@ pub fn Calendar.marked(self, interval: Interval, is_down: Bool) -> Calendar {
     marked.append(outage.from, min(outage.to, interval.from))
   }
 
-  if is_down { marked.append(interval.from, interval.to) }
+  spec earlier = marked
+  for done, stretch in down.intervals {
+    invariant every moment: Moment {
+      marked.is_down(moment)
+        == (earlier.is_down(moment)
+          or (interval.from <= moment < interval.to
+            and any i, each in down.intervals { i < done and each.from <= moment < each.to }))
+    }
+
+    invariant every kept in marked.outages {
+      kept.to <= interval.to
+        and (done == down.intervals.size
+          or kept.to <= max(down.intervals[done].from, interval.from))
+    }
+
+    marked.append(max(stretch.from, interval.from), min(stretch.to, interval.to))
+  }
+
   spec head = marked
   for done, outage in @outages {
     invariant every moment: Moment {

@@ -23,6 +23,7 @@ import ./offers
 import ./recovery
 import ./schedule
 import ./shortages { Shortages }
+import ./time_set { TimeSet }
 
 pub type Action = dispatch.Action
 pub type Interval = calendar.Interval
@@ -107,11 +108,16 @@ pub ClockWentBack is Shown {
 
 pub type Queue {
   pub readonly now: Moment,
-  calendar: Calendar,
+  planned: TimeSet,         // The time in planned outages.
+  broken: TimeSet,          // The time in breakdowns.
+  calendar: Calendar,       // Both together.
   promises: List<Promise>,  // In order of deadline, and then of acceptance.
   shortages: Shortages,
   accepted: Size,
 }
+  claim every moment: Moment {
+    moment < @now or @calendar.is_down(moment) == (@planned.has(moment) or @broken.has(moment))
+  }
   claim fits(@promises, @calendar, @now)
   claim in_deadline_order(@promises)
   claim every i, promise in @promises {
@@ -215,12 +221,13 @@ spec fn Queue.is_marked(self, before: Queue, interval: Interval, is_down: Bool) 
 }
 
 // Whether the only change to the time from now on is that the worker is down throughout the new
-// time, and up for the rest of the old.
+// time, and up for the rest of the old, but for its breakdowns.
 spec fn Queue.is_moved(self, before: Queue, old_time: Interval, new_time: Interval) -> Bool {
   every moment: Moment {
     moment < @now
       or @calendar.is_down(moment)
         == (new_time.from <= moment < new_time.to
+          or before.broken.has(moment)
           or (before.calendar.is_down(moment) and not old_time.from <= moment < old_time.to))
   }
 }
@@ -286,7 +293,15 @@ pub fn Queue.new(now: Moment) -> Queue {
 
   no_outages = Calendar.new()
   proof calendar.uptime_never_falls(no_outages)
-  Queue { now, calendar: no_outages, promises: [], shortages: Shortages.new(), accepted: 0 }
+  Queue {
+    now,
+    planned: TimeSet.new(),
+    broken: TimeSet.new(),
+    calendar: no_outages,
+    promises: [],
+    shortages: Shortages.new(),
+    accepted: 0,
+  }
 }
 
 // Accepts a job if it can be on time without making any other late. A start that has passed counts
@@ -437,6 +452,7 @@ pub fn Queue.add_outage(edit self, outage: Interval) fails Overload {
   ahead = Interval { from: max(outage.from, @now), to: outage.to }
   lost = Work.of(@calendar.available(ahead)) else {
     proof calendar.down_without_supply(@calendar, ahead.from, ahead.to)
+    @planned.add(ahead)  // The worker is down already, but that may be for a breakdown.
     return
   }
 
@@ -445,6 +461,7 @@ pub fn Queue.add_outage(edit self, outage: Interval) fails Overload {
     fail overload
   }
 
+  @planned.add(ahead)
   @calendar = @calendar.marked(ahead, is_down: true)
   proof fits_with_outage(@promises, old @calendar, @calendar, @now, ahead, lost)
   proof full_with_less_time(@promises, old @calendar, @calendar, @now)
@@ -488,6 +505,7 @@ pub fn Queue.add_breakdown(edit self, breakdown: Interval) -> List<Shortfall> {
   if breakdown.to <= @now { return [] }
 
   ahead = Interval { from: max(breakdown.from, @now), to: breakdown.to }
+  @broken.add(ahead)
   @calendar = @calendar.marked(ahead, is_down: true)
   shortfalls = recovery.refit(edit @promises, edit @shortages, @calendar, @now)
   proof recovery.full_after_refit(old @promises, old @calendar, @promises, @calendar, @now)
@@ -496,26 +514,29 @@ pub fn Queue.add_breakdown(edit self, breakdown: Interval) -> List<Shortfall> {
   shortfalls
 }
 
-// Makes the worker available for the whole of an interval, however many outages were planned in it.
-// Short jobs are promised as much of their work again as then fits.
+// Makes the worker available for the whole of an interval, whatever outages or breakdowns lie in
+// it. Short jobs are promised as much of their work again as then fits.
 pub fn Queue.cancel_outages(edit self, interval: Interval) {
   claim terminates
   claim @is_marked(old self, interval, false) and @promises.size == old @promises.size
   claim every i, earlier in old @promises { @carries_on(@promises[i], old self, earlier) }
   claim @gave_in_order(old @promises)
 
+  @planned.remove(interval)
+  @broken.remove(interval)
   @calendar = @calendar.marked(interval, is_down: false)
   proof fits_with_more_time(@promises, old @calendar, @calendar, @now)
   recovery.give_back(edit @promises, edit @shortages, @calendar, @now)
 }
 
-// Cancels the old time and plans the new one, unless that would make a job late, and then nothing
-// changes. The overload's figures count the old time as available. Short jobs are promised as much
-// of their work again as fits after the move.
+// Takes the planned outages out of the old time and plans the new one, unless that would make a job
+// late, and then nothing changes. Breakdowns stay, and the overload's figures count the rest of the
+// old time as available. Short jobs are promised as much of their work again as fits after the
+// move.
 pub fn Queue.move_outage(edit self, old_time: Interval, new_time: Interval) fails Overload {
   claim terminates
 
-  spec freed = (old @calendar).marked(old_time, is_down: false)
+  spec freed = (old @calendar).marked_by(old_time, old @broken)
   spec moved = freed.marked(new_time, is_down: true)
   claim succeeds == fits(old @promises, moved, old @now)
   claim if fails Overload(overload) {
@@ -533,13 +554,15 @@ pub fn Queue.move_outage(edit self, old_time: Interval, new_time: Interval) fail
   claim @now == old @now and @promises.size == old @promises.size
   claim every i, earlier in old @promises { @carries_on(@promises[i], old self, earlier) }
 
-  // The copy has no short jobs, or they could take the freed time that the new outage needs.
+  // The copy has no short jobs, or they'd be owed the freed time that the new outage needs.
   var trial = Queue { ..self, shortages: Shortages.new() }
-  trial.cancel_outages(old_time)
-  proof same_supply(trial.calendar, freed, @now)
+  trial.planned.remove(old_time)
+  trial.calendar = @calendar.marked_by(old_time, @broken)
+  proof fits_with_more_time(@promises, @calendar, freed, @now)
   proof outage_needs_room(@promises, freed, moved, @now, new_time)
   trial.add_outage(new_time)
   proof same_supply(trial.calendar, moved, @now)
+  @planned = trial.planned
   @calendar = trial.calendar
   recovery.give_back(edit @promises, edit @shortages, @calendar, @now)
 }
@@ -682,6 +705,8 @@ pub fn Queue.advance(edit self, to: Moment) -> List<Shortfall> fails ClockWentBa
   is_on_time = to == @now
   spec followed = self
   @now = to
+  @planned.forget_before(to)
+  @broken.forget_before(to)
   @calendar.forget_before(to)
   if is_on_time {
     proof fits_with_more_time(@promises, followed.calendar, @calendar, to)

@@ -19,6 +19,8 @@ test "a queue doesn't keep the outages that are over, whether or not the caller 
   outage = Interval { from: Moment.epoch(), to: Moment.epoch() + 1h }
   var queue = Queue.new(outage.from - each(0s, 1h))
   queue.add_outage(outage)
+  expect queue.add_breakdown(outage) == []
   expect queue.advance(outage.to) == []
+  expect queue.planned.intervals == [] and queue.broken.intervals == []
   expect queue.calendar.next_outage(outage.from) is none
 }

@@ -5,6 +5,7 @@ import random
 
 const count = 30_000
 const calls = 20
+const last_due = count / 2 + count
 
 fn minute(number: Int) -> Moment { Moment.epoch() + number * 1m }
 
@@ -25,25 +26,27 @@ fn expect_short(queue: Queue, jobs: Int) {
 fn main() {
   var queue = Queue.new(minute(0))
   for hour in 1..=365 * 24 {
-    queue.add_outage(minutes(count + hour * 60 - 10, count + hour * 60))
+    queue.add_outage(minutes(last_due + hour * 60 - 10, last_due + hour * 60))
   }
 
-  // One job is due each minute. They start at random in the first half of that time, which a
-  // breakdown then takes. They're submitted latest start first, which is the quickest.
+  // The jobs start at random in a long outage, and one is due each minute after it. A breakdown
+  // then takes half of that time. They're submitted latest start first, which is the quickest.
+  queue.add_outage(minutes(0, count / 2))
   var rng = random.new(1), jobs = List<Job>()
   for number in 0..count {
     start = minute(rng.below(min(number + 1, count / 2)))
-    jobs.push(Job { start, work: 1m, deadline: minute(number + 1) })
+    jobs.push(Job { start, work: 1m, deadline: minute(count / 2 + number + 1) })
   }
 
   for job in reverse jobs.sorted_by(each => each.start) { _ = queue.submit(job) }
 
-  _ = queue.add_breakdown(minutes(0, count / 2))
+  _ = queue.add_breakdown(minutes(count / 2, count))
   expect_short(queue, count / 2)
 
   // The promises that are left have no slack.
   timed("a refused move", number => {
-    queue.move_outage(minutes(number, number + 1), minutes(count - 2, count)) catch _ { return }
+    new_time = minutes(last_due - 2, last_due)
+    queue.move_outage(minutes(number, number + 1), new_time) catch _ { return }
     panic("it frees one minute, and takes two")
   })
 
@@ -57,7 +60,7 @@ fn main() {
 
   timed("a move that gives everything back", _ => {
     var moved = copy queue
-    moved.move_outage(minutes(0, count), minutes(count, 2 * count))
+    moved.move_outage(minutes(0, count), minutes(last_due, last_due + count))
     expect_short(moved, 0)
   })
 }

@@ -65,13 +65,13 @@ test "an outage that's under way can be moved, and one can be moved to a time th
   expect queue.plan() == [Slot { id, interval: span(30, 130) }]
 }
 
-test "moving a breakdown gives back what it cut" {
+test "a breakdown can't be moved" {
   var queue = Queue.new(hour(0))
   id = queue.submit(job(0, 2h, 2))
   expect queue.add_breakdown(span(100, 130)) == [Shortfall { id, work: 30m }]
   queue.move_outage(span(100, 130), span(500, 530))
-  expect queue.short_jobs() == []
-  expect queue.plan() == [Slot { id, interval: hours(0, 2) }]
+  expect queue.short_jobs() == [Shortfall { id, work: 30m }]
+  expect queue.plan() == [Slot { id, interval: hours(0, 1) }, Slot { id, interval: span(130, 200) }]
 }
 
 test "the old time needn't have an outage in it" {
@@ -104,13 +104,14 @@ test "a refusal counts the old time as available, but leaves its outage in place
 
 test "a refused move gives nothing back, and its figures leave out short work" {
   var queue = Queue.new(hour(0))
-  id = queue.submit(job(0, 2h, 2))
-  _ = queue.add_breakdown(span(100, 130))
+  queue.add_outage(span(100, 130))
+  id = queue.submit(job(0, 150m, 3))
+  _ = queue.add_breakdown(span(230, 300))
   expect queue.move_outage(span(100, 130), hours(0, 1)) fails Overload {
-    interval: hours(0, 2),
-    promised: 90m,
+    interval: hours(0, 3),
+    promised: 2h,
     requested: 1h,
-    available: 2h,
+    available: 150m,
   }
 
   expect queue.short_jobs() == [Shortfall { id, work: 30m }]
@@ -119,21 +120,23 @@ test "a refused move gives nothing back, and its figures leave out short work" {
 
 test "a short job can't get a move refused, and has what the new time leaves" {
   var queue = Queue.new(hour(0))
-  id = queue.submit(job(0, 2h, 2))
-  _ = queue.add_breakdown(span(100, 130))
+  queue.add_outage(span(100, 130))
+  id = queue.submit(job(0, 150m, 3))
+  _ = queue.add_breakdown(span(230, 300))
   queue.move_outage(span(100, 130), each(span(100, 130), span(115, 145), span(0, 30)))
   expect queue.short_jobs() == [Shortfall { id, work: 30m }]
-  queue.move_outage(hours(0, 2), span(150, 300))
+  queue.move_outage(hours(0, 2), span(220, 400))
   expect queue.short_jobs() == [Shortfall { id, work: 10m }]
-  expect queue.plan() == [Slot { id, interval: span(0, 150) }]
+  expect queue.plan() == [Slot { id, interval: span(0, 220) }]
 }
 
 test "short jobs get the old time even if the new one is empty, over, or already down" {
   var queue = Queue.new(hour(1))
+  queue.add_outage(hours(1, 2))
   queue.add_outage(hours(5, 6))
-  id = queue.submit(job(1, 2h, 3))
-  _ = queue.add_breakdown(hours(1, 2))
-  queue.move_outage(hours(1, 2), each(hours(2, 2), hours(0, 1), hours(5, 6)))
+  id = queue.submit(job(1, 2h, 4))
+  expect queue.add_breakdown(hours(3, 4)) == [Shortfall { id, work: 1h }]
+  queue.move_outage(hours(1, 2), each(hours(2, 2), hours(0, 1), hours(3, 4), hours(5, 6)))
   expect queue.short_jobs() == []
   expect queue.plan() == [Slot { id, interval: hours(1, 3) }]
 }
