@@ -163,6 +163,7 @@ type Call =
   | change_to_offered_work(u8, Offset, Slack)
   | add_outage(Offset, Length)
   | add_breakdown(Offset, Length)
+  | end_breakdowns(Offset, LengthOrZero)
   | cancel_outages(Offset, Length)
   | move_outage(Offset, LengthOrZero, Offset, LengthOrZero)
   | remove(u8)
@@ -371,6 +372,11 @@ fn Pair.call(edit self, call: Call) {
     }
     :add_outage(offset, length) => @add_outage(now + offset, now + offset + length)
     :add_breakdown(offset, length) => @add_breakdown(now + offset, now + offset + length)
+    :end_breakdowns(offset, length) => {
+      @queue.cancel_outages(@scale.ticks(now + offset, now + offset + length))
+      @model.broken.retain(tick => not now + offset <= tick < now + offset + length)
+      @model.give_back()
+    }
     :cancel_outages(offset, length) => {
       @queue.cancel_outages(@scale.ticks(now + offset, now + offset + length))
       @model.planned.retain(tick => not now + offset <= tick < now + offset + length)
@@ -492,13 +498,14 @@ test "the queue agrees with the model when outages and breakdowns overlap" {
 
   for _ in 0..30 {
     (offset, length) = (rng.below(10) - 2, rng.below(5) + 1)
-    pair.call(match rng.below(13) {
+    pair.call(match rng.below(16) {
       0 | 1 | 2 => :add_breakdown(offset, length)
       3 | 4 | 5 => :add_outage(offset, length)
       6 => :cancel_outages(offset, length)
       7 => :follow(length)
       8 => :fall_behind(length)
       9 => :take_offer(offset, length)
+      10 | 11 | 12 => :end_breakdowns(offset, rng.below(9))
       else => :move_outage(offset, rng.below(9), rng.below(10) - 2, rng.below(4))
     })
   }
