@@ -29,6 +29,10 @@ They all hold after any changes, with a changed job held to its new terms.
     for the rest of the old time, outside breakdowns. No other time is touched.
 15. The worker is down whenever there's a planned outage or a breakdown. Where they overlap, both
     count, whichever came first, even if one lies wholly inside the other.
+16. Only canceling or moving frees planned time. Only canceling or ending a breakdown frees a
+    breakdown's time.
+17. Ending a breakdown frees all that's left of the interval outside planned outages, touches no
+    other time, and takes nothing from any promise.
 
 ## Other rules
 - Of two jobs with the same deadline, the one that was accepted first runs first.
@@ -42,9 +46,9 @@ They all hold after any changes, with a changed job held to its new terms.
   to the deadline that was asked for if it ends sooner.
 - After lost time or a breakdown, each job keeps as much as fits beside those before it, in order of
   deadline and then of acceptance. It stays in the queue, and is short by what was cut.
-- When removing a job, changing one, or canceling or moving outages frees time, short jobs are at
-  once promised as much as fits in their windows, in that same order. That never comes out of
-  another promise, even one that's due later.
+- When removing a job, changing one, ending a breakdown, or canceling or moving outages frees time,
+  short jobs are at once promised as much as fits in their windows, in that same order. That never
+  comes out of another promise, even one that's due later.
 - A change is accepted exactly when it fits around the outages and the other jobs' promises. The
   job's own old promise and any short work don't count, there or in a refusal's figures and offers.
 - A changed job keeps its id and its place in the order of acceptance. Its new work is all that it's

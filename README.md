@@ -95,7 +95,8 @@ an interruption and an overrun. Build it with `stet build demo/main.stet -o tmp/
 | `offers(id, job)` | Returns those `Offers` without changing anything: the `earliest_deadline` for that start and work, and the `most_work` for that start and deadline. It fails with `NoSuchJob`. |
 | `add_outage(interval)` | Plans an outage, or fails with an `Overload` if that would make a job late. |
 | `add_breakdown(interval)` | Records an outage that's never refused, and returns a `Shortfall` for each promise that it cuts. |
-| `cancel_outages(interval)` | Makes the worker available throughout an interval, even in a breakdown. |
+| `end_breakdowns(interval)` | Ends any breakdowns in an interval, and leaves the planned outages. It's never refused. |
+| `cancel_outages(interval)` | Makes the worker available throughout an interval, whatever planned outages or breakdowns lie in it. |
 | `move_outage(old_time, new_time)` | Takes the planned outages out of one interval and plans one in the other, or fails with an `Overload` if that would make a job late. |
 | `next_step()` | Says what to do now, and until when. |
 | `advance(to)` | Moves the queue's clock on, and charges the job that ran. It fails if `to` is before `queue.now`. |
@@ -124,15 +125,22 @@ an interruption and an overrun. Build it with `stet build demo/main.stet -o tmp/
 - **A breakdown** may be ahead, and may overlap outages. Any part that has passed is ignored, and it
   doesn't move the clock. In order of deadline, and then of acceptance, each job keeps as much as
   fits beside those before it.
+- **When the worker is repaired,** advance, and then use `end_breakdowns`, since `cancel_outages`
+  would cancel your maintenance too. So a breakdown of unknown length can run to `end_of_time`. The
+  interval may be empty or hold no breakdown, and any part that has passed is ignored.
+- **Where a planned outage and a breakdown overlap,** both count, whichever came first, and the
+  worker is down until both are gone. But two of the same kind that overlap become one. So moving
+  one outage, or ending one breakdown, also frees the time that it shared with the other, and you
+  have to add that again.
 - **To reschedule an outage,** use `move_outage`. It takes any planned outages out of the old time,
   and plans the new. The two may differ in length, overlap or be empty, and any part that has passed
   is ignored. If it's refused, the old outage stays, though the overload's figures leave it out.
   Breakdowns stay either way, and count as down there. Short jobs get what's free after the move.
-- **A job that's cut is short** until that's made good. When `remove`, `change`, `cancel_outages` or
-  `move_outage` frees time, short jobs are at once promised as much as fits by their deadlines, in
-  that same order, and never out of another promise. Otherwise they get spare time, ahead of any
-  overrun. Short work isn't promised, so it's not in the plan, it never causes a refusal or moves an
-  offer, and it may be done long after its deadline.
+- **A job that's cut is short** until that's made good. When `remove`, `change`, `end_breakdowns`,
+  `cancel_outages` or `move_outage` frees time, short jobs are at once promised as much as fits by
+  their deadlines, in order of deadline and then of acceptance, and never out of another promise.
+  Otherwise they get spare time, ahead of any overrun. Short work isn't promised, so it's not in the
+  plan, it never causes a refusal or moves an offer, and it may be done long after its deadline.
 - **Times are exact to the microsecond.** Work has to be more than 0s, so check a client's number
   with `Work.of`, and an interval can't end before it begins.
 

@@ -514,6 +514,16 @@ pub fn Queue.add_breakdown(edit self, breakdown: Interval) -> List<Shortfall> {
   shortfalls
 }
 
+// Ends any breakdowns in an interval, and leaves the planned outages. Any part of it that has
+// passed is ignored. Short jobs are promised as much of their work again as then fits.
+pub fn Queue.end_breakdowns(edit self, interval: Interval) {
+  claim terminates
+
+  @broken.remove(interval)
+  @calendar = @calendar.marked_by(interval, @planned)
+  recovery.give_back(edit @promises, edit @shortages, @calendar, @now)
+}
+
 // Makes the worker available for the whole of an interval, whatever outages or breakdowns lie in
 // it. Short jobs are promised as much of their work again as then fits.
 pub fn Queue.cancel_outages(edit self, interval: Interval) {

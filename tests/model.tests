@@ -373,7 +373,7 @@ fn Pair.call(edit self, call: Call) {
     :add_outage(offset, length) => @add_outage(now + offset, now + offset + length)
     :add_breakdown(offset, length) => @add_breakdown(now + offset, now + offset + length)
     :end_breakdowns(offset, length) => {
-      @queue.cancel_outages(@scale.ticks(now + offset, now + offset + length))
+      @queue.end_breakdowns(@scale.ticks(now + offset, now + offset + length))
       @model.broken.retain(tick => not now + offset <= tick < now + offset + length)
       @model.give_back()
     }

@@ -65,13 +65,18 @@ test "an outage that's under way can be moved, and one can be moved to a time th
   expect queue.plan() == [Slot { id, interval: span(30, 130) }]
 }
 
-test "a breakdown can't be moved" {
+test "a breakdown can't be moved, but ending part of it gives that much back" {
   var queue = Queue.new(hour(0))
   id = queue.submit(job(0, 2h, 2))
   expect queue.add_breakdown(span(100, 130)) == [Shortfall { id, work: 30m }]
   queue.move_outage(span(100, 130), span(500, 530))
   expect queue.short_jobs() == [Shortfall { id, work: 30m }]
   expect queue.plan() == [Slot { id, interval: hours(0, 1) }, Slot { id, interval: span(130, 200) }]
+
+  queue.end_breakdowns(span(100, 110))
+  expect queue.short_jobs() == [Shortfall { id, work: 20m }]
+  expect queue.plan()
+    == [Slot { id, interval: span(0, 110) }, Slot { id, interval: span(130, 200) }]
 }
 
 test "the old time needn't have an outage in it" {

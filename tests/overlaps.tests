@@ -1,6 +1,6 @@
 // Where a planned outage and a breakdown overlap, both count.
 
-import deadlines { Interval, Job, Overload, Queue, Refusal, Slot, end_of_time }
+import deadlines { Interval, Job, Overload, Queue, Refusal, Shortfall, Slot, Step, end_of_time }
 import ./helpers { at, hour, hours, job, span }
 
 test "moving an outage leaves a breakdown that lay inside it" {
@@ -29,7 +29,10 @@ test "a refused move counts a breakdown in the old time as down" {
     available: 210m,
   }
 
-  expect queue.plan() == [Slot { id, interval: hours(0, 1) }, Slot { id, interval: hours(3, 4) }]
+  unmoved = [Slot { id, interval: hours(0, 1) }, Slot { id, interval: hours(3, 4) }]
+  expect queue.plan() == unmoved
+  queue.end_breakdowns(hours(0, 4))
+  expect queue.plan() == unmoved
 }
 
 // The worker broke down at 0:00, for nobody knew how long, and has been repaired at 0:20.
@@ -43,7 +46,55 @@ fn repaired_before_maintenance() -> Queue {
 
 test "ending a breakdown leaves the maintenance that lay inside it" {
   var queue = repaired_before_maintenance()
-  queue.cancel_outages(Interval { from: at(20), to: end_of_time })
+  queue.end_breakdowns(Interval { from: at(20), to: end_of_time })
   wanted = Job { start: hour(0), work: 3h, deadline: at(320) }
   expect queue.submit(wanted) fails Refusal { earliest_deadline: at(420), .. }
+}
+
+test "canceling frees the time of both kinds" {
+  var queue = repaired_before_maintenance()
+  queue.cancel_outages(Interval { from: at(20), to: end_of_time })
+  id = queue.submit(Job { start: hour(0), work: 3h, deadline: at(320) })
+  expect queue.plan() == [Slot { id, interval: span(20, 320) }]
+}
+
+test "short jobs get a breakdown's time, but for the outages planned before it and during it" {
+  var queue = Queue.new(hour(0))
+  queue.add_outage(hours(2, 3))
+  a = queue.submit(job(0, 2h, 2))
+  b = queue.submit(job(0, 1h, 4))
+  expect queue.add_breakdown(hours(0, 5))
+    == [Shortfall { id: a, work: 2h }, Shortfall { id: b, work: 1h }]
+  queue.add_outage(span(330, 430))
+  expect queue.advance(at(20)) == []
+
+  queue.end_breakdowns(hours(0, 5))
+  expect queue.plan()
+    == [Slot { id: a, interval: span(20, 200) }, Slot { id: b, interval: span(300, 330) }]
+  expect queue.short_jobs() == [Shortfall { id: a, work: 20m }, Shortfall { id: b, work: 30m }]
+}
+
+test "ending breakdowns frees nothing if the interval is empty, is over or holds none" {
+  var queue = Queue.new(hour(1))
+  queue.add_outage(hours(3, 4))
+  id = queue.submit(job(1, 3h, 5))
+  _ = queue.add_breakdown(hours(0, 3))
+  queue.end_breakdowns(each(hours(2, 2), hours(0, 1), hours(3, 5)))
+  expect queue.next_step() == Step { action: :outage, until: hour(4) }
+  expect queue.short_jobs() == [Shortfall { id, work: 2h }]
+}
+
+test "two breakdowns that overlap become one" {
+  var queue = Queue.new(hour(0))
+  expect queue.add_breakdown(hours(0, 2)) + queue.add_breakdown(hours(1, 3)) == []
+  queue.end_breakdowns(hours(0, 2))
+  expect queue.next_step() == Step { action: :idle, until: hour(2) }
+}
+
+test "two planned outages that overlap become one" {
+  var queue = Queue.new(hour(0))
+  queue.add_outage(hours(0, 2))
+  queue.add_outage(hours(1, 3))
+  queue.move_outage(hours(0, 2), hours(5, 7))
+  expect queue.next_step() == Step { action: :idle, until: hour(2) }
 }
