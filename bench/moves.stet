@@ -1,6 +1,7 @@
-// Moves outages in a large backlog, half of which is short, with a year of hourly outages after it.
+// Moves outages and ends breakdowns in a large backlog, half of which is short, with a year of
+// hourly outages after it.
 
-import deadlines { Interval, Job, Queue }
+import deadlines { Interval, Job, Queue, end_of_time }
 import random
 
 const count = 30_000
@@ -62,5 +63,20 @@ fn main() {
     var moved = copy queue
     moved.move_outage(minutes(0, count), minutes(last_due, last_due + count))
     expect_short(moved, 0)
+  })
+
+  timed("ending a minute of a breakdown", number => {
+    from = count / 2 + 2 * number
+    queue.end_breakdowns(minutes(from, from + 1))
+  })
+
+  expect_short(queue, count / 2 - 2 * calls)
+
+  // This one covers all the hourly outages.
+  _ = queue.add_breakdown(Interval { from: minute(last_due), to: end_of_time })
+  timed("ending every breakdown", _ => {
+    var repaired = copy queue
+    repaired.end_breakdowns(Interval { from: minute(0), to: end_of_time })
+    expect_short(repaired, 0)
   })
 }

@@ -1,5 +1,6 @@
 #!/bin/sh
-# With 30,000 jobs, half of them short, moving an outage takes well under a second.
+# With 30,000 jobs, half of them short, moving an outage or ending a breakdown takes well under a
+# second.
 set -eu
 
 stet build bench/moves.stet -o tmp/moves
