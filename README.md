@@ -156,11 +156,20 @@ work and its cuts are counted from the change.
 - If you follow the plan, and there's no breakdown, a job that you leave in the queue gets all its
   declared work inside its window. That holds whatever planned outages and other jobs come, change
   and go meanwhile, and however long those jobs overrun.
-- No job is run in an outage.
+- No job is run in a planned outage or a breakdown.
 - Unless you change or remove a job, only being late or a breakdown cuts its promise, and you get a
   `Shortfall` for every cut. What's still promised always fits.
 - However often time is lost, by its deadline a job has been run for its declared work, less the
   cuts that weren't promised again.
+
+**Outages and breakdowns**
+
+- From now on, the worker is down exactly when there's a planned outage or a breakdown. Each is kept
+  in full, whatever it overlaps.
+- Only canceling or moving frees planned time, and only canceling or ending a breakdown frees a
+  breakdown's time. Whatever other calls you make, the steps show an outage then.
+- Ending a breakdown frees all that's left of the interval outside planned outages, and canceling
+  frees all that's left of it. No other time from now on is touched, and no job loses anything.
 
 **Accepting and refusing**
 

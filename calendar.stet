@@ -112,9 +112,7 @@ pub fn Calendar.marked(self, interval: Interval, is_down: Bool) -> Calendar {
       == if interval.from <= moment < interval.to { is_down } else { @is_down(moment) }
   }
 
-  var down = TimeSet.new()
-  if is_down { down.add(interval) }
-  @marked_by(interval, down)
+  @marked_by(interval, if is_down { TimeSet.always() } else { TimeSet.new() })
 }
 
 // Returns a calendar in which the worker is down for just the moments of an interval that are in

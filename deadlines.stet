@@ -134,6 +134,17 @@ pub type Queue {
   claim every method except [submit] {
     @accepted == old @accepted and every promise in @promises { (old self).holds(promise.id) }
   }
+  // No other call frees or takes time of either kind.
+  claim every method except [add_outage, cancel_outages, move_outage] {
+    @planned.matches(old @planned, @now)
+  }
+  claim every method except [add_breakdown, cancel_outages, end_breakdowns] {
+    @broken.matches(old @broken, @now)
+  }
+
+pub spec fn Queue.has_outage_at(self, moment: Moment) -> Bool { @planned.has(moment) }
+
+pub spec fn Queue.has_breakdown_at(self, moment: Moment) -> Bool { @broken.has(moment) }
 
 // Whether the queue has ever given out this number.
 pub spec fn Queue.has_issued(self, id: JobId) -> Bool { 1 <= Int(id) <= @accepted }
@@ -220,15 +231,14 @@ spec fn Queue.is_marked(self, before: Queue, interval: Interval, is_down: Bool) 
   }
 }
 
-// Whether the only change to the time from now on is that the worker is down throughout the new
-// time, and up for the rest of the old, but for its breakdowns.
+// Whether the only change to the planned outages from now on is that they cover the new time, and
+// none of the rest of the old.
 spec fn Queue.is_moved(self, before: Queue, old_time: Interval, new_time: Interval) -> Bool {
   every moment: Moment {
     moment < @now
-      or @calendar.is_down(moment)
+      or @planned.has(moment)
         == (new_time.from <= moment < new_time.to
-          or before.broken.has(moment)
-          or (before.calendar.is_down(moment) and not old_time.from <= moment < old_time.to))
+          or (before.planned.has(moment) and not old_time.from <= moment < old_time.to))
   }
 }
 
@@ -444,6 +454,7 @@ pub fn Queue.add_outage(edit self, outage: Interval) fails Overload {
   }
 
   claim if succeeds { @is_marked(old self, outage, true) }
+  claim if succeeds { @planned.is_marked(old @planned, @now, outage, true) }
   claim @promises == old @promises and identical(@shortages, old @shortages)
 
   if outage.to <= @now { return }
@@ -473,6 +484,7 @@ pub fn Queue.add_outage(edit self, outage: Interval) fails Overload {
 pub fn Queue.add_breakdown(edit self, breakdown: Interval) -> List<Shortfall> {
   claim terminates
   claim @is_marked(old self, breakdown, true) and @promises.size == old @promises.size
+  claim @broken.is_marked(old @broken, @now, breakdown, true)
   claim every i, promise in old @promises {
     recovery.is_accounted_for(promise, @promises[i], result)
       and recovery.unfinished(@promises[i], @shortages)
@@ -518,9 +530,24 @@ pub fn Queue.add_breakdown(edit self, breakdown: Interval) -> List<Shortfall> {
 // passed is ignored. Short jobs are promised as much of their work again as then fits.
 pub fn Queue.end_breakdowns(edit self, interval: Interval) {
   claim terminates
+  claim @broken.is_marked(old @broken, @now, interval, false)
+  claim every moment: Moment {
+    moment < @now
+      or @calendar.is_down(moment)
+        == if interval.from <= moment < interval.to {
+          (old @planned).has(moment)
+        } else {
+          (old @calendar).is_down(moment)
+        }
+  }
+
+  claim @now == old @now and @promises.size == old @promises.size
+  claim every i, earlier in old @promises { @carries_on(@promises[i], old self, earlier) }
+  claim @gave_in_order(old @promises)
 
   @broken.remove(interval)
   @calendar = @calendar.marked_by(interval, @planned)
+  proof fits_with_more_time(@promises, old @calendar, @calendar, @now)
   recovery.give_back(edit @promises, edit @shortages, @calendar, @now)
 }
 
@@ -547,7 +574,7 @@ pub fn Queue.move_outage(edit self, old_time: Interval, new_time: Interval) fail
   claim terminates
 
   spec freed = (old @calendar).marked_by(old_time, old @broken)
-  spec moved = freed.marked(new_time, is_down: true)
+  spec moved = freed.marked_by(new_time, TimeSet.always())
   claim succeeds == fits(old @promises, moved, old @now)
   claim if fails Overload(overload) {
     identical(self, old self)
@@ -569,6 +596,7 @@ pub fn Queue.move_outage(edit self, old_time: Interval, new_time: Interval) fail
   trial.planned.remove(old_time)
   trial.calendar = @calendar.marked_by(old_time, @broken)
   proof fits_with_more_time(@promises, @calendar, freed, @now)
+  proof same_supply(trial.calendar, freed, @now)
   proof outage_needs_room(@promises, freed, moved, @now, new_time)
   trial.add_outage(new_time)
   proof same_supply(trial.calendar, moved, @now)

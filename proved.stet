@@ -11,6 +11,7 @@ pub type Call =
   | change(JobId, Job)
   | add_outage(Interval)
   | add_breakdown(Interval)
+  | end_breakdowns(Interval)
   | cancel_outages(Interval)
   | move_outage(Interval, Interval)
   | remove(JobId)
@@ -22,6 +23,7 @@ fn make(edit queue: Queue, call: Call) {
     :change(id, job) => queue.change(id, job) catch _ { return }
     :add_outage(outage) => queue.add_outage(outage) catch _ { return }
     :add_breakdown(breakdown) => _ = queue.add_breakdown(breakdown)
+    :end_breakdowns(interval) => queue.end_breakdowns(interval)
     :cancel_outages(interval) => queue.cancel_outages(interval)
     :move_outage(old_time, new_time) => queue.move_outage(old_time, new_time) catch _ { return }
     :remove(id) => _ = queue.remove(id)
@@ -85,6 +87,8 @@ pub fn time_given(edit queue: Queue, job: Job, calls: [Call]) -> Account? {
         left = account.job.work - account.given - account.cut
         make(edit queue, call)
         if queue.work_left(id) is some(promised) and promised > left {
+          // A job is only given back what it was short by.
+          prove promised - left <= account.cut
           account.cut -= promised - left
         }
       }
@@ -176,6 +180,53 @@ pub fn short_job_has_all_that_fits(edit queue: Queue, job: Job, calls: [Call], w
   proof short_job_has_no_room(queue, id, latest, work)
   _ = queue.submit(Job { ..latest, work }) catch _ { return true }
   false
+}
+
+// Plans an outage, and makes any calls that don't cancel or move one moment of it. However
+// breakdowns come and go, a step that holds that moment is an outage.
+pub fn outage_stays(edit queue: Queue, outage: Interval, moment: Moment, calls: [Call]) -> Bool {
+  require outage.from <= moment < outage.to
+  claim result
+
+  queue.add_outage(outage) catch _ { return true }
+  for call in calls {
+    invariant moment < queue.now or queue.has_outage_at(moment)
+
+    if call is :cancel_outages(freed) | :move_outage(freed, _) and freed.from <= moment < freed.to {
+      continue
+    }
+
+    make(edit queue, call)
+  }
+
+  step = queue.next_step()
+  step.action == :outage or not queue.now <= moment < step.until
+}
+
+// Records a breakdown, and makes any calls that don't cancel or end one moment of it. However
+// outages are planned and moved, a step that holds that moment is an outage.
+pub fn breakdown_stays(
+  edit queue: Queue,
+  breakdown: Interval,
+  moment: Moment,
+  calls: [Call],
+) -> Bool {
+  require breakdown.from <= moment < breakdown.to
+  claim result
+
+  _ = queue.add_breakdown(breakdown)
+  for call in calls {
+    invariant moment < queue.now or queue.has_breakdown_at(moment)
+
+    if call is :cancel_outages(freed) | :end_breakdowns(freed) and freed.from <= moment < freed.to {
+      continue
+    }
+
+    make(edit queue, call)
+  }
+
+  step = queue.next_step()
+  step.action == :outage or not queue.now <= moment < step.until
 }
 
 // Submits two jobs, with any calls in between. The second has the higher number.

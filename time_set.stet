@@ -1,6 +1,6 @@
 // A set of moments. It keeps no uptimes, so unlike a Calendar it can be edited in place.
 
-import ./calendar { Interval, beginning_of_time }
+import ./calendar { Interval, beginning_of_time, end_of_time }
 
 // The intervals are in order. None is empty, and no two of them touch.
 pub type TimeSet { pub readonly intervals: List<Interval> }
@@ -12,10 +12,36 @@ pub spec fn TimeSet.has(self, moment: Moment) -> Bool {
   any interval in @intervals { interval.from <= moment < interval.to }
 }
 
+// Whether the two sets are the same from now on.
+pub spec fn TimeSet.matches(self, before: TimeSet, now: Moment) -> Bool {
+  every moment: Moment { moment < now or @has(moment) == before.has(moment) }
+}
+
+// Whether the only change from now on is that all of an interval is in the set, or none of it is.
+pub spec fn TimeSet.is_marked(
+  self,
+  before: TimeSet,
+  now: Moment,
+  interval: Interval,
+  is_in: Bool,
+) -> Bool {
+  every moment: Moment {
+    moment < now
+      or @has(moment)
+        == if interval.from <= moment < interval.to { is_in } else { before.has(moment) }
+  }
+}
+
 pub fn TimeSet.new() -> TimeSet {
   claim every moment: Moment { not result.has(moment) }
 
   TimeSet { intervals: [] }
+}
+
+pub fn TimeSet.always() -> TimeSet {
+  claim every moment: Moment { result.has(moment) or moment == end_of_time }
+
+  TimeSet { intervals: [Interval { from: beginning_of_time, to: end_of_time }] }
 }
 
 pub fn TimeSet.add(edit self, interval: Interval) {
@@ -54,7 +80,7 @@ pub fn TimeSet.remove(edit self, interval: Interval) {
 
 // Frees the memory of the intervals that are over. It changes nothing from that moment on.
 pub fn TimeSet.forget_before(edit self, moment: Moment) {
-  claim every later: Moment { later < moment or @has(later) == (old self).has(later) }
+  claim @matches(old self, moment)
 
   if @intervals.first() is some(first) and first.to <= moment {
     @remove(Interval { from: beginning_of_time, to: moment })
