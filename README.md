@@ -22,24 +22,12 @@ fn work_on(id: JobId, until: Moment) -> Bool {
   true
 }
 
-fn main() {
-  now = Clock.now()
-  var queue = Queue.new(now)
-  queue.add_outage(Interval { from: now + 300ms, to: now + 500ms })
-  _ = queue.submit(Job { start: now, work: 200ms, deadline: now + 400ms })
-
-  var job = Job { start: now, work: 200ms, deadline: now + 400ms }
-  _ = queue.submit(job) catch refusal {
-    Console.print("refused: {refusal}")
-    job.deadline = refusal.earliest_deadline else return  // This is now + 600ms.
-    queue.submit(job)
-  }
-
+fn run_queue(edit queue: Queue, worker: fn(JobId, Moment) -> Bool) {
   loop {
     step = queue.next_step()
     var finished: JobId? = none
     match step.action {
-      :run(id) | :run_spare(id) => if work_on(id, step.until) { finished = id }
+      :run(id) | :run_spare(id) => if worker(id, step.until) { finished = id }
       :idle | :outage => {
         if step.until == end_of_time { break }  // A service would wait for a new job.
         _ = Timer.sleep(step.until - Clock.now())
@@ -53,6 +41,22 @@ fn main() {
 
     if finished is some(id) { _ = queue.remove(id) }
   }
+}
+
+fn main() {
+  now = Clock.now()
+  var queue = Queue.new(now)
+  queue.add_outage(Interval { from: now + 300ms, to: now + 500ms })
+  _ = queue.submit(Job { start: now, work: 200ms, deadline: now + 400ms })
+
+  var job = Job { start: now, work: 200ms, deadline: now + 400ms }
+  _ = queue.submit(job) catch refusal {
+    Console.print("refused: {refusal}")
+    job.deadline = refusal.earliest_deadline else return  // This is now + 600ms.
+    queue.submit(job)
+  }
+
+  run_queue(edit queue, work_on)
 }
 ```
 
