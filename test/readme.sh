@@ -52,6 +52,70 @@ test "an overrun gets more time by its deadline if that fits, and otherwise the 
   with Log = edit log { get_more_time(edit queue, id, 90m) }
   expect log.lines == ["job 1 is now due 30600s later"] and queue.work_left(id) == 90m
 }
+
+// The loop's tests count in minutes from when it begins.
+data Order {
+  start: Int = 0,
+  work: Int,
+  due: Int,          // If that would be refused, it takes the offer.
+  late_by: Int = 0,  // How long the worker takes to hand back once the job is done.
+}
+
+data Run {
+  ran: List<(Int, Int, Int)>,  // Each job that the worker was on, from when and until when.
+  logged: List<Text>,
+  queue: Queue,
+}
+
+// Submits the orders, and runs the loop. Its worker hands back at least once a `turn`.
+fn run_orders(
+  orders: [Order],
+  turn: Duration = 100h,
+  broken: (Duration, Duration) = (0s, 0s),
+) -> Run {
+  (origin, began) = (Clock.now(), Clock.monotonic())
+  var queue = Queue.new(origin), needs = Map<JobId, (Duration, Duration)>()
+  for order in orders {
+    (start, work) = (origin + order.start * 1m, order.work * 1m)
+    offer = queue.earliest_deadline(start, work) else panic("time is ample")
+    id = queue.submit(Job { start, work, deadline: max(origin + order.due * 1m, offer) })
+    needs[id] = (work, order.late_by * 1m)
+  }
+
+  _ = queue.add_breakdown(Interval { from: origin + broken.0, to: origin + broken.1 })
+
+  var ran = List<(Int, Int, Int)>(), log = FakeLog.new()
+  with Log = edit log {
+    run_queue(edit queue, (id, until) => {
+      (needed, late_by) = needs.get(id) else panic("each job in the queue was ordered")
+      worked = min(min(needed, turn), until - Clock.now())
+      needs[id] = (needed - worked, late_by)
+
+      from = (Clock.monotonic() - began) / 1m
+      _ = Timer.sleep(if worked == needed { worked + late_by } else { worked })
+      to = (Clock.monotonic() - began) / 1m
+      if edit ran.last() is some(last) and last.0 == Int(id) and last.2 == from {
+        last.2 = to
+      } else {
+        ran.push((Int(id), from, to))
+      }
+
+      worked == needed
+    })
+  }
+
+  Run { ran, logged: log.lines, queue }
+}
+
+test "a minute's lateness only makes the next job a minute late" {
+  run = run_orders([
+    Order { work: 60, due: 60, late_by: 1 },
+    Order { work: 60, due: 120 },
+    Order { work: 480, due: 6000 },
+  ])
+
+  expect run.ran == [(1, 0, 61), (2, 61, 121), (3, 121, 601)]
+}
 END
 stet test
 
