@@ -116,6 +116,28 @@ test "a minute's lateness only makes the next job a minute late" {
 
   expect run.ran == [(1, 0, 61), (2, 61, 121), (3, 121, 601)]
 }
+
+type Minutes = Int where 0 <= it <= 20
+type Drawn = List<(Minutes, Minutes, Minutes, Minutes)> where it.size <= 8
+
+fn orders_of(drawn: Drawn) -> List<Order> {
+  drawn.map(((start, work, due, late_by)) => Order { start, work: work + 1, due, late_by })
+}
+
+test "however late the worker is, no job waits behind one with days of slack" (drawn: Drawn) {
+  orders = orders_of(drawn) + [Order { work: 480, due: 6000 }]
+  run = run_orders(orders)
+  expect run.queue.jobs() == []
+
+  var slack_job_ran_until = 0
+  for (id, _, to) in run.ran {
+    if id == orders.size {
+      slack_job_ran_until = to
+    } else {
+      expect slack_job_ran_until <= orders[id - 1].start
+    }
+  }
+}
 END
 stet test
 
