@@ -64,4 +64,7 @@ They all hold after any changes, with a changed job held to its new terms.
 - A move is accepted exactly when the promises fit around the outages that it would leave. Short
   work doesn't count, there or in a refusal's figures, which take the old time as available, but for
   its breakdowns. Short jobs get what's free once the new time is planned.
+- README.md's loop changes each job that's short and has no promised work left, in order of
+  deadline and then of acceptance. The job keeps its start. If no deadline is on offer, it stays
+  short, and nothing is logged.
 - Jobs and shortfalls are listed in order of deadline, and then of acceptance.

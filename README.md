@@ -22,6 +22,17 @@ fn work_on(id: JobId, until: Moment) -> Bool {
   true
 }
 
+// Short work only gets spare time, so without this it could wait behind the whole backlog.
+fn promise_short_work(edit queue: Queue) {
+  for terms in queue.jobs() {
+    if terms.work_left > 0s { continue }  // It may yet be done by its deadline.
+    work = Work.of(terms.short_by) else continue
+    deadline = queue.earliest_deadline(terms.start, work) else continue
+    queue.change(terms.id, Job { start: terms.start, work, deadline })
+    Log.line("job {terms.id} was short by {work}, and is now due {deadline - terms.deadline} later")
+  }
+}
+
 fn run_queue(edit queue: Queue, worker: fn(JobId, Moment) -> Bool) {
   loop {
     step = queue.next_step()
@@ -40,6 +51,7 @@ fn run_queue(edit queue: Queue, worker: fn(JobId, Moment) -> Bool) {
     }
 
     if finished is some(id) { _ = queue.remove(id) }
+    promise_short_work(edit queue)
   }
 }
 

@@ -17,6 +17,7 @@ awk '/^```/ { inside = ($0 == "```stet"); next } inside' "$package/README.md" >s
 # On a simulated clock, all that it prints is known.
 cat >src/main.tests <<'END'
 import system { FakeLog, FakeStdout }
+import team/deadlines { Shortfall, Slot }
 
 test "the second job is offered 600ms, and both are run with nothing lost" {
   var stdout = FakeStdout.new(), log = FakeLog.new()
@@ -58,6 +59,7 @@ data Order {
   start: Int = 0,
   work: Int,
   due: Int,          // If that would be refused, it takes the offer.
+  saved: Int = 0,    // How much of its work it turns out not to need.
   late_by: Int = 0,  // How long the worker takes to hand back once the job is done.
 }
 
@@ -79,7 +81,7 @@ fn run_orders(
     (start, work) = (origin + order.start * 1m, order.work * 1m)
     offer = queue.earliest_deadline(start, work) else panic("time is ample")
     id = queue.submit(Job { start, work, deadline: max(origin + order.due * 1m, offer) })
-    needs[id] = (work, order.late_by * 1m)
+    needs[id] = (work - order.saved * 1m, order.late_by * 1m)
   }
 
   _ = queue.add_breakdown(Interval { from: origin + broken.0, to: origin + broken.1 })
@@ -115,6 +117,53 @@ test "a minute's lateness only makes the next job a minute late" {
   ])
 
   expect run.ran == [(1, 0, 61), (2, 61, 121), (3, 121, 601)]
+  expect run.logged == [
+    "we fell behind, and job 2 has lost 60s",
+    "job 2 was short by 60s, and is now due 60s later",
+  ]
+}
+
+test "a job that's cut keeps its deadline until its promised work runs out" {
+  zero = Moment.epoch()
+  var log = FakeLog.new(), queue = Queue.new(zero)
+  a = queue.submit(Job { start: zero, work: 1h, deadline: zero + 1h })
+  b = queue.submit(Job { start: zero, work: 1h, deadline: zero + 2h })
+  c = queue.submit(Job { start: zero, work: 8h, deadline: zero + 100h })
+  expect queue.advance(zero + 61m) == [Shortfall { id: b, work: 1m }] and queue.remove(a)
+  with Log = edit log { promise_short_work(edit queue) }
+  expect queue.terms(b)?.deadline == zero + 2h and log.lines == []
+
+  expect queue.advance(zero + 2h) == []
+  with Log = edit log { promise_short_work(edit queue) }
+  expect queue.terms(b)?.deadline == zero + 121m and queue.short_jobs() == []
+  expect queue.plan() == [
+    Slot { id: b, interval: Interval { from: zero + 2h, to: zero + 121m } },
+    Slot { id: c, interval: Interval { from: zero + 121m, to: zero + 601m } },
+  ]
+}
+
+test "the loop doesn't change a job whose cut is made good by removing the finished one" {
+  orders = [Order { work: 60, due: 60, saved: 20 }, Order { work: 10, due: 70 }]
+  run = run_orders(orders, broken: (60m, 70m))
+  expect run.ran == [(1, 0, 40), (2, 40, 50)] and run.logged == []
+}
+
+test "a job that the loop changes keeps its start" {
+  orders = [Order { work: 10, due: 10 }, Order { start: 60, work: 10, due: 70 }]
+  run = run_orders(orders, broken: (60m, 70m))
+  expect run.ran == [(1, 0, 10), (2, 70, 80)]
+}
+
+test "a job stays short if no deadline is on offer, and the next is still changed" {
+  zero = Moment.epoch()
+  var log = FakeLog.new(), queue = Queue.new(zero)
+  long = queue.submit(Job { start: zero, work: 50m, deadline: zero + 1h })
+  _ = queue.submit(Job { start: zero, work: 10m, deadline: zero + 1h })
+  _ = queue.add_breakdown(Interval { from: zero, to: zero + 1h })
+  _ = queue.add_breakdown(Interval { from: zero + 90m, to: end_of_time })
+  with Log = edit log { promise_short_work(edit queue) }
+  expect queue.short_jobs() == [Shortfall { id: long, work: 50m }]
+  expect log.lines == ["job 2 was short by 600s, and is now due 600s later"]
 }
 
 type Minutes = Int where 0 <= it <= 20
