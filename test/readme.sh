@@ -16,6 +16,7 @@ awk '/^```/ { inside = ($0 == "```stet"); next } inside' "$package/README.md" >s
 
 # On a simulated clock, all that it prints is known.
 cat >src/main.tests <<'END'
+import clock { FakeClock }
 import system { FakeLog, FakeStdout }
 import team/deadlines { Shortfall, Slot }
 
@@ -186,6 +187,16 @@ test "however late the worker is, no job waits behind one with days of slack" (d
       expect slack_job_ran_until <= orders[id - 1].start
     }
   }
+}
+
+test "the loop isn't moved by a wall clock that's a day ahead for five minutes" {
+  var wall = FakeClock.new()
+  wall.jump_after(5m, 24h)
+  wall.jump_after(10m, -24h)
+  orders = [Order { work: 60, due: 120 }, Order { work: 60, due: 180 }]
+  run = with Clock = edit wall { run_orders(orders, turn: 1m) }
+  expect run.ran == [(1, 0, 60), (2, 60, 120)]
+  expect run.logged == []
 }
 END
 stet test
