@@ -198,6 +198,31 @@ test "the loop isn't moved by a wall clock that's a day ahead for five minutes" 
   expect run.ran == [(1, 0, 60), (2, 60, 120)]
   expect run.logged == []
 }
+
+// When the wall clock is set, and by how many seconds. It's only set once the loop has begun.
+type Jumps = List<(Minutes, i32)> where it.size <= 4
+
+fn jumping_clock(jumps: Jumps, unit: Duration) -> FakeClock {
+  var wall = FakeClock.new()
+  for (after, seconds) in jumps { wall.jump_after((after + 1) * unit, Int(seconds) * 1s) }
+  wall
+}
+
+test "setting the wall clock changes nothing that the loop does" (drawn: Drawn, jumps: Jumps) {
+  expected = run_orders(orders_of(drawn), turn: 5m)
+  found = with Clock = jumping_clock(jumps, 3m) { run_orders(orders_of(drawn), turn: 5m) }
+  expect found.ran == expected.ran and found.logged == expected.logged
+}
+
+test "setting the wall clock changes nothing that the whole example does" (jumps: Jumps) {
+  with Clock = jumping_clock(jumps, 20ms), Console = FakeStdout.new() {
+    var log = FakeLog.new()
+    began = Clock.monotonic()
+    code = with Log = edit log { main() }
+    expect code == 0 and log.lines == []
+    expect Clock.monotonic() - began == 500ms  // It sleeps until its outage is over.
+  }
+}
 END
 stet test
 
