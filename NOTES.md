@@ -67,4 +67,5 @@ They all hold after any changes, with a changed job held to its new terms.
 - README.md's loop changes each job that's short and has no promised work left, in order of
   deadline and then of acceptance. The job keeps its start. If no deadline is on offer, it stays
   short, and nothing is logged.
+- Setting the wall clock either way, once README.md's loop has begun, changes nothing that it does.
 - Jobs and shortfalls are listed in order of deadline, and then of acceptance.

@@ -15,10 +15,19 @@ Add this folder to your project with `stet add DIR team/deadlines`.
 ```stet
 import team/deadlines { ChangeRefusal, Interval, Job, JobId, Queue, Work, end_of_time }
 
-// Put your own work here. It has to stop by `until`, and says whether the job is done.
-fn work_on(id: JobId, until: Moment) -> Bool {
+// Counts on from `origin` by the monotonic clock, so setting the wall clock doesn't move it.
+data SteadyClock { origin: Moment, began: MonotonicTime }
+
+fn SteadyClock.new(origin: Moment) -> SteadyClock {
+  SteadyClock { origin, began: Clock.monotonic() }
+}
+
+fn SteadyClock.now(self) -> Moment { @origin + (Clock.monotonic() - @began) }
+
+// Put your own work here. It has to stop within `limit`, and says whether the job is done.
+fn work_on(id: JobId, limit: Duration) -> Bool {
   Console.print("running job {id}")
-  _ = Timer.sleep(min(until - Clock.now(), 50ms))
+  _ = Timer.sleep(min(limit, 50ms))
   true
 }
 
@@ -33,20 +42,21 @@ fn promise_short_work(edit queue: Queue) {
   }
 }
 
-fn run_queue(edit queue: Queue, worker: fn(JobId, Moment) -> Bool) {
+fn run_queue(edit queue: Queue, clock: SteadyClock, worker: fn(JobId, Duration) -> Bool) {
   loop {
     step = queue.next_step()
+    limit = step.until - clock.now()
     var finished: JobId? = none
     match step.action {
-      :run(id) | :run_spare(id) => if worker(id, step.until) { finished = id }
+      :run(id) | :run_spare(id) => if worker(id, limit) { finished = id }
       :idle | :outage => {
         if step.until == end_of_time { break }  // A service would wait for a new job.
-        _ = Timer.sleep(step.until - Clock.now())
+        _ = Timer.sleep(limit)
       }
     }
 
-    // Give the queue the time before you change it. A wall clock can be set back, hence the max.
-    for shortfall in queue.advance(max(Clock.now(), queue.now)) {
+    // Give the queue the time before you change it.
+    for shortfall in queue.advance(clock.now()) {
       Log.line("we fell behind, and job {shortfall.id} has lost {shortfall.work}")
     }
 
@@ -57,6 +67,7 @@ fn run_queue(edit queue: Queue, worker: fn(JobId, Moment) -> Bool) {
 
 fn main() {
   now = Clock.now()
+  clock = SteadyClock.new(now)
   var queue = Queue.new(now)
   queue.add_outage(Interval { from: now + 300ms, to: now + 500ms })
   _ = queue.submit(Job { start: now, work: 200ms, deadline: now + 400ms })
@@ -68,9 +79,14 @@ fn main() {
     queue.submit(job)
   }
 
-  run_queue(edit queue, work_on)
+  run_queue(edit queue, clock, work_on)
 }
 ```
+
+**Don't advance by the wall clock.** An advance can't be undone, so one wrong reading would charge
+work that was never done, cut promises, and leave the queue ahead. The example reads the wall clock
+once, and that reading has to be right. The queue's time may then drift from the wall clock's, as
+when that's set or the machine sleeps. So count a new job's start and deadline from `clock.now()`.
 
 If the worker stalls, record a breakdown over that time, and then advance to its end:
 

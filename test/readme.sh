@@ -89,9 +89,9 @@ fn run_orders(
 
   var ran = List<(Int, Int, Int)>(), log = FakeLog.new()
   with Log = edit log {
-    run_queue(edit queue, (id, until) => {
+    run_queue(edit queue, SteadyClock.new(origin), (id, limit) => {
       (needed, late_by) = needs.get(id) else panic("each job in the queue was ordered")
-      worked = min(min(needed, turn), until - Clock.now())
+      worked = min(min(needed, turn), limit)
       needs[id] = (needed - worked, late_by)
 
       from = (Clock.monotonic() - began) / 1m
