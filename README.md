@@ -115,6 +115,28 @@ fn get_more_time(edit queue: Queue, id: JobId, needed: Work) {
 }
 ```
 
+**To survive a restart, save your calls.** The package saves nothing, and it doesn't work to list
+the jobs and submit them to a new queue. Short work and outages are lost, an overrun can't be
+submitted, and ids start from 1 again, so an old id could remove someone else's job.
+
+What works is to begin a new queue at the same time as the old one, and repeat every call that
+changed the old one, in order and with the same arguments. That's each `submit`, `change`, `remove`,
+`advance`, `add_outage`, `move_outage`, `cancel_outages`, `add_breakdown` and `end_breakdowns` that
+didn't fail, including those that the loop makes. Save each one before you act on its answer. Don't
+merge advances, since each charges only one step.
+
+Then report the time that you were down as a stall, before you run the loop again:
+
+```stet
+fn resume(edit queue: Queue) -> SteadyClock {
+  // This reading has to be right too. The queue's time may have drifted ahead of it, hence the max.
+  clock = SteadyClock.new(max(Clock.now(), queue.now))
+  report_stall(edit queue, Interval { from: queue.now, to: clock.origin })
+  promise_short_work(edit queue)
+  clock
+}
+```
+
 test/readme.sh builds and runs those examples in a new project. demo/main.stet is a longer one, with
 an interruption and an overrun. Build it with `stet build demo/main.stet -o tmp/demo`, and run
 `tmp/demo`.
@@ -274,10 +296,11 @@ copy carries on from the same count. Nothing is proved about how much time or me
   microsecond to 50 years.
 - That a move has the same result as canceling and then planning, wherever those two calls succeed
   and the old time holds no breakdown.
-- By example: that outages which are over are freed, the amount in `ClockWentBack`, and the wording
-  of failures.
+- The examples above. The loop is run with generated jobs, lateness and jumps of the wall clock.
+- By example: that repeating the calls restores a queue, that outages which are over are freed, the
+  amount in `ClockWentBack`, and the wording of failures.
 - That `plan()` stays quick with one job behind a year of hourly outages, and that changing a job,
-  moving an outage and giving work back stay quick with 30,000 jobs.
+  moving an outage, ending a breakdown and giving work back stay quick with 30,000 jobs.
 
 ## Speed
 
@@ -304,4 +327,5 @@ of them short, bench/changes.stet takes about 10 ms for a change, or for a remov
 cancellation after it, and about 15 ms for a change that's refused.
 
 A move takes about as long as canceling one outage and planning another. With those 30,000 jobs and
-a year of hourly outages, bench/moves.stet takes under 15 ms for one, or about 4 ms if it's refused.
+a year of hourly outages, bench/moves.stet takes about 15 ms for one, or about 5 ms if it's refused.
+It takes about 10 ms to end a breakdown.

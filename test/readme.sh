@@ -223,6 +223,29 @@ test "setting the wall clock changes nothing that the whole example does" (jumps
     expect Clock.monotonic() - began == 500ms  // It sleeps until its outage is over.
   }
 }
+
+test "after a restart, no job is charged for the time down, or left behind the backlog" {
+  stopped = Clock.now() - 90m
+  var log = FakeLog.new(), queue = Queue.new(stopped)
+  a = queue.submit(Job { start: stopped, work: 1h, deadline: stopped + 1h })
+  b = queue.submit(Job { start: stopped, work: 8h, deadline: stopped + 100h })
+  resumed = with Log = edit log { resume(edit queue) }
+  expect queue.now == stopped + 90m and resumed.now() == queue.now
+  expect queue.work_left(a) == 1h and queue.work_left(b) == 8h
+  expect queue.next_step().action == :run(a)
+  expect log.lines == [
+    "we stalled, and job 1 has lost 3600s",
+    "job 1 was short by 3600s, and is now due 5400s later",
+  ]
+}
+
+test "a queue that's ahead of the wall clock resumes from its own time" {
+  stopped = Clock.now() + 5m
+  var log = FakeLog.new(), queue = Queue.new(stopped)
+  id = queue.submit(Job { start: stopped, work: 1h, deadline: stopped + 1h })
+  resumed = with Log = edit log { resume(edit queue) }
+  expect resumed.now() == stopped and queue.work_left(id) == 1h and log.lines == []
+}
 END
 stet test
 
