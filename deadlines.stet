@@ -556,6 +556,8 @@ pub fn Queue.end_breakdowns(edit self, interval: Interval) {
 pub fn Queue.cancel_outages(edit self, interval: Interval) {
   claim terminates
   claim @is_marked(old self, interval, false) and @promises.size == old @promises.size
+  claim @planned.is_marked(old @planned, @now, interval, false)
+  claim @broken.is_marked(old @broken, @now, interval, false)
   claim every i, earlier in old @promises { @carries_on(@promises[i], old self, earlier) }
   claim @gave_in_order(old @promises)
 
