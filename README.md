@@ -329,3 +329,7 @@ cancellation after it, and about 15 ms for a change that's refused.
 A move takes about as long as canceling one outage and planning another. With those 30,000 jobs and
 a year of hourly outages, bench/moves.stet takes about 15 ms for one, or about 5 ms if it's refused.
 It takes about 10 ms to end a breakdown.
+
+With 30,000 jobs, the example's `promise_short_work` takes about 1 ms, and 1 to 3 ms more for each
+job that it changes. So if thousands lose their whole promise at once, it holds the worker up for
+seconds, which is a stall to report.
