@@ -598,10 +598,8 @@ pub fn Queue.move_outage(edit self, old_time: Interval, new_time: Interval) fail
   trial.planned.remove(old_time)
   trial.calendar = @calendar.marked_by(old_time, @broken)
   proof fits_with_more_time(@promises, @calendar, freed, @now)
-  proof same_supply(trial.calendar, freed, @now)
   proof outage_needs_room(@promises, freed, moved, @now, new_time)
   trial.add_outage(new_time)
-  proof same_supply(trial.calendar, moved, @now)
   @planned = trial.planned
   @calendar = trial.calendar
   recovery.give_back(edit @promises, edit @shortages, @calendar, @now)

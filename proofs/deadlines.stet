@@ -88,17 +88,6 @@ proof fn outage_needs_room(
   }
 }
 
-// Calendars that only differ in the past have the same time from now on.
-proof fn same_supply(one: Calendar, other: Calendar, now: Moment) {
-  require every moment: Moment { moment < now or one.is_down(moment) == other.is_down(moment) }
-  claim every to: Moment {
-    if now <= to { one.supply(now, to) == other.supply(now, to) }
-  } by {
-    calendar.supply_is_at_most(one, other, now, to)
-    calendar.supply_is_at_most(other, one, now, to)
-  }
-}
-
 proof fn step_supply(queue: Queue, to: Moment) {
   require queue.now <= to <= queue.next_step().until
   claim queue.calendar.supply(queue.now, to)
