@@ -1,5 +1,5 @@
-import deadlines { Interval, Overload, Queue, Shortfall, Slot, Step, end_of_time }
-import ./helpers { at, hour, hours, job, span }
+import deadlines { Interval, Overload, Queue, Shortfall, Step, end_of_time }
+import ./helpers { at, hour, hours, job, slot, span }
 
 test "a stall is reported by a breakdown over it, and isn't charged to the job" {
   var queue = Queue.new(hour(0))
@@ -32,12 +32,12 @@ test "slack absorbs a breakdown, and one that's over or empty changes nothing" {
   expect queue.now == at(10)
   expect queue.advance(at(30)) == []
   expect queue.work_left(a) == 50m
-  expect queue.plan() == [Slot { id: a, interval: span(30, 120) }]
+  expect queue.plan() == [slot(a, 30, 120)]
 
   expect queue.add_breakdown(span(0, 30)) == []
   expect queue.add_breakdown(span(45, 45)) == []
   expect queue.now == at(30) and queue.work_left(a) == 50m and queue.short_jobs() == []
-  expect queue.plan() == [Slot { id: a, interval: span(30, 120) }]
+  expect queue.plan() == [slot(a, 30, 120)]
 }
 
 test "a breakdown ahead only cuts the jobs that can't run at another time" {
@@ -48,11 +48,7 @@ test "a breakdown ahead only cuts the jobs that can't run at another time" {
   expect queue.add_outage(span(230, 330)) fails Overload { .. }
   expect queue.add_breakdown(span(230, 330))
     == [Shortfall { id: b, work: 30m }, Shortfall { id: c, work: 30m }]
-  expect queue.plan() == [
-    Slot { id: a, interval: span(0, 100) },
-    Slot { id: b, interval: span(200, 230) },
-    Slot { id: c, interval: span(330, 500) },
-  ]
+  expect queue.plan() == [slot(a, 0, 100), slot(b, 200, 230), slot(c, 330, 500)]
 }
 
 test "a second breakdown only reports what it adds to the first" {

@@ -1,12 +1,7 @@
 import deadlines {
-  ChangeRefusal, Job, JobId, NoSuchJob, Offers, Overload, Queue, Shortfall, Slot, Step, Terms, Work,
+  ChangeRefusal, Job, JobId, NoSuchJob, Offers, Overload, Queue, Shortfall, Step, Terms,
 }
-import ./helpers { at, hour, hours, job, span }
-
-// Work that may start at 0:00.
-fn due(work: Work, deadline: Int) -> Job { Job { start: at(0), work, deadline: at(deadline) } }
-
-fn slot(id: JobId, from: Int, to: Int) -> Slot { Slot { id, interval: span(from, to) } }
+import ./helpers { at, due, hour, hours, job, slot, span }
 
 fn offers(deadline: Int, most_work: Duration) -> Offers {
   Offers { earliest_deadline: at(deadline), most_work }

@@ -1,5 +1,5 @@
-import deadlines { Overload, Queue, Refusal, Shortfall, Slot }
-import ./helpers { at, hour, hours, job, span }
+import deadlines { Overload, Queue, Refusal, Shortfall }
+import ./helpers { at, hour, hours, job, slot, span }
 
 test "removing a job gives back a cut, if it frees time that the short job can use" {
   var queue = Queue.new(hour(0))
@@ -12,8 +12,7 @@ test "removing a job gives back a cut, if it frees time that the short job can u
   expect queue.short_jobs() == [Shortfall { id: c, work: 5m }]
   expect queue.remove(b)
   expect queue.short_jobs() == [] and queue.work_left(c) == 1h
-  expect queue.plan()
-    == [Slot { id: c, interval: span(105, 205) }, Slot { id: d, interval: span(205, 1005) }]
+  expect queue.plan() == [slot(c, 105, 205), slot(d, 205, 1005)]
   expect queue.earliest_deadline(queue.now, 2h) == at(1205)
 }
 
@@ -38,11 +37,7 @@ test "each short job gets back what fits before its deadline, the earliest first
   _ = queue.add_breakdown(span(100, 200))
   queue.cancel_outages(span(30, 115))
   expect queue.short_jobs() == [Shortfall { id: a, work: 30m }, Shortfall { id: b, work: 45m }]
-  expect queue.plan() == [
-    Slot { id: a, interval: span(30, 100) },
-    Slot { id: b, interval: span(100, 115) },
-    Slot { id: c, interval: span(200, 300) },
-  ]
+  expect queue.plan() == [slot(a, 30, 100), slot(b, 100, 115), slot(c, 200, 300)]
 }
 
 test "work that's given back is promised like any other" {

@@ -1,4 +1,4 @@
-import deadlines { Interval, Job, Work }
+import deadlines { Interval, Job, JobId, Slot, Work }
 
 // The examples count in hours from the start of one day.
 pub fn hour(count: Int) -> Moment { Moment.epoch() + count * 1h }
@@ -13,3 +13,8 @@ pub fn job(start: Int, work: Work, deadline: Int) -> Job {
 pub fn at(time: Int) -> Moment { hour(time / 100) + time % 100 * 1m }
 
 pub fn span(from: Int, to: Int) -> Interval { Interval { from: at(from), to: at(to) } }
+
+// Work that may start at 0:00, with its deadline written as on a clock.
+pub fn due(work: Work, deadline: Int) -> Job { Job { start: at(0), work, deadline: at(deadline) } }
+
+pub fn slot(id: JobId, from: Int, to: Int) -> Slot { Slot { id, interval: span(from, to) } }

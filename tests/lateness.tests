@@ -1,5 +1,5 @@
-import deadlines { Queue, Shortfall, Slot, Step }
-import ./helpers { hour, hours, job }
+import deadlines { Queue, Shortfall, Step }
+import ./helpers { hour, hours, job, slot }
 
 test "lost time is made up from slack, and isn't charged to a job that didn't run" {
   var queue = Queue.new(hour(0))
@@ -44,8 +44,7 @@ test "the start of a job that has lost its whole promise doesn't interrupt promi
   expect queue.advance(hour(2)) == [Shortfall { id: cut, work: 1h }]
 
   // A caller who runs the whole of the slot hasn't fallen behind.
-  expect queue.plan()
-    == [Slot { id: first, interval: hours(2, 6) }, Slot { id: long, interval: hours(6, 14) }]
+  expect queue.plan() == [slot(first, 200, 600), slot(long, 600, 1400)]
   expect queue.advance(hour(6)) == []
   expect queue.work_left(first) == 0s
 }

@@ -1,13 +1,13 @@
-import deadlines { Overload, Queue, Shortfall, Slot, Step }
-import ./helpers { at, hour, hours, job, span }
+import deadlines { Overload, Queue, Shortfall, Step }
+import ./helpers { at, hour, hours, job, slot, span }
 
 test "a move frees the old time and takes the new" {
   var queue = Queue.new(hour(0))
   queue.add_outage(hours(1, 2))
   id = queue.submit(job(0, 2h, 4))
-  expect queue.plan() == [Slot { id, interval: hours(0, 1) }, Slot { id, interval: hours(2, 3) }]
+  expect queue.plan() == [slot(id, 0, 100), slot(id, 200, 300)]
   queue.move_outage(hours(1, 2), hours(3, 4))
-  expect queue.plan() == [Slot { id, interval: hours(0, 2) }]
+  expect queue.plan() == [slot(id, 0, 200)]
   expect queue.earliest_deadline(hour(0), 2h) == hour(5)
 }
 
@@ -17,20 +17,20 @@ test "a move may need the time that it frees" {
   id = queue.submit(job(0, 3h, 4))
   expect queue.add_outage(hours(2, 3)) fails Overload { .. }
   queue.move_outage(hours(1, 2), hours(2, 3))
-  expect queue.plan() == [Slot { id, interval: hours(0, 2) }, Slot { id, interval: hours(3, 4) }]
+  expect queue.plan() == [slot(id, 0, 200), slot(id, 300, 400)]
 }
 
 test "the new time may overlap the old, be the same, or be empty" {
   var queue = Queue.new(hour(0))
   queue.add_outage(hours(1, 3))
   id = queue.submit(job(0, 3h, 6))
-  moved = [Slot { id, interval: hours(0, 2) }, Slot { id, interval: span(330, 430) }]
+  moved = [slot(id, 0, 200), slot(id, 330, 430)]
   queue.move_outage(hours(1, 3), span(200, 330))
   expect queue.plan() == moved
   queue.move_outage(span(200, 330), span(200, 330))
   expect queue.plan() == moved
   queue.move_outage(span(200, 330), hours(2, 2))
-  expect queue.plan() == [Slot { id, interval: hours(0, 3) }]
+  expect queue.plan() == [slot(id, 0, 300)]
 }
 
 test "the parts of outages that lie outside the old time stay" {
@@ -39,11 +39,7 @@ test "the parts of outages that lie outside the old time stay" {
   queue.add_outage(hours(3, 4))
   id = queue.submit(job(0, 4h, 8))
   queue.move_outage(span(130, 330), hours(4, 5))
-  expect queue.plan() == [
-    Slot { id, interval: hours(0, 1) },
-    Slot { id, interval: span(130, 330) },
-    Slot { id, interval: hours(5, 6) },
-  ]
+  expect queue.plan() == [slot(id, 0, 100), slot(id, 130, 330), slot(id, 500, 600)]
 
   for time in [100, 130, 330] {
     expect queue.next_step().until == at(time)
@@ -62,7 +58,7 @@ test "an outage that's under way can be moved, and one can be moved to a time th
   expect queue.next_step() == Step { action: :run(id), until: at(120) }
   queue.move_outage(hours(2, 3), span(0, 30))
   expect queue.next_step() == Step { action: :outage, until: at(30) }
-  expect queue.plan() == [Slot { id, interval: span(30, 130) }]
+  expect queue.plan() == [slot(id, 30, 130)]
 }
 
 test "a breakdown can't be moved, but ending part of it gives that much back" {
@@ -71,12 +67,11 @@ test "a breakdown can't be moved, but ending part of it gives that much back" {
   expect queue.add_breakdown(span(100, 130)) == [Shortfall { id, work: 30m }]
   queue.move_outage(span(100, 130), span(500, 530))
   expect queue.short_jobs() == [Shortfall { id, work: 30m }]
-  expect queue.plan() == [Slot { id, interval: hours(0, 1) }, Slot { id, interval: span(130, 200) }]
+  expect queue.plan() == [slot(id, 0, 100), slot(id, 130, 200)]
 
   queue.end_breakdowns(span(100, 110))
   expect queue.short_jobs() == [Shortfall { id, work: 20m }]
-  expect queue.plan()
-    == [Slot { id, interval: span(0, 110) }, Slot { id, interval: span(130, 200) }]
+  expect queue.plan() == [slot(id, 0, 110), slot(id, 130, 200)]
 }
 
 test "the old time needn't have an outage in it" {
@@ -104,7 +99,7 @@ test "a refusal counts the old time as available, but leaves its outage in place
     available: 4h,
   }
 
-  expect queue.plan() == [Slot { id, interval: hours(0, 1) }, Slot { id, interval: hours(2, 4) }]
+  expect queue.plan() == [slot(id, 0, 100), slot(id, 200, 400)]
 }
 
 test "a refused move gives nothing back, and its figures leave out short work" {
@@ -132,7 +127,7 @@ test "a short job can't get a move refused, and has what the new time leaves" {
   expect queue.short_jobs() == [Shortfall { id, work: 30m }]
   queue.move_outage(hours(0, 2), span(220, 400))
   expect queue.short_jobs() == [Shortfall { id, work: 10m }]
-  expect queue.plan() == [Slot { id, interval: span(0, 220) }]
+  expect queue.plan() == [slot(id, 0, 220)]
 }
 
 test "short jobs get the old time even if the new one is empty, over, or already down" {
@@ -143,7 +138,7 @@ test "short jobs get the old time even if the new one is empty, over, or already
   expect queue.add_breakdown(hours(3, 4)) == [Shortfall { id, work: 1h }]
   queue.move_outage(hours(1, 2), each(hours(2, 2), hours(0, 1), hours(3, 4), hours(5, 6)))
   expect queue.short_jobs() == []
-  expect queue.plan() == [Slot { id, interval: hours(1, 3) }]
+  expect queue.plan() == [slot(id, 100, 300)]
 }
 
 test "an old time that's empty or over frees nothing" {

@@ -1,7 +1,7 @@
 // Where a planned outage and a breakdown overlap, both count.
 
-import deadlines { Interval, Job, Overload, Queue, Refusal, Shortfall, Slot, Step, end_of_time }
-import ./helpers { at, hour, hours, job, span }
+import deadlines { Interval, Overload, Queue, Refusal, Shortfall, Step, end_of_time }
+import ./helpers { at, due, hour, hours, job, slot, span }
 
 test "moving an outage leaves a breakdown that lay inside it" {
   var queue = Queue.new(hour(0))
@@ -13,8 +13,7 @@ test "moving an outage leaves a breakdown that lay inside it" {
   expect queue.submit(wanted) fails Refusal { earliest_deadline: at(430), .. }
   wanted.deadline = at(430)
   id = queue.submit(wanted)
-  expect queue.plan()
-    == [Slot { id, interval: span(0, 130) }, Slot { id, interval: span(200, 430) }]
+  expect queue.plan() == [slot(id, 0, 130), slot(id, 200, 430)]
 }
 
 test "a refused move counts a breakdown in the old time as down" {
@@ -29,7 +28,7 @@ test "a refused move counts a breakdown in the old time as down" {
     available: 210m,
   }
 
-  unmoved = [Slot { id, interval: hours(0, 1) }, Slot { id, interval: hours(3, 4) }]
+  unmoved = [slot(id, 0, 100), slot(id, 300, 400)]
   expect queue.plan() == unmoved
   queue.end_breakdowns(hours(0, 4))
   expect queue.plan() == unmoved
@@ -47,15 +46,15 @@ fn repaired_before_maintenance() -> Queue {
 test "ending a breakdown leaves the maintenance that lay inside it" {
   var queue = repaired_before_maintenance()
   queue.end_breakdowns(Interval { from: at(20), to: end_of_time })
-  wanted = Job { start: hour(0), work: 3h, deadline: at(320) }
+  wanted = due(3h, 320)
   expect queue.submit(wanted) fails Refusal { earliest_deadline: at(420), .. }
 }
 
 test "canceling frees the time of both kinds" {
   var queue = repaired_before_maintenance()
   queue.cancel_outages(Interval { from: at(20), to: end_of_time })
-  id = queue.submit(Job { start: hour(0), work: 3h, deadline: at(320) })
-  expect queue.plan() == [Slot { id, interval: span(20, 320) }]
+  id = queue.submit(due(3h, 320))
+  expect queue.plan() == [slot(id, 20, 320)]
 }
 
 test "short jobs get a breakdown's time, but for the outages planned before it and during it" {
@@ -69,8 +68,7 @@ test "short jobs get a breakdown's time, but for the outages planned before it a
   expect queue.advance(at(20)) == []
 
   queue.end_breakdowns(hours(0, 5))
-  expect queue.plan()
-    == [Slot { id: a, interval: span(20, 200) }, Slot { id: b, interval: span(300, 330) }]
+  expect queue.plan() == [slot(a, 20, 200), slot(b, 300, 330)]
   expect queue.short_jobs() == [Shortfall { id: a, work: 20m }, Shortfall { id: b, work: 30m }]
 }
 

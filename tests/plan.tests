@@ -1,5 +1,5 @@
-import deadlines { Queue, Slot }
-import ./helpers { hour, hours, job }
+import deadlines { Queue }
+import ./helpers { hour, hours, job, slot }
 
 test "the plan shows interruptions, outages and gaps" {
   var queue = Queue.new(hour(0))
@@ -8,11 +8,11 @@ test "the plan shows interruptions, outages and gaps" {
   urgent = queue.submit(job(1, 1h, 2))
   last = queue.submit(job(7, 1h, 9))
   expect queue.plan() == [
-    Slot { id: long, interval: hours(0, 1) },
-    Slot { id: urgent, interval: hours(1, 2) },
-    Slot { id: long, interval: hours(2, 3) },
-    Slot { id: long, interval: hours(4, 5) },
-    Slot { id: last, interval: hours(7, 8) },
+    slot(long, 0, 100),
+    slot(urgent, 100, 200),
+    slot(long, 200, 300),
+    slot(long, 400, 500),
+    slot(last, 700, 800),
   ]
 }
 

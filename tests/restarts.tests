@@ -1,14 +1,14 @@
 // What README.md says does, and doesn't, bring a queue back after a restart.
 
 import deadlines { Job, JobId, Queue, Refusal, Shortfall, Terms, Work }
-import ./helpers { at, hour, hours, job }
+import ./helpers { at, due, hour, hours, job }
 
 // Each time that this is called, it repeats the same calls on a new queue.
 fn morning() -> Queue {
   var queue = Queue.new(hour(0))
   queue.add_outage(hours(3, 4))
-  for (work, due) in [(10m, 10), (10m, 20), (40m, 100)] {
-    _ = queue.submit(Job { start: hour(0), work, deadline: at(due) })
+  for (work, deadline) in [(10m, 10), (10m, 20), (40m, 100)] {
+    _ = queue.submit(due(work, deadline))
   }
 
   expect queue.advance(at(10)) == []

@@ -1,4 +1,4 @@
-import deadlines { Job, Queue, Shortfall, Step, end_of_time }
+import deadlines { Queue, Shortfall, Step, end_of_time }
 import ./helpers { hour, job }
 
 test "a job is short by all its cuts, until it's removed" {

@@ -1,5 +1,5 @@
-import deadlines { JobId, Queue, Shortfall, Slot, Step, end_of_time }
-import ./helpers { at, hour, hours, job }
+import deadlines { JobId, Queue, Shortfall, Step, end_of_time }
+import ./helpers { at, hour, hours, job, slot }
 
 // It's 2:00. The first job has had all its work and never ends, and the second is 5 minutes short.
 fn with_overrun_and_short_job() -> (Queue, JobId, JobId) {
@@ -23,7 +23,7 @@ test "short work causes no refusal, moves no offer, and isn't in the plan" {
   var (queue, _, b) = with_overrun_and_short_job()
   expect queue.earliest_deadline(queue.now, 1h) == hour(3)
   c = queue.submit(job(0, 1h, 3))
-  expect queue.plan() == [Slot { id: c, interval: hours(2, 3) }]
+  expect queue.plan() == [slot(c, 200, 300)]
   expect queue.advance(at(300)) == []
   expect queue.next_step() == Step { action: :run_spare(b), until: at(305) }
 }
