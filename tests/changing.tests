@@ -139,3 +139,27 @@ test "a job's start can be put off, and a job that was removed can't be changed"
   expect queue.change(a, wanted) fails NoSuchJob { id: a }
   expect queue.jobs() == [] and "{NoSuchJob { id: a }}" == "job 1 isn't in the queue"
 }
+
+test "a refused change counts the time in both an outage and a breakdown once" {
+  var queue = Queue.new(hour(0))
+  queue.add_outage(hours(1, 3))
+  expect queue.add_breakdown(hours(2, 4)) == []
+  a = queue.submit(due(1h, 100))
+  b = queue.submit(due(1h, 600))
+  expect refusal(edit queue, b, due(3h, 600)) == ChangeRefusal {
+    overload: Overload { interval: hours(0, 6), promised: 1h, requested: 3h, available: 3h },
+    offers: offers(700, 2h),
+  }
+
+  expect queue.plan() == [slot(a, 0, 100), slot(b, 400, 500)]
+}
+
+test "changing a short job to the work that it's still promised drops the rest" {
+  var queue = Queue.new(hour(0))
+  a = queue.submit(due(1h, 100))
+  expect queue.add_breakdown(span(0, 20)) == [Shortfall { id: a, work: 20m }]
+  expect queue.work_left(a) == 40m
+  queue.change(a, due(40m, 500))
+  expect queue.short_jobs() == []
+  expect queue.plan() == [slot(a, 20, 100)]
+}

@@ -1,5 +1,5 @@
-import deadlines { Overload, Queue, Refusal, Shortfall }
-import ./helpers { at, hour, hours, job, slot, span }
+import deadlines { Job, Overload, Queue, Refusal, Shortfall }
+import ./helpers { at, due, hour, hours, job, slot, span }
 
 test "removing a job gives back a cut, if it frees time that the short job can use" {
   var queue = Queue.new(hour(0))
@@ -48,4 +48,15 @@ test "work that's given back is promised like any other" {
   expect queue.add_outage(hours(0, 1)) fails Overload { .. }
   expect queue.submit(job(0, 1h, 1)) fails Refusal { .. }
   expect queue.add_breakdown(hours(1, 2)) == [Shortfall { id, work: 1h }]
+}
+
+test "removing the job that has just finished can give back the cut that was just reported" {
+  var queue = Queue.new(hour(0))
+  a = queue.submit(due(1h, 200))
+  b = queue.submit(Job { start: at(30), work: 10m, deadline: at(100) })
+  c = queue.submit(due(50m, 200))
+  expect queue.advance(at(31)) == [Shortfall { id: c, work: 1m }]
+  expect queue.remove(a)
+  expect queue.short_jobs() == []
+  expect queue.plan() == [slot(b, 31, 41), slot(c, 41, 131)]
 }

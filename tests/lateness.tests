@@ -1,5 +1,5 @@
 import deadlines { Queue, Shortfall, Step }
-import ./helpers { hour, hours, job, slot }
+import ./helpers { at, hour, hours, job, slot, span }
 
 test "lost time is made up from slack, and isn't charged to a job that didn't run" {
   var queue = Queue.new(hour(0))
@@ -57,4 +57,14 @@ test "a job that lost its whole promise, and got it back, interrupts an earlier 
   expect queue.advance(hour(2)) == [Shortfall { id: cut, work: 1h }]
   expect queue.remove(canceled)
   expect queue.next_step() == Step { action: :run_spare(overrun), until: hour(5) }
+}
+
+test "one late advance past an outage and a breakdown only cuts what no longer fits" {
+  var queue = Queue.new(hour(0))
+  queue.add_outage(hours(1, 2))
+  a = queue.submit(job(0, 2h, 4))
+  expect queue.add_breakdown(span(130, 230)) == []
+  expect queue.advance(at(315)) == [Shortfall { id: a, work: 15m }]
+  expect queue.short_jobs() == [Shortfall { id: a, work: 15m }]
+  expect queue.plan() == [slot(a, 315, 400)]
 }

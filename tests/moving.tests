@@ -147,3 +147,12 @@ test "an old time that's empty or over frees nothing" {
   queue.move_outage(each(hours(2, 2), hours(0, 1)), hours(3, 4))
   expect queue.next_step() == Step { action: :outage, until: hour(4) }
 }
+
+test "a move from a time that an outage has already left plans a second one" {
+  var queue = Queue.new(hour(0))
+  queue.add_outage(hours(1, 2))
+  queue.move_outage(hours(1, 2), hours(3, 4))
+  queue.move_outage(hours(1, 2), hours(5, 6))
+  id = queue.submit(job(0, 5h, 9))
+  expect queue.plan() == [slot(id, 0, 300), slot(id, 400, 500), slot(id, 600, 700)]
+}

@@ -96,3 +96,29 @@ test "two planned outages that overlap become one" {
   queue.move_outage(hours(0, 2), hours(5, 7))
   expect queue.next_step() == Step { action: :idle, until: hour(2) }
 }
+
+test "an outage that's moved into a breakdown is still there when that ends" {
+  var queue = Queue.new(hour(0))
+  queue.add_outage(hours(1, 2))
+  expect queue.add_breakdown(hours(3, 5)) == []
+  a = queue.submit(job(0, 4h, 8))
+  queue.move_outage(hours(1, 2), span(330, 430))
+  expect queue.plan() == [slot(a, 0, 300), slot(a, 500, 600)]
+  queue.end_breakdowns(hours(3, 5))
+  expect queue.plan() == [slot(a, 0, 330), slot(a, 430, 500)]
+}
+
+test "an outage that's refused leaves nothing behind, even where it lay in a breakdown" {
+  var queue = Queue.new(hour(0))
+  expect queue.add_breakdown(hours(1, 2)) == []
+  a = queue.submit(job(0, 2h, 3))
+  expect queue.add_outage(span(130, 230)) fails Overload {
+    interval: hours(0, 3),
+    promised: 2h,
+    requested: 30m,
+    available: 2h,
+  }
+
+  queue.end_breakdowns(hours(1, 2))
+  expect queue.plan() == [slot(a, 0, 200)]
+}
