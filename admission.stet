@@ -54,13 +54,32 @@ pub spec fn Bottleneck.is_right(
     and is_enough(@finish, promises, calendar, now, start, work)
 }
 
-// Finds the bottleneck for new work that may begin at `start`. It takes O(n log n) time.
-//
+// Finds the bottleneck for new work that may begin at `start`, or now if that has passed. It takes
+// O(n log n) time.
+pub fn find_bottleneck(
+  promises: [Promise],
+  calendar: Calendar,
+  now: Moment,
+  start: Moment,
+  work: Work,
+) -> Bottleneck {
+  proved require in_deadline_order(promises), fits(promises, calendar, now)
+  claim result.is_right(promises, calendar, now, max(start, now), work)
+  claim every deadline: Moment {
+    has_room(promises, calendar, now, start, work, deadline)
+      == (calendar.counted(deadline) >= result.finish)
+  } by {
+    finish_decides(result, promises, calendar, now, start, work, deadline)
+  }
+
+  sweep_deadlines(promises, calendar, now, max(start, now), work)
+}
+
 // Only an interval that begins by `start` can hold the new work. So for each moment at which one
 // might begin, we keep the uptime at which its promises would end if they ran back to back, and add
 // the promises one deadline at a time. If the new work doesn't fit between the latest of those ends
 // and that deadline, it has to come after all the promises so far.
-pub fn find_bottleneck(
+fn sweep_deadlines(
   promises: [Promise],
   calendar: Calendar,
   now: Moment,

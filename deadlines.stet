@@ -10,7 +10,7 @@ must terminate
 
 part proofs/full, proofs/deadlines
 
-import ./admission
+import ./admission { find_bottleneck }
 import ./calendar { Calendar }
 import ./demand {
   busy_never_falls, busy_until, busy_with_one_more, demand, demand_is_at_most, demand_shrinks, fits,
@@ -18,12 +18,12 @@ import ./demand {
   prefix_is_due, share, stays_full, work_ends,
 }
 import ./dispatch { goes_before }
+import ./downtime { Downtime }
 import ./jobs { Promise }
 import ./offers
 import ./recovery
 import ./schedule
 import ./shortages { Shortages }
-import ./time_set { TimeSet }
 
 pub type Action = dispatch.Action
 pub type Interval = calendar.Interval
@@ -108,17 +108,13 @@ pub ClockWentBack is Shown {
 
 pub type Queue {
   pub readonly now: Moment,
-  planned: TimeSet,         // The time in planned outages.
-  broken: TimeSet,          // The time in breakdowns.
-  calendar: Calendar,       // Both together.
+  downtime: Downtime,
   promises: List<Promise>,  // In order of deadline, and then of acceptance.
   shortages: Shortages,
   accepted: Size,
 }
-  claim every moment: Moment {
-    moment < @now or @calendar.is_down(moment) == (@planned.has(moment) or @broken.has(moment))
-  }
-  claim fits(@promises, @calendar, @now)
+  claim @downtime.since <= @now
+  claim fits(@promises, @downtime.calendar, @now)
   claim in_deadline_order(@promises)
   claim every i, promise in @promises {
     every j in 0..i { goes_before(@promises[j], promise) }
@@ -127,7 +123,7 @@ pub type Queue {
     @has_issued(promise.id) and every j in 0..i { @promises[j].id != promise.id }
   }
   // No job is short while more of its work could be promised.
-  claim recovery.have_all_that_fits(@promises, @shortages, @calendar, @now)
+  claim recovery.have_all_that_fits(@promises, @shortages, @downtime.calendar, @now)
   claim every promise in @promises { recovery.unfinished(promise, @shortages) <= 1 << 60 }
   claim every id: JobId { @short_by(id) == 0s or @holds(id) }
   // Only `submit` gives out a number, and nothing takes one back or brings a job in.
@@ -136,15 +132,15 @@ pub type Queue {
   }
   // No other call frees or takes time of either kind.
   claim every method except [add_outage, cancel_outages, move_outage] {
-    @planned.matches(old @planned, @now)
+    @downtime.planned.matches(old @downtime.planned, @now)
   }
   claim every method except [add_breakdown, cancel_outages, end_breakdowns] {
-    @broken.matches(old @broken, @now)
+    @downtime.broken.matches(old @downtime.broken, @now)
   }
 
-pub spec fn Queue.has_outage_at(self, moment: Moment) -> Bool { @planned.has(moment) }
+pub spec fn Queue.has_outage_at(self, moment: Moment) -> Bool { @downtime.planned.has(moment) }
 
-pub spec fn Queue.has_breakdown_at(self, moment: Moment) -> Bool { @broken.has(moment) }
+pub spec fn Queue.has_breakdown_at(self, moment: Moment) -> Bool { @downtime.broken.has(moment) }
 
 // Whether the queue has ever given out this number.
 pub spec fn Queue.has_issued(self, id: JobId) -> Bool { 1 <= Int(id) <= @accepted }
@@ -175,7 +171,7 @@ spec fn Queue.describes(self, terms: Terms, promise: Promise) -> Bool {
 
 // Whether this work could be added without overloading any interval.
 spec fn Queue.has_room_for(self, start: Moment, work: Work, deadline: Moment) -> Bool {
-  has_room(@promises, @calendar, @now, start, work, deadline)
+  has_room(@promises, @downtime.calendar, @now, start, work, deadline)
 }
 
 // Whether the offer is the earliest deadline that there's room for, or none if there's no such one.
@@ -194,7 +190,7 @@ spec fn Queue.others(self, id: JobId) -> [Promise] {
 // Whether a job could have these terms without overloading any interval, with its old promise set
 // aside.
 spec fn Queue.has_room_to_change(self, id: JobId, job: Job) -> Bool {
-  has_room(@others(id), @calendar, @now, job.start, job.work, job.deadline)
+  has_room(@others(id), @downtime.calendar, @now, job.start, job.work, job.deadline)
 }
 
 // Whether there's room for just the deadlines from the offered one on, and for just the amounts of
@@ -212,7 +208,7 @@ spec fn Queue.are_best_offers(self, offered: Offers, id: JobId, job: Job) -> Boo
 
 // Whether the overload is real, and its interval holds all that's left of a window.
 spec fn Queue.is_cause(self, overload: Overload, start: Moment, end: Moment) -> Bool {
-  admission.is_real(overload, @promises, @calendar, @now)
+  admission.is_real(overload, @promises, @downtime.calendar, @now)
     and overload.interval.from <= max(start, @now)
     and end <= overload.interval.to
 }
@@ -222,11 +218,11 @@ spec fn Queue.is_cause(self, overload: Overload, start: Moment, end: Moment) -> 
 spec fn Queue.is_marked(self, before: Queue, interval: Interval, is_down: Bool) -> Bool {
   @now == before.now and every moment: Moment {
     moment < @now
-      or @calendar.is_down(moment)
+      or @downtime.calendar.is_down(moment)
         == if interval.from <= moment < interval.to {
           is_down
         } else {
-          before.calendar.is_down(moment)
+          before.downtime.calendar.is_down(moment)
         }
   }
 }
@@ -236,9 +232,9 @@ spec fn Queue.is_marked(self, before: Queue, interval: Interval, is_down: Bool) 
 spec fn Queue.is_moved(self, before: Queue, old_time: Interval, new_time: Interval) -> Bool {
   every moment: Moment {
     moment < @now
-      or @planned.has(moment)
+      or @downtime.planned.has(moment)
         == (new_time.from <= moment < new_time.to
-          or (before.planned.has(moment) and not old_time.from <= moment < old_time.to))
+          or (before.downtime.planned.has(moment) and not old_time.from <= moment < old_time.to))
   }
 }
 
@@ -252,19 +248,19 @@ spec fn Queue.carries_on(self, promise: Promise, before: Queue, earlier: Promise
 
 // Whether what's promised beyond these went to the short jobs in order.
 spec fn Queue.gave_in_order(self, before: [Promise]) -> Bool {
-  recovery.are_given_in_order(before, @promises, @shortages, @calendar, @now)
+  recovery.are_given_in_order(before, @promises, @shortages, @downtime.calendar, @now)
 }
 
 // Whether the same outages are planned from now on.
 spec fn Queue.keeps_outages(self, before: Queue) -> Bool {
   every moment: Moment {
-    moment < @now or @calendar.is_down(moment) == before.calendar.is_down(moment)
+    moment < @now or @downtime.calendar.is_down(moment) == before.downtime.calendar.is_down(moment)
   }
 }
 
 // The job whose promised work will be done at that moment, if nothing changes.
 pub spec fn Queue.runs_at(self, moment: Moment) -> JobId? {
-  schedule.runs_at(@promises, @calendar, @now, moment)
+  schedule.runs_at(@promises, @downtime.calendar, @now, moment)
 }
 
 // Whether the same jobs will run at the same times from now on.
@@ -277,7 +273,7 @@ spec fn Queue.keeps_schedule(self, before: Queue) -> Bool {
 spec fn Queue.allows(self, slot: Slot) -> Bool {
   (from, to) = (slot.interval.from, slot.interval.to)
   @now <= from
-    and dispatch.stays(@calendar, from, to, false)
+    and dispatch.stays(@downtime.calendar, from, to, false)
     and @promises.any(
       promise => promise.id == slot.id and promise.start <= from and to <= promise.deadline
     )
@@ -299,19 +295,11 @@ spec fn Queue.still_short(self, id: JobId, to: Moment) -> Duration {
 
 pub fn Queue.new(now: Moment) -> Queue {
   claim result.now == now and result.promises.is_empty() and result.accepted == 0
-  claim every moment: Moment { not result.calendar.is_down(moment) }
+  claim every moment: Moment { not result.downtime.calendar.is_down(moment) }
 
-  no_outages = Calendar.new()
-  proof calendar.uptime_never_falls(no_outages)
-  Queue {
-    now,
-    planned: TimeSet.new(),
-    broken: TimeSet.new(),
-    calendar: no_outages,
-    promises: [],
-    shortages: Shortages.new(),
-    accepted: 0,
-  }
+  always_up = Downtime.new()
+  proof calendar.uptime_never_falls(always_up.calendar)
+  Queue { now, downtime: always_up, promises: [], shortages: Shortages.new(), accepted: 0 }
 }
 
 // Accepts a job if it can be on time without making any other late. A start that has passed counts
@@ -336,18 +324,22 @@ pub fn Queue.submit(edit self, job: Job) -> JobId fails Refusal {
   }
 
   claim every promise in old @promises { @promises.has(promise) }
-  claim @now == old @now and identical(@calendar, old @calendar)
+  claim @now == old @now and identical(@downtime, old @downtime)
   claim identical(@shortages, old @shortages) and if succeeds { @short_by(result) == 0s }
 
-  bottleneck = @bottleneck(@promises, job.start, job.work)
-  if bottleneck.overload(@promises, @calendar, @now, job.work, job.deadline) is some(overload) {
-    fail Refusal { overload, earliest_deadline: @calendar.first_reaching(bottleneck.finish) }
+  bottleneck = find_bottleneck(@promises, @downtime.calendar, @now, job.start, job.work)
+  if bottleneck.overload(@promises, @downtime.calendar, @now, job.work, job.deadline)
+      is some(overload) {
+    fail Refusal {
+      overload,
+      earliest_deadline: @downtime.calendar.first_reaching(bottleneck.finish),
+    }
   }
 
   id = JobId(@accepted + 1)
   place = @promises.partition_point(promise => promise.deadline <= job.deadline)
   @promises.insert(place, Promise { id, start: job.start, deadline: job.deadline, left: job.work })
-  proof beside_another(old @promises, @promises, place, @calendar, @now)
+  proof beside_another(old @promises, @promises, place, @downtime.calendar, @now)
   @accepted += 1  // The package's one guard: after 2^56 jobs, it panics rather than reuse a number.
   id
 }
@@ -358,7 +350,9 @@ pub fn Queue.earliest_deadline(self, start: Moment, work: Work) -> Moment? {
   claim terminates
   claim @is_best_offer(result, start, work)
 
-  @calendar.first_reaching(@bottleneck(@promises, start, work).finish)
+  @downtime.calendar.first_reaching(
+    find_bottleneck(@promises, @downtime.calendar, @now, start, work).finish
+  )
 }
 
 // Gives a job new terms, if they fit beside every other promise. `job.work` is all that it's to
@@ -370,7 +364,7 @@ pub fn Queue.change(edit self, id: JobId, job: Job) fails ChangeRefusal | NoSuch
   claim succeeds == ((old self).holds(id) and (old self).has_room_to_change(id, job))
   claim if fails { identical(self, old self) }
   claim if fails ChangeRefusal(refusal) {
-    admission.is_real(refusal.overload, @others(id), @calendar, @now)
+    admission.is_real(refusal.overload, @others(id), @downtime.calendar, @now)
       and refusal.overload.interval.from <= max(job.start, @now)
       and job.deadline <= refusal.overload.interval.to
       and refusal.overload.requested == job.work
@@ -393,23 +387,24 @@ pub fn Queue.change(edit self, id: JobId, job: Job) fails ChangeRefusal | NoSuch
     }
   }
 
-  claim @now == old @now and identical(@calendar, old @calendar)
+  claim @now == old @now and identical(@downtime, old @downtime)
 
   others = @set_aside(id)
-  bottleneck = @bottleneck(others, job.start, job.work)
-  if bottleneck.overload(others, @calendar, @now, job.work, job.deadline) is some(overload) {
+  bottleneck = find_bottleneck(others, @downtime.calendar, @now, job.start, job.work)
+  if bottleneck.overload(others, @downtime.calendar, @now, job.work, job.deadline)
+      is some(overload) {
     fail ChangeRefusal { overload, offers: @offers(id, job) }
   }
 
   place = others.partition_point(other => (other.deadline, Int(other.id)) < (job.deadline, Int(id)))
   @promises = others
   @promises.insert(place, Promise { id, start: job.start, deadline: job.deadline, left: job.work })
-  proof beside_another(kept, @promises, place, @calendar, @now)
+  proof beside_another(kept, @promises, place, @downtime.calendar, @now)
   spec placed = @promises
   prove every earlier in old @promises { earlier.id == id or placed.has(earlier) }
   prove every promise in placed { promise.id == id or (old @promises).has(promise) }
   @shortages.forget(id)
-  recovery.give_back(edit @promises, edit @shortages, @calendar, @now)
+  recovery.give_back(edit @promises, edit @shortages, @downtime.calendar, @now)
   prove placed == kept[..place] + [@promises[place]] + kept[place..]
   prove every earlier in old @promises { @promises.any(promise => promise.id == earlier.id) }
 }
@@ -422,11 +417,11 @@ pub fn Queue.offers(self, id: JobId, job: Job) -> Offers fails NoSuchJob {
   claim if succeeds { @are_best_offers(result, id, job) }
 
   others = @set_aside(id)
-  bottleneck = @bottleneck(others, job.start, job.work)
+  bottleneck = find_bottleneck(others, @downtime.calendar, @now, job.start, job.work)
   wanted = Promise { id, start: job.start, deadline: job.deadline, left: job.work }
   Offers {
-    earliest_deadline: @calendar.first_reaching(bottleneck.finish),
-    most_work: offers.most_work(others, @calendar, @now, wanted),
+    earliest_deadline: @downtime.calendar.first_reaching(bottleneck.finish),
+    most_work: offers.most_work(others, @downtime.calendar, @now, wanted),
   }
 }
 
@@ -434,7 +429,7 @@ pub fn Queue.offers(self, id: JobId, job: Job) -> Offers fails NoSuchJob {
 fn Queue.set_aside(self, id: JobId) -> List<Promise> fails NoSuchJob {
   claim succeeds == @holds(id)
   claim if succeeds {
-    result == @others(id) and in_deadline_order(result) and fits(result, @calendar, @now)
+    result == @others(id) and in_deadline_order(result) and fits(result, @downtime.calendar, @now)
   }
 
   place = @promises.find_where(promise => promise.id == id) else fail NoSuchJob { id }
@@ -450,32 +445,41 @@ pub fn Queue.add_outage(edit self, outage: Interval) fails Overload {
   claim if fails Overload(overload) {
     identical(self, old self)
       and @is_cause(overload, outage.from, outage.to)
-      and overload.requested.micros() == @calendar.supply(max(outage.from, @now), outage.to)
+      and overload.requested.micros()
+        == @downtime.calendar.supply(max(outage.from, @now), outage.to)
   }
 
   claim if succeeds { @is_marked(old self, outage, true) }
-  claim if succeeds { @planned.is_marked(old @planned, @now, outage, true) }
+  claim if succeeds {
+    @downtime.planned.is_marked(old @downtime.planned, @now, outage, true)
+  }
+
   claim @promises == old @promises and identical(@shortages, old @shortages)
 
-  if outage.to <= @now { return }
+  plan_outage(edit @downtime, outage, @promises, @now)
+  proof full_with_less_time(@promises, old @downtime.calendar, @downtime.calendar, @now)
+}
+
+// Adds what's left of an outage to the down time, unless the promises would no longer fit.
+fn plan_outage(edit down: Downtime, outage: Interval, promises: [Promise], now: Moment)
+    fails Overload {
+  proved require in_deadline_order(promises), fits(promises, down.calendar, now)
+  claim fits(promises, down.calendar, now)
+
+  if outage.to <= now { return }
 
   // An outage asks as much as a job that needs all the time in it.
-  ahead = Interval { from: max(outage.from, @now), to: outage.to }
-  lost = Work.of(@calendar.available(ahead)) else {
-    proof calendar.down_without_supply(@calendar, ahead.from, ahead.to)
-    @planned.add(ahead)  // The worker is down already, but that may be for a breakdown.
-    return
+  ahead = Interval { from: max(outage.from, now), to: outage.to }
+  lost = down.calendar.available(ahead)
+  if Work.of(lost) is some(work) {
+    bottleneck = find_bottleneck(promises, down.calendar, now, ahead.from, work)
+    if bottleneck.overload(promises, down.calendar, now, work, ahead.to) is some(overload) {
+      fail overload
+    }
   }
 
-  bottleneck = @bottleneck(@promises, ahead.from, lost)
-  if bottleneck.overload(@promises, @calendar, @now, lost, ahead.to) is some(overload) {
-    fail overload
-  }
-
-  @planned.add(ahead)
-  @calendar = @calendar.marked(ahead, is_down: true)
-  proof fits_with_outage(@promises, old @calendar, @calendar, @now, ahead, lost)
-  proof full_with_less_time(@promises, old @calendar, @calendar, @now)
+  down.add(:outage, ahead)
+  proof fits_with_outage(promises, old down.calendar, down.calendar, now, ahead, lost)
 }
 
 // Records an outage that can't be refused, and returns the promises that it cuts. It may be ahead,
@@ -484,7 +488,7 @@ pub fn Queue.add_outage(edit self, outage: Interval) fails Overload {
 pub fn Queue.add_breakdown(edit self, breakdown: Interval) -> List<Shortfall> {
   claim terminates
   claim @is_marked(old self, breakdown, true) and @promises.size == old @promises.size
-  claim @broken.is_marked(old @broken, @now, breakdown, true)
+  claim @downtime.broken.is_marked(old @downtime.broken, @now, breakdown, true)
   claim every i, promise in old @promises {
     recovery.is_accounted_for(promise, @promises[i], result)
       and recovery.unfinished(@promises[i], @shortages)
@@ -493,7 +497,7 @@ pub fn Queue.add_breakdown(edit self, breakdown: Interval) -> List<Shortfall> {
 
   // A job is only cut if it and the jobs before it fill some interval that holds its window.
   claim every i, promise in old @promises {
-    @promises[i].left == promise.left or is_blocked(@promises, i, @calendar, @now)
+    @promises[i].left == promise.left or is_blocked(@promises, i, @downtime.calendar, @now)
   }
 
   claim recovery.are_real(result, old @promises, @promises)
@@ -502,27 +506,43 @@ pub fn Queue.add_breakdown(edit self, breakdown: Interval) -> List<Shortfall> {
 
   // It cuts no more than it has to, and no more than the working time that it takes away.
   claim every other: [Promise] {
-    if recovery.is_cut_from(other, old @promises) and fits(other, @calendar, @now) {
+    if recovery.is_cut_from(other, old @promises) and fits(other, @downtime.calendar, @now) {
       recovery.total_left(other) <= recovery.total_left(@promises)
     }
   } by {
-    recovery.keeps_the_most(old @promises, @promises, @calendar, @now)
+    recovery.keeps_the_most(old @promises, @promises, @downtime.calendar, @now)
   }
 
-  spec taken = (old @calendar).supply(max(breakdown.from, old @now), max(breakdown.to, old @now))
+  spec taken =
+    (old @downtime.calendar).supply(max(breakdown.from, old @now), max(breakdown.to, old @now))
   claim recovery.total_cut(result) <= taken <= (breakdown.to - breakdown.from).micros() by {
-    calendar.supply_is_bounded(old @calendar, max(breakdown.from, @now), max(breakdown.to, @now))
+    calendar.supply_is_bounded(
+      old @downtime.calendar,
+      max(breakdown.from, @now),
+      max(breakdown.to, @now),
+    )
   }
 
   if breakdown.to <= @now { return [] }
 
   ahead = Interval { from: max(breakdown.from, @now), to: breakdown.to }
-  @broken.add(ahead)
-  @calendar = @calendar.marked(ahead, is_down: true)
-  shortfalls = recovery.refit(edit @promises, edit @shortages, @calendar, @now)
-  proof recovery.full_after_refit(old @promises, old @calendar, @promises, @calendar, @now)
-  proof recovery.cut_is_at_most_time_taken(old @promises, old @calendar, @promises, @calendar, @now)
-  proof time_taken(old @calendar, @calendar, @now, ahead)
+  @downtime.add(:breakdown, ahead)
+  shortfalls = recovery.refit(edit @promises, edit @shortages, @downtime.calendar, @now)
+  proof recovery.full_after_refit(
+    old @promises,
+    old @downtime.calendar,
+    @promises,
+    @downtime.calendar,
+    @now,
+  )
+  proof recovery.cut_is_at_most_time_taken(
+    old @promises,
+    old @downtime.calendar,
+    @promises,
+    @downtime.calendar,
+    @now,
+  )
+  proof time_taken(old @downtime.calendar, @downtime.calendar, @now, ahead)
   shortfalls
 }
 
@@ -530,14 +550,14 @@ pub fn Queue.add_breakdown(edit self, breakdown: Interval) -> List<Shortfall> {
 // passed is ignored. Short jobs are promised as much of their work again as then fits.
 pub fn Queue.end_breakdowns(edit self, interval: Interval) {
   claim terminates
-  claim @broken.is_marked(old @broken, @now, interval, false)
+  claim @downtime.broken.is_marked(old @downtime.broken, @now, interval, false)
   claim every moment: Moment {
     moment < @now
-      or @calendar.is_down(moment)
+      or @downtime.calendar.is_down(moment)
         == if interval.from <= moment < interval.to {
-          (old @planned).has(moment)
+          (old @downtime.planned).has(moment)
         } else {
-          (old @calendar).is_down(moment)
+          (old @downtime.calendar).is_down(moment)
         }
   }
 
@@ -545,10 +565,9 @@ pub fn Queue.end_breakdowns(edit self, interval: Interval) {
   claim every i, earlier in old @promises { @carries_on(@promises[i], old self, earlier) }
   claim @gave_in_order(old @promises)
 
-  @broken.remove(interval)
-  @calendar = @calendar.marked_by(interval, @planned)
-  proof fits_with_more_time(@promises, old @calendar, @calendar, @now)
-  recovery.give_back(edit @promises, edit @shortages, @calendar, @now)
+  @downtime.remove(:breakdown, interval)
+  proof fits_with_more_time(@promises, old @downtime.calendar, @downtime.calendar, @now)
+  recovery.give_back(edit @promises, edit @shortages, @downtime.calendar, @now)
 }
 
 // Makes the worker available for the whole of an interval, whatever outages or breakdowns lie in
@@ -556,16 +575,14 @@ pub fn Queue.end_breakdowns(edit self, interval: Interval) {
 pub fn Queue.cancel_outages(edit self, interval: Interval) {
   claim terminates
   claim @is_marked(old self, interval, false) and @promises.size == old @promises.size
-  claim @planned.is_marked(old @planned, @now, interval, false)
-  claim @broken.is_marked(old @broken, @now, interval, false)
+  claim @downtime.planned.is_marked(old @downtime.planned, @now, interval, false)
+  claim @downtime.broken.is_marked(old @downtime.broken, @now, interval, false)
   claim every i, earlier in old @promises { @carries_on(@promises[i], old self, earlier) }
   claim @gave_in_order(old @promises)
 
-  @planned.remove(interval)
-  @broken.remove(interval)
-  @calendar = @calendar.marked(interval, is_down: false)
-  proof fits_with_more_time(@promises, old @calendar, @calendar, @now)
-  recovery.give_back(edit @promises, edit @shortages, @calendar, @now)
+  @downtime.clear(interval)
+  proof fits_with_more_time(@promises, old @downtime.calendar, @downtime.calendar, @now)
+  recovery.give_back(edit @promises, edit @shortages, @downtime.calendar, @now)
 }
 
 // Takes the planned outages out of the old time and plans the new one, unless that would make a job
@@ -575,8 +592,8 @@ pub fn Queue.cancel_outages(edit self, interval: Interval) {
 pub fn Queue.move_outage(edit self, old_time: Interval, new_time: Interval) fails Overload {
   claim terminates
 
-  spec freed = (old @calendar).marked_by(old_time, old @broken)
-  spec moved = freed.marked_by(new_time, TimeSet.always())
+  spec freed = (old @downtime).without(:outage, old_time).calendar
+  spec moved = freed.marked(new_time, is_down: true)
   claim succeeds == fits(old @promises, moved, old @now)
   claim if fails Overload(overload) {
     identical(self, old self)
@@ -593,23 +610,20 @@ pub fn Queue.move_outage(edit self, old_time: Interval, new_time: Interval) fail
   claim @now == old @now and @promises.size == old @promises.size
   claim every i, earlier in old @promises { @carries_on(@promises[i], old self, earlier) }
 
-  // The copy has no short jobs, or they'd be owed the freed time that the new outage needs.
-  var trial = Queue { ..self, shortages: Shortages.new() }
-  trial.planned.remove(old_time)
-  trial.calendar = @calendar.marked_by(old_time, @broken)
-  proof fits_with_more_time(@promises, @calendar, freed, @now)
+  // The move is made on a copy, so that a refusal leaves the old outage in place.
+  var trial = @downtime.without(:outage, old_time)
+  proof fits_with_more_time(@promises, @downtime.calendar, freed, @now)
   proof outage_needs_room(@promises, freed, moved, @now, new_time)
-  trial.add_outage(new_time)
-  @planned = trial.planned
-  @calendar = trial.calendar
-  recovery.give_back(edit @promises, edit @shortages, @calendar, @now)
+  plan_outage(edit trial, new_time, @promises, @now)
+  @downtime = trial
+  recovery.give_back(edit @promises, edit @shortages, @downtime.calendar, @now)
 }
 
 // Says what to run now, and for how long. Ask again after any change to the queue.
 pub fn Queue.next_step(self) -> Step {
   claim terminates
   claim result.until > @now or result.until == end_of_time
-  claim dispatch.stays(@calendar, @now, result.until, result.action == :outage)
+  claim dispatch.stays(@downtime.calendar, @now, result.until, result.action == :outage)
   claim every promise in @promises {
     match result.action {
       :run(id) => promise.id != id
@@ -648,7 +662,7 @@ pub fn Queue.next_step(self) -> Step {
     }
   }
 
-  dispatch.next_step(@promises, @shortages, @calendar, @now)
+  dispatch.next_step(@promises, @shortages, @downtime.calendar, @now)
 }
 
 // Returns when each job will run, in order, if they all take their promised work and nothing else
@@ -686,7 +700,7 @@ pub fn Queue.plan(self) -> List<Slot> {
   }
 
   prove every moment: Moment { future.runs_at(moment) is none } by {
-    schedule.nothing_to_run(future.promises, future.calendar, future.now, moment)
+    schedule.nothing_to_run(future.promises, future.downtime.calendar, future.now, moment)
   }
 
   slots
@@ -715,9 +729,10 @@ pub fn Queue.advance(edit self, to: Moment) -> List<Shortfall> fails ClockWentBa
   spec owed = (old @promises).map(promise => (old self).charged(promise, to))
   claim if succeeds {
     recovery.are_real(result, owed, @promises)
-      and recovery.is_least(result, owed, @calendar, to)
+      and recovery.is_least(result, owed, @downtime.calendar, to)
       and every i, promise in owed {
-        @promises[i].left == promise.left or recovery.has_all_it_can(@promises, i, @calendar, to)
+        @promises[i].left == promise.left
+          or recovery.has_all_it_can(@promises, i, @downtime.calendar, to)
       }
   }
 
@@ -743,24 +758,22 @@ pub fn Queue.advance(edit self, to: Moment) -> List<Shortfall> fails ClockWentBa
   is_on_time = to == @now
   spec followed = self
   @now = to
-  @planned.forget_before(to)
-  @broken.forget_before(to)
-  @calendar.forget_before(to)
+  @downtime.forget_before(to)
   if is_on_time {
-    proof fits_with_more_time(@promises, followed.calendar, @calendar, to)
-    proof full_with_less_time(@promises, followed.calendar, @calendar, to)
+    proof fits_with_more_time(@promises, followed.downtime.calendar, @downtime.calendar, to)
+    proof full_with_less_time(@promises, followed.downtime.calendar, @downtime.calendar, to)
     proof following_keeps_schedule(old self, self)
     return []
   }
 
-  shortfalls = recovery.trim(edit @promises, @calendar, to)
+  shortfalls = recovery.trim(edit @promises, @downtime.calendar, to)
   recovery.record(edit @shortages, shortfalls)
   proof fits_after_trim(
-    followed.promises, @promises, followed.calendar, @calendar, followed.now, to,
+    followed.promises, @promises, followed.downtime.calendar, @downtime.calendar, followed.now, to,
   )
-  proof full_after_trim(followed, @promises, @calendar, to)
+  proof full_after_trim(followed, @promises, @downtime.calendar, to)
   prove followed.promises == owed
-  proof cut_is_at_most_time_lost(followed, @calendar, to, shortfalls)
+  proof cut_is_at_most_time_lost(followed, @downtime.calendar, to, shortfalls)
   shortfalls
 }
 
@@ -776,7 +789,7 @@ fn Queue.follow(edit self, to: Moment) {
 
   proof step_supply(self, to)
   if dispatch.first_ready(@promises, @now) is some(place) {
-    @promises[place].left -= @calendar.available(Interval { from: @now, to })
+    @promises[place].left -= @downtime.calendar.available(Interval { from: @now, to })
   }
 
   proof fits_after_step(old self, @promises, to)
@@ -805,7 +818,7 @@ pub fn Queue.remove(edit self, id: JobId) -> Bool {
 
   claim if result { @gave_in_order((old self).others(id)) }
   claim result or identical(self, old self)
-  claim @now == old @now and identical(@calendar, old @calendar)
+  claim @now == old @now and identical(@downtime, old @downtime)
   claim if (old self).work_left(id) == 0s { @keeps_schedule(old self) } by {
     finished_jobs_change_nothing(old self, self)
   }
@@ -813,10 +826,10 @@ pub fn Queue.remove(edit self, id: JobId) -> Bool {
   place = @promises.find_where(promise => promise.id == id) else return false
   @shortages.forget(id)
   removed = @promises.remove(place)
-  proof beside_another(@promises, old @promises, place, @calendar, @now)
-  proof recovery.full_had_their_turn(@promises, @calendar, @now)
+  proof beside_another(@promises, old @promises, place, @downtime.calendar, @now)
+  proof recovery.full_had_their_turn(@promises, @downtime.calendar, @now)
   if removed.left > 0s {
-    recovery.give_back(edit @promises, edit @shortages, @calendar, @now)
+    recovery.give_back(edit @promises, edit @shortages, @downtime.calendar, @now)
   }
 
   true
@@ -869,17 +882,4 @@ pub fn Queue.short_jobs(self) -> List<Shortfall> {
   @promises
     .filter(promise => @shortages.of(promise.id) > 0s)
     .map(promise => Shortfall { id: promise.id, work: @shortages.of(promise.id) })
-}
-
-fn Queue.bottleneck(self, promises: [Promise], start: Moment, work: Work) -> admission.Bottleneck {
-  proved require in_deadline_order(promises), fits(promises, @calendar, @now)
-  claim result.is_right(promises, @calendar, @now, max(start, @now), work)
-  claim every deadline: Moment {
-    has_room(promises, @calendar, @now, start, work, deadline)
-      == (@calendar.counted(deadline) >= result.finish)
-  } by {
-    admission.finish_decides(result, promises, @calendar, @now, start, work, deadline)
-  }
-
-  admission.find_bottleneck(promises, @calendar, @now, max(start, @now), work)
 }

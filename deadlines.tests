@@ -21,6 +21,6 @@ test "a queue doesn't keep the outages that are over, whether or not the caller 
   queue.add_outage(outage)
   expect queue.add_breakdown(outage) == []
   expect queue.advance(outage.to) == []
-  expect queue.planned.intervals == [] and queue.broken.intervals == []
-  expect queue.calendar.next_outage(outage.from) is none
+  expect queue.downtime.planned.intervals == [] and queue.downtime.broken.intervals == []
+  expect queue.downtime.calendar.next_outage(outage.from) is none
 }

@@ -79,7 +79,7 @@ pub proof fn peak_covers_every_interval(
 }
 
 // So a deadline can be promised exactly if its uptime reaches the bottleneck's `finish`.
-pub proof fn finish_decides(
+proof fn finish_decides(
   bottleneck: Bottleneck,
   promises: [Promise],
   calendar: Calendar,

@@ -90,13 +90,13 @@ proof fn outage_needs_room(
 
 proof fn step_supply(queue: Queue, to: Moment) {
   require queue.now <= to <= queue.next_step().until
-  claim queue.calendar.supply(queue.now, to)
+  claim queue.downtime.calendar.supply(queue.now, to)
     == if queue.next_step().action == :outage { 0 } else { (to - queue.now).micros() }
 
   if queue.next_step().action == :outage {
-    calendar.supply_while_down(queue.calendar, queue.now, to)
+    calendar.supply_while_down(queue.downtime.calendar, queue.now, to)
   } else {
-    calendar.supply_while_up(queue.calendar, queue.now, to)
+    calendar.supply_while_up(queue.downtime.calendar, queue.now, to)
   }
 }
 
@@ -107,14 +107,14 @@ proof fn fits_after_step(queue: Queue, after: [Promise], later: Moment) {
   require queue.now <= later <= queue.next_step().until
   require after.size == queue.promises.size
   require every i, promise in queue.promises { after[i] == queue.charged(promise, later) }
-  claim fits(after, queue.calendar, later)
+  claim fits(after, queue.downtime.calendar, later)
 
   (before, now, action) = (queue.promises, queue.now, queue.next_step().action)
   step_supply(queue, later)
   prove every from: Moment {
     every to: Moment {
       if later <= from <= to {
-        demand(after, later, from, to) <= queue.calendar.supply(from, to)
+        demand(after, later, from, to) <= queue.downtime.calendar.supply(from, to)
       }
     }
   } by {
@@ -185,7 +185,7 @@ proof fn cut_is_at_most_time_lost(
 ) {
   require queue.now <= later, recovery.is_least(shortfalls, queue.promises, kept, later)
   require every moment: Moment {
-    if later <= moment and kept.is_down(moment) { queue.calendar.is_down(moment) }
+    if later <= moment and kept.is_down(moment) { queue.downtime.calendar.is_down(moment) }
   }
 
   claim recovery.total_cut(shortfalls) <= (later - queue.now).micros()
@@ -197,8 +197,8 @@ proof fn cut_is_at_most_time_lost(
     }
   } by {
     demand_from_now(queue.promises, queue.now, later, to)
-    calendar.supply_is_at_most(queue.calendar, kept, later, to)
-    calendar.supply_is_bounded(queue.calendar, queue.now, later)
+    calendar.supply_is_at_most(queue.downtime.calendar, kept, later, to)
+    calendar.supply_is_bounded(queue.downtime.calendar, queue.now, later)
   }
 }
 
@@ -209,7 +209,7 @@ proof fn can_be_on_time(queue: Queue, promise: Promise) {
 
   from = max(promise.start, queue.now)
   to = max(promise.deadline, from)
-  calendar.supply_is_bounded(queue.calendar, from, to)
+  calendar.supply_is_bounded(queue.downtime.calendar, from, to)
 
   // The promise is part of that window's demand.
   prove share(promise, queue.now, from, to) <= demand(queue.promises, queue.now, from, to)
@@ -230,7 +230,7 @@ pub proof fn step_follows_schedule(queue: Queue) {
   } by {
     schedule.step_is_scheduled(
       queue.promises,
-      queue.calendar,
+      queue.downtime.calendar,
       queue.now,
       step.until,
       step.promised_job(),
@@ -254,9 +254,12 @@ proof fn following_keeps_schedule(before: Queue, after: Queue) {
   prove every moment: Moment {
     if after.now <= moment { after.runs_at(moment) == before.runs_at(moment) }
   } by {
-    schedule.step_is_scheduled(before.promises, before.calendar, before.now, after.now, id, moment)
+    schedule.step_is_scheduled(
+      before.promises, before.downtime.calendar, before.now, after.now, id, moment,
+    )
     schedule.only_the_future_counts(
-      after.promises, after.calendar, after.promises, before.calendar, after.now, moment,
+      after.promises, after.downtime.calendar, after.promises, before.downtime.calendar, after.now,
+      moment,
     )
   }
 }
@@ -268,7 +271,8 @@ proof fn finished_jobs_change_nothing(before: Queue, after: Queue) {
 
   prove every moment: Moment { after.runs_at(moment) == before.runs_at(moment) } by {
     schedule.only_the_future_counts(
-      after.promises, after.calendar, before.promises, before.calendar, after.now, moment,
+      after.promises, after.downtime.calendar, before.promises, before.downtime.calendar, after.now,
+      moment,
     )
   }
 }
@@ -329,13 +333,14 @@ pub proof fn next_step_differs(before: Queue, after: Queue) {
   claim after.next_step().action != step.action
 
   next = after.next_step()
-  prove next.until > after.now and after.calendar.is_down(after.now) == (next.action == :outage)
+  prove next.until > after.now
+    and after.downtime.calendar.is_down(after.now) == (next.action == :outage)
   prove step.action != :outage or next.action != :outage
   prove step.action != :idle or next.action != :idle
   if step.action is :run(id) { prove next.action != :run(id) }
   if step.action is :run_spare(id) {
     prove after.promises == before.promises
-    prove before.calendar.is_down(after.now) or any other in before.promises {
+    prove before.downtime.calendar.is_down(after.now) or any other in before.promises {
       other.id != id
         and other.start <= after.now
         and (other.left > 0s or before.takes_spare_time(other, id, after.now))

@@ -40,13 +40,16 @@ proof fn full_after_step(queue: Queue, after: [Promise], later: Moment) {
   require queue.now <= later <= queue.next_step().until
   require after.size == queue.promises.size
   require every i, promise in queue.promises { after[i] == queue.charged(promise, later) }
-  claim stays_full(queue.promises, queue.calendar, queue.now, after, queue.calendar, later)
+  claim stays_full(
+    queue.promises, queue.downtime.calendar, queue.now, after, queue.downtime.calendar, later,
+  )
 
   prove every from: Moment {
     every to: Moment {
       if queue.now <= from <= to
-          and demand(queue.promises, queue.now, from, to) >= queue.calendar.supply(from, to) {
-        is_full(after, queue.calendar, later, from, to)
+          and demand(queue.promises, queue.now, from, to)
+            >= queue.downtime.calendar.supply(from, to) {
+        is_full(after, queue.downtime.calendar, later, from, to)
       }
     }
   } by {
@@ -82,8 +85,8 @@ proof fn work_after_step(
 spec fn are_trimmed(queue: Queue, after: [Promise], kept: Calendar, later: Moment) -> Bool {
   queue.now <= later
     and recovery.are_same_jobs(queue.promises, after)
-    and recovery.has_more_time(kept, queue.calendar, later)
-    and recovery.has_more_time(queue.calendar, kept, later)
+    and recovery.has_more_time(kept, queue.downtime.calendar, later)
+    and recovery.has_more_time(queue.downtime.calendar, kept, later)
     and every i, promise in queue.promises {
       after[i].left == promise.left or recovery.has_all_it_can(after, i, kept, later)
     }
@@ -101,12 +104,13 @@ proof fn full_after_trim(queue: Queue, after: [Promise], kept: Calendar, later: 
     }
   }
 
-  claim stays_full(queue.promises, queue.calendar, queue.now, after, kept, later)
+  claim stays_full(queue.promises, queue.downtime.calendar, queue.now, after, kept, later)
 
   prove every from: Moment {
     every to: Moment {
       if queue.now <= from <= to
-          and demand(queue.promises, queue.now, from, to) >= queue.calendar.supply(from, to) {
+          and demand(queue.promises, queue.now, from, to)
+            >= queue.downtime.calendar.supply(from, to) {
         is_full(after, kept, later, from, to)
       }
     }
@@ -116,7 +120,7 @@ proof fn full_after_trim(queue: Queue, after: [Promise], kept: Calendar, later: 
     only_prefix_is_due(queue.promises, count, queue.now, from, to)
     backlog_after_trim(queue, after, kept, later, count, from)
     calendar.uptime_never_falls(kept)
-    calendar.supply_is_at_most(kept, queue.calendar, begun, max(to, begun))
+    calendar.supply_is_at_most(kept, queue.downtime.calendar, begun, max(to, begun))
     full_when_busy(after, count, kept, later, begun, to)
   }
 }
@@ -143,8 +147,8 @@ proof fn backlog_after_trim(
 
   spec begun = max(from, later)
   claim busy_until(after[..count], kept, later, begun) - kept.counted(begun)
-    >= work_ends(queue.promises[..count], queue.calendar, queue.now, from)
-      - queue.calendar.counted(begun)
+    >= work_ends(queue.promises[..count], queue.downtime.calendar, queue.now, from)
+      - queue.downtime.calendar.counted(begun)
 
   busy_never_falls(after[..count], kept, later)
   if count > 0 {
@@ -156,7 +160,7 @@ proof fn backlog_after_trim(
       due = max(promise.deadline, begun)
       busy_with_all(after[..count], kept, later, begun)
       prefix_is_due(queue.promises, count, queue.now, from, due)
-      calendar.supply_is_at_most(queue.calendar, kept, begun, due)
+      calendar.supply_is_at_most(queue.downtime.calendar, kept, begun, due)
     }
   }
 }

@@ -1,0 +1,78 @@
+// The rules for the time in which the worker is down.
+//
+// That's whenever there's a planned outage or a breakdown. The two kinds are kept apart, so that
+// freeing one leaves the other, but two of the same kind that overlap become one.
+
+import ./calendar { Calendar, Interval, beginning_of_time }
+import ./time_set { TimeSet }
+
+pub type Kind = outage | breakdown
+
+pub type Downtime {
+  pub readonly planned: TimeSet,          // The time in planned outages.
+  pub readonly broken: TimeSet,           // The time in breakdowns.
+  pub readonly calendar: Calendar,        // Both together, which is all that scheduling looks at.
+  pub readonly since: ProofOnly<Moment>,  // Any time before this may have been forgotten.
+}
+  claim every moment: Moment {
+    moment < @since or @calendar.is_down(moment) == (@planned.has(moment) or @broken.has(moment))
+  }
+
+pub fn Downtime.new() -> Downtime {
+  Downtime {
+    planned: TimeSet.new(),
+    broken: TimeSet.new(),
+    calendar: Calendar.new(),
+    since: proof_only(beginning_of_time),
+  }
+}
+
+// Records all of an interval as that kind, even where the worker is down already.
+pub fn Downtime.add(edit self, kind: Kind, interval: Interval) {
+  match kind {
+    :outage => @planned.add(interval)
+    :breakdown => @broken.add(interval)
+  }
+
+  if @calendar.available(interval) > 0s {
+    @calendar = @calendar.marked(interval, is_down: true)
+  } else {
+    proof calendar.down_without_supply(@calendar, interval.from, interval.to)
+  }
+}
+
+// Takes one kind out of an interval. The worker stays down wherever the other kind lies in it.
+pub fn Downtime.remove(edit self, kind: Kind, interval: Interval) {
+  match kind {
+    :outage => {
+      @planned.remove(interval)
+      @calendar = @calendar.marked_by(interval, @broken)
+    }
+    :breakdown => {
+      @broken.remove(interval)
+      @calendar = @calendar.marked_by(interval, @planned)
+    }
+  }
+}
+
+// Takes both kinds out of an interval.
+pub fn Downtime.clear(edit self, interval: Interval) {
+  @planned.remove(interval)
+  @broken.remove(interval)
+  @calendar = @calendar.marked(interval, is_down: false)
+}
+
+// Frees the memory of what's over. It changes nothing from that moment on.
+pub fn Downtime.forget_before(edit self, moment: Moment) {
+  @planned.forget_before(moment)
+  @broken.forget_before(moment)
+  @calendar.forget_before(moment)
+  @since = proof_only(max(@since, moment))
+}
+
+// Returns what `remove` would leave.
+pub fn Downtime.without(self, kind: Kind, interval: Interval) -> Downtime {
+  var after = copy self
+  after.remove(kind, interval)
+  after
+}
