@@ -2,12 +2,13 @@
 
 part proofs/admission
 
-import ./calendar { Calendar, Interval, end_of_time, uptime_never_falls }
+import ./calendar { Calendar, uptime_never_falls }
 import ./demand {
   demand, demand_is_at_most, demand_of_one_more, has_room, fits, in_deadline_order, prefix_is_due,
 }
 import ./jobs { Promise, Work }
 import ./peaks { Peaks }
+import ./time_set { Interval, end_of_time }
 
 // An interval in which `promised + requested` is more than `available`.
 pub data Overload {

@@ -5,36 +5,31 @@
 
 part proofs/calendar
 
-import ./time_set { TimeSet }
-
-pub const beginning_of_time: Moment = Moment.epoch() - (1 << 59) * 1us
-pub const end_of_time: Moment = Moment.epoch() + (1 << 59) * 1us
-
-// Includes `from`, and stops just before `to`.
-pub data Interval { from: Moment, to: Moment } where from <= to
+import ./time_set { Interval, TimeSet, beginning_of_time, end_of_time }
 
 pub type Uptime = Int where 0 <= it <= 1 << 60
 
-// Uptime stands still during an outage, so one number serves for all of it.
-type Outage { from: Moment, to: Moment, uptime: Uptime } where from < to
+// A set of down time, with an index of its uptimes. Here each of its intervals is called an outage,
+// whether it was planned or is a breakdown.
+pub type Calendar {
+  pub readonly down: TimeSet,
+  uptimes: List<Uptime>,  // Uptime stands still during an outage, so one number serves for each.
+}
+  claim are_uptimes(@uptimes, @down.intervals) and @uptimes.size == @down.intervals.size
 
-// The outages are in order, and no two of them touch, so the worker is back when one ends.
-pub type Calendar { outages: List<Outage> }
-  claim every i, outage in @outages {
-    every j in 0..i { @outages[j].to < outage.from }
-  }
-  claim every i, outage in @outages {
-    outage.uptime
+// Whether each number is the uptime during the outage at the same place.
+spec fn are_uptimes(uptimes: [Uptime], outages: [Interval]) -> Bool {
+  uptimes.size <= outages.size and every i, uptime in uptimes {
+    uptime
       == if i == 0 {
-        (outage.from - beginning_of_time).micros()
+        (outages[i].from - beginning_of_time).micros()
       } else {
-        @outages[i - 1].uptime + (outage.from - @outages[i - 1].to).micros()
+        uptimes[i - 1] + (outages[i].from - outages[i - 1].to).micros()
       }
   }
-
-pub spec fn Calendar.is_down(self, moment: Moment) -> Bool {
-  any outage in @outages { outage.from <= moment < outage.to }
 }
+
+pub spec fn Calendar.is_down(self, moment: Moment) -> Bool { @down.has(moment) }
 
 // Defines uptime, by counting one microsecond at a time.
 pub spec fn Calendar.counted(self, moment: Moment) -> Int {
@@ -51,17 +46,16 @@ pub spec fn Calendar.supply(self, from: Moment, to: Moment) -> Int { @counted(to
 pub fn Calendar.new() -> Calendar {
   claim every moment: Moment { not result.is_down(moment) }
 
-  Calendar { outages: [] }
+  Calendar { down: TimeSet.new(), uptimes: [] }
 }
 
 pub fn Calendar.uptime(self, moment: Moment) -> Uptime {
   claim result == @counted(moment)
 
-  begun = @outages.partition_point(outage => outage.from <= moment)
+  begun = @down.intervals.partition_point(outage => outage.from <= moment)
   proof uptime_between_outages(self, begun, moment)
   if begun == 0 { return (moment - beginning_of_time).micros() }
-  latest = @outages[begun - 1]
-  latest.uptime + max(moment - latest.to, 0s).micros()
+  @uptimes[begun - 1] + max(moment - @down.intervals[begun - 1].to, 0s).micros()
 }
 
 // Returns the first moment with that much uptime, or none if time ends before then.
@@ -73,11 +67,10 @@ pub fn Calendar.first_reaching(self, uptime: Int) -> Moment? {
 
   proof uptime_never_falls(self)
   if uptime > @uptime(end_of_time) { return none }
-  passed = @outages.partition_point(outage => outage.uptime < uptime)
+  passed = @uptimes.partition_point(each => each < uptime)
   proof reached_between_outages(self, passed, uptime)
   if passed == 0 { return beginning_of_time + uptime * 1us }
-  latest = @outages[passed - 1]
-  latest.to + (uptime - latest.uptime) * 1us
+  @down.intervals[passed - 1].to + (uptime - @uptimes[passed - 1]) * 1us
 }
 
 pub fn Calendar.available(self, interval: Interval) -> Duration {
@@ -100,105 +93,53 @@ pub fn Calendar.next_outage(self, moment: Moment) -> Interval? {
     }
   }
 
-  outage = try @outages.get(@outages.partition_point(each => each.to <= moment))
-  Interval { from: outage.from, to: outage.to }
+  @down.intervals.get(@down.intervals.partition_point(each => each.to <= moment))
 }
 
-// Returns a calendar in which the worker is down, or up, for the whole of an interval, whatever was
-// planned for it before.
-pub fn Calendar.marked(self, interval: Interval, is_down: Bool) -> Calendar {
+// Has the worker down for the whole of an interval.
+pub fn Calendar.add(edit self, interval: Interval) {
   claim every moment: Moment {
-    result.is_down(moment)
-      == if interval.from <= moment < interval.to { is_down } else { @is_down(moment) }
+    @is_down(moment) == ((old self).is_down(moment) or interval.from <= moment < interval.to)
   }
 
-  @marked_by(interval, if is_down { TimeSet.always() } else { TimeSet.new() })
+  if @down.add(interval) { recount(edit @uptimes, @down) }
 }
 
-// Returns a calendar in which the worker is down for just the moments of an interval that are in
-// `down`, whatever was planned for it before.
-pub fn Calendar.marked_by(self, interval: Interval, down: TimeSet) -> Calendar {
+// Has the worker down for just the moments of an interval that are in `down`.
+pub fn Calendar.copy_from(edit self, down: TimeSet, interval: Interval) {
   claim every moment: Moment {
-    result.is_down(moment)
-      == if interval.from <= moment < interval.to { down.has(moment) } else { @is_down(moment) }
+    @is_down(moment)
+      == if interval.from <= moment < interval.to {
+        down.has(moment)
+      } else {
+        (old self).is_down(moment)
+      }
   }
 
-  var marked = Calendar.new()
-  for done, outage in @outages {
-    invariant every moment: Moment {
-      marked.is_down(moment) == (moment < interval.from and covers(@outages, done, moment))
-    }
-
-    marked.append(outage.from, min(outage.to, interval.from))
-  }
-
-  spec earlier = marked
-  for done, stretch in down.intervals {
-    invariant every moment: Moment {
-      marked.is_down(moment)
-        == (earlier.is_down(moment)
-          or (interval.from <= moment < interval.to
-            and any i, each in down.intervals { i < done and each.from <= moment < each.to }))
-    }
-
-    invariant every kept in marked.outages {
-      kept.to <= interval.to
-        and (done == down.intervals.size
-          or kept.to <= max(down.intervals[done].from, interval.from))
-    }
-
-    marked.append(max(stretch.from, interval.from), min(stretch.to, interval.to))
-  }
-
-  spec head = marked
-  for done, outage in @outages {
-    invariant every moment: Moment {
-      marked.is_down(moment)
-        == (head.is_down(moment) or (moment >= interval.to and covers(@outages, done, moment)))
-    }
-
-    invariant every kept in marked.outages {
-      kept.to <= interval.to or done == @outages.size or kept.to <= @outages[done].from
-    }
-
-    marked.append(max(outage.from, interval.to), outage.to)
-  }
-
-  marked
+  @down.copy_from(down, interval)
+  recount(edit @uptimes, @down)
 }
 
 // Frees the memory of the outages that are over. It changes nothing from that moment on.
 pub fn Calendar.forget_before(edit self, moment: Moment) {
-  claim every later: Moment {
-    later < moment or @is_down(later) == (old self).is_down(later)
-  }
+  claim @down.matches(old @down, moment)
 
-  if @outages.first() is some(first) and first.to <= moment {
-    self = @marked(Interval { from: beginning_of_time, to: moment }, is_down: false)
-  }
+  if @down.forget_before(moment) { recount(edit @uptimes, @down) }
 }
 
-// Adds an outage after all the others, unless it's empty. If it touches the last, they become one.
-fn Calendar.append(edit self, from: Moment, to: Moment) {
-  proved require from >= to or every outage in @outages { outage.to <= from }
-  claim every moment: Moment {
-    @is_down(moment) == ((old self).is_down(moment) or from <= moment < to)
-  }
+fn recount(edit uptimes: List<Uptime>, down: TimeSet) {
+  claim are_uptimes(uptimes, down.intervals) and uptimes.size == down.intervals.size
 
-  claim every outage in @outages {
-    (from < to and outage.to == to) or (old @outages).has(outage)
-  }
+  uptimes.clear()
+  var uptime = 0, back = beginning_of_time
+  for done, outage in down.intervals {
+    invariant uptimes.size == done and are_uptimes(uptimes, down.intervals)
+    invariant done == 0 or (uptime == uptimes[done - 1] and back == down.intervals[done - 1].to)
+    invariant done > 0 or (uptime == 0 and back == beginning_of_time)
+    invariant 0 <= uptime <= (back - beginning_of_time).micros()
 
-  if from >= to { return }
-  if edit @outages.last() is some(last) and last.to == from {
-    last.to = to
-    return
+    uptime += (outage.from - back).micros()
+    uptimes.push(uptime)
+    back = outage.to
   }
-
-  uptime = match @outages.last() {
-    some(last) => last.uptime + (from - last.to).micros()
-    none => (from - beginning_of_time).micros()
-  }
-
-  @outages.push(Outage { from, to, uptime })
 }

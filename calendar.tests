@@ -8,7 +8,8 @@ test "a calendar agrees with a list that has a flag for each microsecond" (marks
   var calendar = Calendar.new(), is_down = List.filled(22, false)
   for mark in marks {
     (from, to) = (min(mark.from, mark.to), max(mark.from, mark.to))
-    calendar = calendar.marked(Interval { from: at(from), to: at(to) }, mark.is_down)
+    interval = Interval { from: at(from), to: at(to) }
+    if mark.is_down { calendar.add(interval) } else { calendar.copy_from(TimeSet.new(), interval) }
     for tick in from..to { is_down[tick] = mark.is_down }
   }
 
@@ -34,18 +35,17 @@ test "uptime covers the whole range of a Moment" {
 }
 
 test "no uptime is gained after an outage that never ends" {
-  calendar = Calendar.new().marked(Interval { from: at(5), to: end_of_time }, true)
+  var calendar = Calendar.new()
+  calendar.add(Interval { from: at(5), to: end_of_time })
   expect calendar.first_reaching(calendar.uptime(at(0)) + 5) == at(5)
   expect calendar.first_reaching(calendar.uptime(at(0)) + 6) is none
 }
 
 test "outages that are over are forgotten" {
   var calendar = Calendar.new()
-  for tick in [0, 10, 20] {
-    calendar = calendar.marked(Interval { from: at(tick), to: at(tick + 5) }, true)
-  }
+  for tick in [0, 10, 20] { calendar.add(Interval { from: at(tick), to: at(tick + 5) }) }
 
   calendar.forget_before(at(22))
-  expect calendar.outages.size == 1
+  expect calendar.down.intervals.size == 1
   expect calendar.available(Interval { from: at(22), to: at(30) }) == 5us
 }

@@ -24,9 +24,10 @@ import ./offers
 import ./recovery
 import ./schedule
 import ./shortages { Shortages }
+import ./time_set
 
 pub type Action = dispatch.Action
-pub type Interval = calendar.Interval
+pub type Interval = time_set.Interval
 pub type Job = jobs.Job
 pub type JobId = jobs.JobId
 pub type Offers = offers.Offers
@@ -36,7 +37,7 @@ pub type Step = dispatch.Step
 pub type Work = jobs.Work
 
 // The last Moment there is, some 18,000 years from now. It stands for "never".
-pub const end_of_time: Moment = calendar.end_of_time
+pub const end_of_time: Moment = time_set.end_of_time
 
 // Why a job wasn't accepted. `earliest_deadline` is none if the work can't be done by
 // `end_of_time`.
@@ -592,8 +593,8 @@ pub fn Queue.cancel_outages(edit self, interval: Interval) {
 pub fn Queue.move_outage(edit self, old_time: Interval, new_time: Interval) fails Overload {
   claim terminates
 
-  spec freed = (old @downtime).without(:outage, old_time).calendar
-  spec moved = freed.marked(new_time, is_down: true)
+  spec freed = (old @downtime).minus(:outage, old_time).calendar
+  spec moved = (old @downtime).minus(:outage, old_time).plus(:outage, new_time).calendar
   claim succeeds == fits(old @promises, moved, old @now)
   claim if fails Overload(overload) {
     identical(self, old self)
@@ -611,7 +612,7 @@ pub fn Queue.move_outage(edit self, old_time: Interval, new_time: Interval) fail
   claim every i, earlier in old @promises { @carries_on(@promises[i], old self, earlier) }
 
   // The move is made on a copy, so that a refusal leaves the old outage in place.
-  var trial = @downtime.without(:outage, old_time)
+  var trial = @downtime.minus(:outage, old_time)
   proof fits_with_more_time(@promises, @downtime.calendar, freed, @now)
   proof outage_needs_room(@promises, freed, moved, @now, new_time)
   plan_outage(edit trial, new_time, @promises, @now)

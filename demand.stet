@@ -6,8 +6,9 @@
 
 part proofs/demand
 
-import ./calendar { Calendar, end_of_time, uptime_never_falls }
+import ./calendar { Calendar, uptime_never_falls }
 import ./jobs { Promise, Work }
+import ./time_set { end_of_time }
 
 // The microseconds that a promise has to have between `from` and `to`.
 pub spec fn share(promise: Promise, now: Moment, from: Moment, to: Moment) -> Int {

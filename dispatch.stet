@@ -1,8 +1,9 @@
 // Decides what the worker does next.
 
-import ./calendar { Calendar, end_of_time }
+import ./calendar { Calendar }
 import ./jobs { JobId, Promise }
 import ./shortages { Shortages }
+import ./time_set { end_of_time }
 
 pub type Action =
   | run(JobId)        // Promised work.

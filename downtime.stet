@@ -3,8 +3,8 @@
 // That's whenever there's a planned outage or a breakdown. The two kinds are kept apart, so that
 // freeing one leaves the other, but two of the same kind that overlap become one.
 
-import ./calendar { Calendar, Interval, beginning_of_time }
-import ./time_set { TimeSet }
+import ./calendar { Calendar }
+import ./time_set { Interval, TimeSet, beginning_of_time }
 
 pub type Kind = outage | breakdown
 
@@ -29,16 +29,12 @@ pub fn Downtime.new() -> Downtime {
 
 // Records all of an interval as that kind, even where the worker is down already.
 pub fn Downtime.add(edit self, kind: Kind, interval: Interval) {
-  match kind {
+  _ = match kind {
     :outage => @planned.add(interval)
     :breakdown => @broken.add(interval)
   }
 
-  if @calendar.available(interval) > 0s {
-    @calendar = @calendar.marked(interval, is_down: true)
-  } else {
-    proof calendar.down_without_supply(@calendar, interval.from, interval.to)
-  }
+  @calendar.add(interval)
 }
 
 // Takes one kind out of an interval. The worker stays down wherever the other kind lies in it.
@@ -46,11 +42,11 @@ pub fn Downtime.remove(edit self, kind: Kind, interval: Interval) {
   match kind {
     :outage => {
       @planned.remove(interval)
-      @calendar = @calendar.marked_by(interval, @broken)
+      @calendar.copy_from(@broken, interval)
     }
     :breakdown => {
       @broken.remove(interval)
-      @calendar = @calendar.marked_by(interval, @planned)
+      @calendar.copy_from(@planned, interval)
     }
   }
 }
@@ -59,19 +55,26 @@ pub fn Downtime.remove(edit self, kind: Kind, interval: Interval) {
 pub fn Downtime.clear(edit self, interval: Interval) {
   @planned.remove(interval)
   @broken.remove(interval)
-  @calendar = @calendar.marked(interval, is_down: false)
+  @calendar.copy_from(TimeSet.new(), interval)
 }
 
 // Frees the memory of what's over. It changes nothing from that moment on.
 pub fn Downtime.forget_before(edit self, moment: Moment) {
-  @planned.forget_before(moment)
-  @broken.forget_before(moment)
+  _ = @planned.forget_before(moment)
+  _ = @broken.forget_before(moment)
   @calendar.forget_before(moment)
   @since = proof_only(max(@since, moment))
 }
 
+// Returns what `add` would leave.
+pub fn Downtime.plus(self, kind: Kind, interval: Interval) -> Downtime {
+  var after = copy self
+  after.add(kind, interval)
+  after
+}
+
 // Returns what `remove` would leave.
-pub fn Downtime.without(self, kind: Kind, interval: Interval) -> Downtime {
+pub fn Downtime.minus(self, kind: Kind, interval: Interval) -> Downtime {
   var after = copy self
   after.remove(kind, interval)
   after

@@ -4,10 +4,11 @@
 // which its work would end if it ran back to back. Adding work or finding room takes O(log n) time.
 
 import ./admission { are_beginnings, peak_covers_every_interval, possible_beginnings }
-import ./calendar { Calendar, end_of_time }
+import ./calendar { Calendar }
 import ./demand { busy_until, demand, work_ends }
 import ./jobs { Promise }
 import ./peaks { Peaks }
+import ./time_set { end_of_time }
 
 pub type Load {
   pub readonly calendar: read Calendar,

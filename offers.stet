@@ -1,11 +1,12 @@
 // What the queue could promise a job in place of the terms that were asked for.
 
-import ./calendar { Calendar, end_of_time }
+import ./calendar { Calendar }
 import ./demand {
   fits, has_room, in_deadline_order, prefix_is_due, room_when_all_due, room_with_one_more,
 }
 import ./jobs { Promise, Work }
 import ./load { Load }
+import ./time_set { end_of_time }
 
 pub data Offers {
   earliest_deadline: Moment?,  // With the same start and work. It's none if no deadline would do.

@@ -5,9 +5,10 @@
 
 part proofs/postponing
 
-import ./calendar { Calendar, Interval, end_of_time, uptime_never_falls }
+import ./calendar { Calendar, uptime_never_falls }
 import ./demand { demand, in_deadline_order, only_prefix_is_due, prefix_is_due, share }
 import ./jobs { Promise }
+import ./time_set { Interval, end_of_time }
 
 // Of the promises from `place` on that can't begin before `from`, the microseconds that have to be
 // done by the deadline of the one before `place`.

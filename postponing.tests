@@ -25,7 +25,8 @@ test "the work that's brought forward is that which may start soonest" {
 }
 
 test "an outage or a shared deadline leaves no time for a stage" {
-  calendar = Calendar.new().marked(Interval { from: hour(3), to: hour(4) }, is_down: true)
+  var calendar = Calendar.new()
+  calendar.add(Interval { from: hour(3), to: hour(4) })
   promises = [promise(1, 0, 1h, 3), promise(2, 1, 1h, 3), promise(3, 2, 1h, 4)]
   expect work_in_stages(promises, calendar) == [[(0, 1h), (1, 1h), (2, 1h)], [], []]
 }

@@ -2,7 +2,7 @@
 
 part proofs/giving_back, proofs/recovery
 
-import ./calendar { Calendar, Interval, end_of_time, supply_is_at_most, uptime_never_falls }
+import ./calendar { Calendar, supply_is_at_most, uptime_never_falls }
 import ./demand {
   busy_never_falls, busy_since, busy_until, busy_with_one_more, demand, demand_is_at_most,
   demand_of_one_more, done_when_due, fits, full_when_busy, has_room, idle_without_work,
@@ -13,6 +13,7 @@ import ./jobs { JobId, Promise, Work }
 import ./load { Load }
 import ./postponing
 import ./shortages { Shortages }
+import ./time_set { Interval, end_of_time }
 
 // Work that was cut from a job's promise. The job is still on time if it doesn't need it.
 pub data Shortfall { id: JobId, work: Duration }

@@ -1,6 +1,10 @@
-// A set of moments. It keeps no uptimes, so unlike a Calendar it can be edited in place.
+// Intervals, and sets of moments that are made of them.
 
-import ./calendar { Interval, beginning_of_time, end_of_time }
+pub const beginning_of_time: Moment = Moment.epoch() - (1 << 59) * 1us
+pub const end_of_time: Moment = Moment.epoch() + (1 << 59) * 1us
+
+// Includes `from`, and stops just before `to`.
+pub data Interval { from: Moment, to: Moment } where from <= to
 
 // The intervals are in order. None is empty, and no two of them touch.
 pub type TimeSet { pub readonly intervals: List<Interval> }
@@ -38,28 +42,28 @@ pub fn TimeSet.new() -> TimeSet {
   TimeSet { intervals: [] }
 }
 
-pub fn TimeSet.always() -> TimeSet {
-  claim every moment: Moment { result.has(moment) or moment == end_of_time }
-
-  TimeSet { intervals: [Interval { from: beginning_of_time, to: end_of_time }] }
-}
-
-pub fn TimeSet.add(edit self, interval: Interval) {
+// Returns false if the set had all of the interval already.
+pub fn TimeSet.add(edit self, interval: Interval) -> Bool {
   claim every moment: Moment {
     @has(moment) == ((old self).has(moment) or interval.from <= moment < interval.to)
   }
 
-  if interval.from == interval.to { return }
+  claim result or identical(self, old self)
+
+  if interval.from == interval.to { return false }
   first = @intervals.partition_point(each => each.to < interval.from)
-  end = @intervals.partition_point(each => each.from <= interval.to)
-  if first >= end {
+  if first == @intervals.size or interval.to < @intervals[first].from {
     @intervals.insert(first, interval)
-    return
+    return true
   }
 
-  from = min(interval.from, @intervals[first].from)
-  to = max(interval.to, @intervals[end - 1].to)
+  met = @intervals[first]
+  if met.from <= interval.from and interval.to <= met.to { return false }
+
+  end = @intervals.partition_point(each => each.from <= interval.to)
+  (from, to) = (min(interval.from, met.from), max(interval.to, @intervals[end - 1].to))
   @intervals.replace_range(first, end, [Interval { from, to }])
+  true
 }
 
 pub fn TimeSet.remove(edit self, interval: Interval) {
@@ -78,11 +82,40 @@ pub fn TimeSet.remove(edit self, interval: Interval) {
   @intervals.replace_range(first, end, kept)
 }
 
-// Frees the memory of the intervals that are over. It changes nothing from that moment on.
-pub fn TimeSet.forget_before(edit self, moment: Moment) {
-  claim @matches(old self, moment)
-
-  if @intervals.first() is some(first) and first.to <= moment {
-    @remove(Interval { from: beginning_of_time, to: moment })
+// Makes the set the same as another throughout an interval.
+pub fn TimeSet.copy_from(edit self, other: TimeSet, interval: Interval) {
+  claim every moment: Moment {
+    @has(moment)
+      == if interval.from <= moment < interval.to {
+        other.has(moment)
+      } else {
+        (old self).has(moment)
+      }
   }
+
+  @remove(interval)
+  first = other.intervals.partition_point(each => each.to <= interval.from)
+  end = other.intervals.partition_point(each => each.from < interval.to)
+  if first >= end { return }
+
+  // Only the first and the last can stick out of the interval, or touch what's beside it. The rest
+  // go in together, since adding each would move all that comes after it each time.
+  if first + 1 < end - 1 {
+    gap = @intervals.partition_point(each => each.from < interval.from)
+    @intervals.replace_range(gap, gap, copy other.intervals[first + 1..end - 1])
+  }
+
+  for edge in [other.intervals[first], other.intervals[end - 1]] {
+    _ = @add(Interval { from: max(edge.from, interval.from), to: min(edge.to, interval.to) })
+  }
+}
+
+// Frees the memory of the intervals that are over, and returns false if there were none. It changes
+// nothing from that moment on.
+pub fn TimeSet.forget_before(edit self, moment: Moment) -> Bool {
+  claim @matches(old self, moment) and (result or identical(self, old self))
+
+  is_any_over = @intervals.first() is some(first) and first.to <= moment
+  if is_any_over { @remove(Interval { from: beginning_of_time, to: moment }) }
+  is_any_over
 }

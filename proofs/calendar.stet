@@ -1,10 +1,5 @@
 part of calendar
 
-// Whether one of the first `count` outages holds that moment.
-spec fn covers(outages: [Outage], count: Int, moment: Moment) -> Bool {
-  any i, outage in outages { i < count and outage.from <= moment < outage.to }
-}
-
 pub proof fn supply_is_bounded(calendar: Calendar, from: Moment, to: Moment) {
   require from <= to
   decreases (to - from).micros()
@@ -49,21 +44,21 @@ pub proof fn supply_while_down(calendar: Calendar, from: Moment, to: Moment) {
 
 // Gives the uptime at any moment from the start of one outage to the start of the next.
 proof fn uptime_between_outages(calendar: Calendar, begun: Int, moment: Moment) {
-  require 0 <= begun <= calendar.outages.size
-  require begun == 0 or calendar.outages[begun - 1].from <= moment
-  require begun == calendar.outages.size or moment <= calendar.outages[begun].from
+  require 0 <= begun <= calendar.down.intervals.size
+  require begun == 0 or calendar.down.intervals[begun - 1].from <= moment
+  require begun == calendar.down.intervals.size or moment <= calendar.down.intervals[begun].from
   decreases begun
   claim calendar.counted(moment)
     == if begun == 0 {
       (moment - beginning_of_time).micros()
     } else {
-      calendar.outages[begun - 1].uptime + max(moment - calendar.outages[begun - 1].to, 0s).micros()
+      calendar.uptimes[begun - 1] + max(moment - calendar.down.intervals[begun - 1].to, 0s).micros()
     }
 
   if begun == 0 {
     supply_while_up(calendar, beginning_of_time, moment)
   } else {
-    latest = calendar.outages[begun - 1]
+    latest = calendar.down.intervals[begun - 1]
     uptime_between_outages(calendar, begun - 1, latest.from)
     supply_while_down(calendar, latest.from, min(moment, latest.to))
     if moment > latest.to { supply_while_up(calendar, latest.to, moment) }
@@ -72,29 +67,19 @@ proof fn uptime_between_outages(calendar: Calendar, begun: Int, moment: Moment) 
 
 // An uptime that lies between those of two outages is first reached in the gap between them.
 proof fn reached_between_outages(calendar: Calendar, passed: Int, uptime: Int) {
-  require 0 <= passed <= calendar.outages.size, 0 < uptime <= calendar.counted(end_of_time)
-  require passed == 0 or calendar.outages[passed - 1].uptime < uptime
-  require passed == calendar.outages.size or uptime <= calendar.outages[passed].uptime
+  require 0 <= passed <= calendar.down.intervals.size, 0 < uptime <= calendar.counted(end_of_time)
+  require passed == 0 or calendar.uptimes[passed - 1] < uptime
+  require passed == calendar.down.intervals.size or uptime <= calendar.uptimes[passed]
 
   spec first = if passed == 0 {
     beginning_of_time + uptime * 1us
   } else {
-    calendar.outages[passed - 1].to + (uptime - calendar.outages[passed - 1].uptime) * 1us
+    calendar.down.intervals[passed - 1].to + (uptime - calendar.uptimes[passed - 1]) * 1us
   }
 
   claim calendar.counted(first) == uptime and calendar.counted(first - 1us) == uptime - 1
 
   uptime_between_outages(calendar, passed, first)
-}
-
-pub proof fn down_without_supply(calendar: Calendar, from: Moment, to: Moment) {
-  require from <= to, calendar.supply(from, to) <= 0
-  claim every moment: Moment {
-    if from <= moment < to { calendar.is_down(moment) }
-  } by {
-    supply_is_bounded(calendar, from, moment)
-    supply_is_bounded(calendar, moment + 1us, to)
-  }
 }
 
 // A calendar that's only down when another is has at least as much time.
