@@ -214,31 +214,6 @@ spec fn Queue.is_cause(self, overload: Overload, start: Moment, end: Moment) -> 
     and end <= overload.interval.to
 }
 
-// Whether the only change to the time from now on is that the worker is down, or up, throughout an
-// interval.
-spec fn Queue.is_marked(self, before: Queue, interval: Interval, is_down: Bool) -> Bool {
-  @now == before.now and every moment: Moment {
-    moment < @now
-      or @downtime.calendar.is_down(moment)
-        == if interval.from <= moment < interval.to {
-          is_down
-        } else {
-          before.downtime.calendar.is_down(moment)
-        }
-  }
-}
-
-// Whether the only change to the planned outages from now on is that they cover the new time, and
-// none of the rest of the old.
-spec fn Queue.is_moved(self, before: Queue, old_time: Interval, new_time: Interval) -> Bool {
-  every moment: Moment {
-    moment < @now
-      or @downtime.planned.has(moment)
-        == (new_time.from <= moment < new_time.to
-          or (before.downtime.planned.has(moment) and not old_time.from <= moment < old_time.to))
-  }
-}
-
 // Whether a job is as it was in an earlier queue, except that some of what it was short by may be
 // promised again.
 spec fn Queue.carries_on(self, promise: Promise, before: Queue, earlier: Promise) -> Bool {
@@ -252,11 +227,9 @@ spec fn Queue.gave_in_order(self, before: [Promise]) -> Bool {
   recovery.are_given_in_order(before, @promises, @shortages, @downtime.calendar, @now)
 }
 
-// Whether the same outages are planned from now on.
-spec fn Queue.keeps_outages(self, before: Queue) -> Bool {
-  every moment: Moment {
-    moment < @now or @downtime.calendar.is_down(moment) == before.downtime.calendar.is_down(moment)
-  }
+// Whether the worker is down at the same times from now on.
+spec fn Queue.keeps_downtime(self, before: Queue) -> Bool {
+  @downtime.all().matches(before.downtime.all(), @now)
 }
 
 // The job whose promised work will be done at that moment, if nothing changes.
@@ -450,12 +423,13 @@ pub fn Queue.add_outage(edit self, outage: Interval) fails Overload {
         == @downtime.calendar.supply(max(outage.from, @now), outage.to)
   }
 
-  claim if succeeds { @is_marked(old self, outage, true) }
+  spec before = old @downtime
   claim if succeeds {
-    @downtime.planned.is_marked(old @downtime.planned, @now, outage, true)
+    @downtime.planned.is_edit_of(before.planned, @now, removed: none, added: outage)
+      and @downtime.all().is_edit_of(before.all(), @now, removed: none, added: outage)
   }
 
-  claim @promises == old @promises and identical(@shortages, old @shortages)
+  claim @now == old @now and @promises == old @promises and identical(@shortages, old @shortages)
 
   plan_outage(edit @downtime, outage, @promises, @now)
   proof full_with_less_time(@promises, old @downtime.calendar, @downtime.calendar, @now)
@@ -488,8 +462,11 @@ fn plan_outage(edit down: Downtime, outage: Interval, promises: [Promise], now: 
 // this first, and then `advance` to its end.
 pub fn Queue.add_breakdown(edit self, breakdown: Interval) -> List<Shortfall> {
   claim terminates
-  claim @is_marked(old self, breakdown, true) and @promises.size == old @promises.size
-  claim @downtime.broken.is_marked(old @downtime.broken, @now, breakdown, true)
+
+  spec before = old @downtime
+  claim @downtime.broken.is_edit_of(before.broken, @now, removed: none, added: breakdown)
+  claim @downtime.all().is_edit_of(before.all(), @now, removed: none, added: breakdown)
+  claim @now == old @now and @promises.size == old @promises.size
   claim every i, promise in old @promises {
     recovery.is_accounted_for(promise, @promises[i], result)
       and recovery.unfinished(@promises[i], @shortages)
@@ -551,14 +528,16 @@ pub fn Queue.add_breakdown(edit self, breakdown: Interval) -> List<Shortfall> {
 // passed is ignored. Short jobs are promised as much of their work again as then fits.
 pub fn Queue.end_breakdowns(edit self, interval: Interval) {
   claim terminates
-  claim @downtime.broken.is_marked(old @downtime.broken, @now, interval, false)
+
+  spec before = old @downtime
+  claim @downtime.broken.is_edit_of(before.broken, @now, removed: interval, added: none)
   claim every moment: Moment {
     moment < @now
       or @downtime.calendar.is_down(moment)
         == if interval.from <= moment < interval.to {
-          (old @downtime.planned).has(moment)
+          before.planned.has(moment)
         } else {
-          (old @downtime.calendar).is_down(moment)
+          before.calendar.is_down(moment)
         }
   }
 
@@ -575,9 +554,12 @@ pub fn Queue.end_breakdowns(edit self, interval: Interval) {
 // it. Short jobs are promised as much of their work again as then fits.
 pub fn Queue.cancel_outages(edit self, interval: Interval) {
   claim terminates
-  claim @is_marked(old self, interval, false) and @promises.size == old @promises.size
-  claim @downtime.planned.is_marked(old @downtime.planned, @now, interval, false)
-  claim @downtime.broken.is_marked(old @downtime.broken, @now, interval, false)
+
+  spec before = old @downtime
+  claim @downtime.planned.is_edit_of(before.planned, @now, removed: interval, added: none)
+  claim @downtime.broken.is_edit_of(before.broken, @now, removed: interval, added: none)
+  claim @downtime.all().is_edit_of(before.all(), @now, removed: interval, added: none)
+  claim @now == old @now and @promises.size == old @promises.size
   claim every i, earlier in old @promises { @carries_on(@promises[i], old self, earlier) }
   claim @gave_in_order(old @promises)
 
@@ -593,8 +575,9 @@ pub fn Queue.cancel_outages(edit self, interval: Interval) {
 pub fn Queue.move_outage(edit self, old_time: Interval, new_time: Interval) fails Overload {
   claim terminates
 
-  spec freed = (old @downtime).minus(:outage, old_time).calendar
-  spec moved = (old @downtime).minus(:outage, old_time).plus(:outage, new_time).calendar
+  spec before = old @downtime
+  spec freed = before.minus(:outage, old_time).calendar
+  spec moved = before.minus(:outage, old_time).plus(:outage, new_time).calendar
   claim succeeds == fits(old @promises, moved, old @now)
   claim if fails Overload(overload) {
     identical(self, old self)
@@ -605,7 +588,8 @@ pub fn Queue.move_outage(edit self, old_time: Interval, new_time: Interval) fail
   }
 
   claim if succeeds {
-    @is_moved(old self, old_time, new_time) and @gave_in_order(old @promises)
+    @downtime.planned.is_edit_of(before.planned, @now, removed: old_time, added: new_time)
+      and @gave_in_order(old @promises)
   }
 
   claim @now == old @now and @promises.size == old @promises.size
@@ -715,7 +699,7 @@ pub fn Queue.plan(self) -> List<Slot> {
 pub fn Queue.advance(edit self, to: Moment) -> List<Shortfall> fails ClockWentBack {
   claim terminates
   claim fails == (to < old @now)
-  claim if fails { identical(self, old self) } else { @now == to and @keeps_outages(old self) }
+  claim if fails { identical(self, old self) } else { @now == to and @keeps_downtime(old self) }
   claim if succeeds and to <= (old self).next_step().until {
     result.is_empty() and @keeps_schedule(old self)
   }
@@ -782,7 +766,7 @@ pub fn Queue.advance(edit self, to: Moment) -> List<Shortfall> fails ClockWentBa
 fn Queue.follow(edit self, to: Moment) {
   proved require @now <= to <= @next_step().until
   claim never allocates  // `plan` calls this for every step, so it mustn't rebuild anything.
-  claim @now == to and @keeps_outages(old self) and @promises.size == old @promises.size
+  claim @now == to and @keeps_downtime(old self) and @promises.size == old @promises.size
   claim every i, promise in old @promises { @promises[i] == (old self).charged(promise, to) }
   claim identical(@shortages, old @shortages)
 

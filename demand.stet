@@ -62,16 +62,16 @@ pub spec fn is_full(
 // Whether every window that was full at one time is still full at another.
 pub spec fn stays_full(
   before: [Promise],
-  planned: Calendar,
+  calendar: Calendar,
   now: Moment,
   after: [Promise],
-  kept: Calendar,
+  later_calendar: Calendar,
   later: Moment,
 ) -> Bool {
   every start: Moment {
     every deadline: Moment {
-      if is_full(before, planned, now, start, deadline) {
-        is_full(after, kept, later, start, deadline)
+      if is_full(before, calendar, now, start, deadline) {
+        is_full(after, later_calendar, later, start, deadline)
       }
     }
   }

@@ -18,6 +18,9 @@ pub type Downtime {
     moment < @since or @calendar.is_down(moment) == (@planned.has(moment) or @broken.has(moment))
   }
 
+// The time of both kinds.
+pub spec fn Downtime.all(self) -> TimeSet { @calendar.down }
+
 pub fn Downtime.new() -> Downtime {
   Downtime {
     planned: TimeSet.new(),

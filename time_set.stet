@@ -21,19 +21,23 @@ pub spec fn TimeSet.matches(self, before: TimeSet, now: Moment) -> Bool {
   every moment: Moment { moment < now or @has(moment) == before.has(moment) }
 }
 
-// Whether the only change from now on is that all of an interval is in the set, or none of it is.
-pub spec fn TimeSet.is_marked(
+// Whether the only change from now on is that one interval was taken out, and then another put in.
+pub spec fn TimeSet.is_edit_of(
   self,
   before: TimeSet,
   now: Moment,
-  interval: Interval,
-  is_in: Bool,
+  removed: Interval?,
+  added: Interval?,
 ) -> Bool {
   every moment: Moment {
     moment < now
       or @has(moment)
-        == if interval.from <= moment < interval.to { is_in } else { before.has(moment) }
+        == (is_in(moment, added) or (before.has(moment) and not is_in(moment, removed)))
   }
+}
+
+spec fn is_in(moment: Moment, time: Interval?) -> Bool {
+  time is some(interval) and interval.from <= moment < interval.to
 }
 
 pub fn TimeSet.new() -> TimeSet {

@@ -144,12 +144,12 @@ proof fn demand_from_now(promises: [Promise], now: Moment, later: Moment, to: Mo
 proof fn fits_after_trim(
   before: [Promise],
   after: [Promise],
-  planned: Calendar,
-  kept: Calendar,
+  calendar_now: Calendar,
+  later_calendar: Calendar,
   now: Moment,
   later: Moment,
 ) {
-  require fits(before, planned, now), now <= later, after.size == before.size
+  require fits(before, calendar_now, now), now <= later, after.size == before.size
   require every i, promise in before {
     after[i].start == promise.start
       and after[i].deadline == promise.deadline
@@ -157,22 +157,26 @@ proof fn fits_after_trim(
   }
 
   require every moment: Moment {
-    if later <= moment and kept.is_down(moment) { planned.is_down(moment) }
+    if later <= moment and later_calendar.is_down(moment) { calendar_now.is_down(moment) }
   }
 
   require every to: Moment {
-    if later <= to { demand(after, later, later, to) <= kept.supply(later, to) }
+    if later <= to {
+      demand(after, later, later, to) <= later_calendar.supply(later, to)
+    }
   }
 
-  claim fits(after, kept, later)
+  claim fits(after, later_calendar, later)
 
   prove every from: Moment {
     every to: Moment {
-      if later < from <= to { demand(after, later, from, to) <= kept.supply(from, to) }
+      if later < from <= to {
+        demand(after, later, from, to) <= later_calendar.supply(from, to)
+      }
     }
   } by {
     demand_shrinks(before, after, now, later, from, to)
-    calendar.supply_is_at_most(planned, kept, from, to)
+    calendar.supply_is_at_most(calendar_now, later_calendar, from, to)
   }
 }
 
@@ -240,7 +244,7 @@ pub proof fn step_follows_schedule(queue: Queue) {
 }
 
 proof fn following_keeps_schedule(before: Queue, after: Queue) {
-  require before.now <= after.now <= before.next_step().until, after.keeps_outages(before)
+  require before.now <= after.now <= before.next_step().until, after.keeps_downtime(before)
   require after.promises.size == before.promises.size
   require every i, promise in before.promises {
     after.promises[i] == before.charged(promise, after.now)
@@ -265,7 +269,7 @@ proof fn following_keeps_schedule(before: Queue, after: Queue) {
 }
 
 proof fn finished_jobs_change_nothing(before: Queue, after: Queue) {
-  require after.now == before.now, after.keeps_outages(before)
+  require after.now == before.now, after.keeps_downtime(before)
   require schedule.unfinished(after.promises) == schedule.unfinished(before.promises)
   claim after.keeps_schedule(before)
 
@@ -281,7 +285,7 @@ proof fn finished_jobs_change_nothing(before: Queue, after: Queue) {
 spec fn is_future_of(future: Queue, queue: Queue) -> Bool {
   queue.now <= future.now
     and future.keeps_schedule(queue)
-    and future.keeps_outages(queue)
+    and future.keeps_downtime(queue)
     and every promise in future.promises {
       queue.promises.any(
         each => each.id == promise.id
@@ -323,7 +327,7 @@ proof fn time_taken(before: Calendar, after: Calendar, now: Moment, outage: Inte
 pub proof fn next_step_differs(before: Queue, after: Queue) {
   spec step = before.next_step()
 
-  require after.now == step.until, step.until != end_of_time, after.keeps_outages(before)
+  require after.now == step.until, step.until != end_of_time, after.keeps_downtime(before)
   require after.promises.size == before.promises.size
   require every i, promise in before.promises {
     after.promises[i] == before.charged(promise, after.now)
