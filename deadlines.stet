@@ -14,7 +14,7 @@ import ./admission { find_bottleneck }
 import ./calendar { Calendar }
 import ./demand {
   busy_never_falls, busy_until, busy_with_one_more, demand, demand_is_at_most, demand_shrinks, fits,
-  full_when_busy, has_room, in_deadline_order, is_blocked, is_full, only_prefix_is_due,
+  full_when_busy, has_room, in_deadline_order, fills_its_window, is_full, only_prefix_is_due,
   prefix_is_due, share, stays_full, work_ends,
 }
 import ./dispatch { goes_before }
@@ -124,8 +124,8 @@ pub type Queue {
     @has_issued(promise.id) and every j in 0..i { @promises[j].id != promise.id }
   }
   // No job is short while more of its work could be promised.
-  claim recovery.have_all_that_fits(@promises, @shortages, @downtime.calendar, @now)
-  claim every promise in @promises { recovery.unfinished(promise, @shortages) <= 1 << 60 }
+  claim recovery.short_only_when_full(@promises, @shortages, @downtime.calendar, @now)
+  claim every promise in @promises { recovery.outstanding_work(promise, @shortages) <= 1 << 60 }
   claim every id: JobId { @short_by(id) == 0s or @holds(id) }
   // Only `submit` gives out a number, and nothing takes one back or brings a job in.
   claim every method except [submit] {
@@ -219,7 +219,8 @@ spec fn Queue.is_cause(self, overload: Overload, start: Moment, end: Moment) -> 
 spec fn Queue.carries_on(self, promise: Promise, before: Queue, earlier: Promise) -> Bool {
   promise == Promise { ..earlier, left: promise.left }
     and promise.left >= earlier.left
-    and recovery.unfinished(promise, @shortages) == recovery.unfinished(earlier, before.shortages)
+    and recovery.outstanding_work(promise, @shortages)
+      == recovery.outstanding_work(earlier, before.shortages)
 }
 
 // Whether what's promised beyond these went to the short jobs in order.
@@ -469,13 +470,13 @@ pub fn Queue.add_breakdown(edit self, breakdown: Interval) -> List<Shortfall> {
   claim @now == old @now and @promises.size == old @promises.size
   claim every i, promise in old @promises {
     recovery.is_accounted_for(promise, @promises[i], result)
-      and recovery.unfinished(@promises[i], @shortages)
-        == recovery.unfinished(promise, old @shortages)
+      and recovery.outstanding_work(@promises[i], @shortages)
+        == recovery.outstanding_work(promise, old @shortages)
   }
 
   // A job is only cut if it and the jobs before it fill some interval that holds its window.
   claim every i, promise in old @promises {
-    @promises[i].left == promise.left or is_blocked(@promises, i, @downtime.calendar, @now)
+    @promises[i].left == promise.left or fills_its_window(@promises, i, @downtime.calendar, @now)
   }
 
   claim recovery.are_real(result, old @promises, @promises)
@@ -505,8 +506,8 @@ pub fn Queue.add_breakdown(edit self, breakdown: Interval) -> List<Shortfall> {
 
   ahead = Interval { from: max(breakdown.from, @now), to: breakdown.to }
   @downtime.add(:breakdown, ahead)
-  shortfalls = recovery.refit(edit @promises, edit @shortages, @downtime.calendar, @now)
-  proof recovery.full_after_refit(
+  shortfalls = recovery.cut_for_breakdown(edit @promises, edit @shortages, @downtime.calendar, @now)
+  proof recovery.full_after_breakdown(
     old @promises,
     old @downtime.calendar,
     @promises,
@@ -663,8 +664,8 @@ pub fn Queue.plan(self) -> List<Slot> {
 
   var future = Queue { ..self, shortages: Shortages.new() }, slots = List<Slot>()
   future.promises.retain(promise => promise.left > 0s)
-  prove future.promises == schedule.unfinished(@promises)
-  prove schedule.unfinished(future.promises) == schedule.unfinished(@promises)
+  prove future.promises == schedule.with_work_left(@promises)
+  prove schedule.with_work_left(future.promises) == schedule.with_work_left(@promises)
   proof finished_jobs_change_nothing(self, future)
   while not future.promises.is_empty() {
     decreases (end_of_time - future.now).micros()
@@ -717,14 +718,14 @@ pub fn Queue.advance(edit self, to: Moment) -> List<Shortfall> fails ClockWentBa
       and recovery.is_least(result, owed, @downtime.calendar, to)
       and every i, promise in owed {
         @promises[i].left == promise.left
-          or recovery.has_all_it_can(@promises, i, @downtime.calendar, to)
+          or recovery.fills_from_now_to_deadline(@promises, i, @downtime.calendar, to)
       }
   }
 
   // A job is short by what's cut from it, less the spare time that it's given.
   claim if succeeds {
     every i, promise in owed {
-      recovery.unfinished(@promises[i], @shortages)
+      recovery.outstanding_work(@promises[i], @shortages)
         == promise.left.micros() + (old self).still_short(promise.id, to).micros()
     }
   }
@@ -751,12 +752,12 @@ pub fn Queue.advance(edit self, to: Moment) -> List<Shortfall> fails ClockWentBa
     return []
   }
 
-  shortfalls = recovery.trim(edit @promises, @downtime.calendar, to)
+  shortfalls = recovery.cut_for_lateness(edit @promises, @downtime.calendar, to)
   recovery.record(edit @shortages, shortfalls)
-  proof fits_after_trim(
+  proof fits_after_lateness(
     followed.promises, @promises, followed.downtime.calendar, @downtime.calendar, followed.now, to,
   )
-  proof full_after_trim(followed, @promises, @downtime.calendar, to)
+  proof full_after_lateness(followed, @promises, @downtime.calendar, to)
   prove followed.promises == owed
   proof cut_is_at_most_time_lost(followed, @downtime.calendar, to, shortfalls)
   shortfalls

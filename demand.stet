@@ -120,7 +120,12 @@ pub spec fn busy_until(promises: [Promise], calendar: Calendar, now: Moment, sta
 
 // Whether a promise and those before it fill an interval that holds its window, so that it couldn't
 // have more without taking from one of them.
-pub spec fn is_blocked(promises: [Promise], place: Int, calendar: Calendar, now: Moment) -> Bool {
+pub spec fn fills_its_window(
+  promises: [Promise],
+  place: Int,
+  calendar: Calendar,
+  now: Moment,
+) -> Bool {
   0 <= place < promises.size
     and busy_until(promises[..place + 1], calendar, now, promises[place].start)
       >= calendar.counted(promises[place].deadline)

@@ -6,7 +6,7 @@ import ./calendar { Calendar, supply_is_at_most, uptime_never_falls }
 import ./demand {
   busy_never_falls, busy_since, busy_until, busy_with_one_more, demand, demand_is_at_most,
   demand_of_one_more, done_when_due, fits, full_when_busy, has_room, idle_without_work,
-  in_deadline_order, is_blocked, is_full, only_prefix_is_due, overdue_are_full, prefix_is_due,
+  in_deadline_order, fills_its_window, is_full, only_prefix_is_due, overdue_are_full, prefix_is_due,
   stays_full, with_extra_work, work_ends,
 }
 import ./jobs { JobId, Promise, Work }
@@ -47,8 +47,8 @@ pub spec fn are_reported(shortfalls: [Shortfall], before: [Promise], after: [Pro
     and total_cut(shortfalls) == total_left(before) - total_left(after)
 }
 
-// Whether a promise and those before it take all the time that there is until its deadline.
-pub spec fn has_all_it_can(
+// Whether a promise and those before it take all the time from now to its deadline.
+pub spec fn fills_from_now_to_deadline(
   promises: [Promise],
   place: Int,
   calendar: Calendar,
@@ -81,7 +81,7 @@ pub spec fn is_least(
 }
 
 // The microseconds of its declared work that a job hasn't had, whether or not they're promised.
-pub spec fn unfinished(promise: Promise, shortages: Shortages) -> Int {
+pub spec fn outstanding_work(promise: Promise, shortages: Shortages) -> Int {
   promise.left.micros() + shortages.of(promise.id).micros()
 }
 
@@ -97,7 +97,7 @@ pub spec fn is_cut_from(after: [Promise], before: [Promise]) -> Bool {
 }
 
 // Whether no job is short while more of its work would fit beside all that's promised.
-pub spec fn have_all_that_fits(
+pub spec fn short_only_when_full(
   promises: [Promise],
   shortages: Shortages,
   calendar: Calendar,
@@ -145,7 +145,11 @@ pub spec fn are_given_in_order(
 // Cuts each promise down to what fits before its deadline, after those that come before it.
 //
 // Lost time only adds to the load on intervals that begin now, so no others need to be checked.
-pub fn trim(edit promises: List<Promise>, calendar: Calendar, now: Moment) -> List<Shortfall> {
+pub fn cut_for_lateness(
+  edit promises: List<Promise>,
+  calendar: Calendar,
+  now: Moment,
+) -> List<Shortfall> {
   proved require in_deadline_order(promises)
   proved require every i, promise in promises {
     every j in 0..i { promises[j].id != promise.id }
@@ -156,7 +160,7 @@ pub fn trim(edit promises: List<Promise>, calendar: Calendar, now: Moment) -> Li
   claim are_real(result, old promises, promises)
   claim is_least(result, old promises, calendar, now)
   claim every i, before in old promises {
-    promises[i].left == before.left or has_all_it_can(promises, i, calendar, now)
+    promises[i].left == before.left or fills_from_now_to_deadline(promises, i, calendar, now)
   }
 
   claim every to: Moment {
@@ -184,7 +188,8 @@ pub fn trim(edit promises: List<Promise>, calendar: Calendar, now: Moment) -> Li
         <= demand(old promises, now, now, tightest) - calendar.supply(now, tightest)
     invariant are_real(shortfalls, (old promises)[..done], promises[..done])
     invariant every i in 0..done {
-      promises[i].left == (old promises)[i].left or has_all_it_can(promises, i, calendar, now)
+      promises[i].left == (old promises)[i].left
+        or fills_from_now_to_deadline(promises, i, calendar, now)
     }
 
     edit promise = promises[done]
@@ -234,8 +239,8 @@ fn is_any_short_in_time(promises: [Promise], shortages: Shortages, now: Moment) 
 }
 
 // Lets each job in turn keep as much of its promise as fits beside those before it, and returns the
-// cuts. That takes O(n log n) time, where `trim` takes O(n).
-pub fn refit(
+// cuts. That takes O(n log n) time, where `cut_for_lateness` takes O(n).
+pub fn cut_for_breakdown(
   edit promises: List<Promise>,
   edit shortages: Shortages,
   calendar: Calendar,
@@ -243,16 +248,17 @@ pub fn refit(
 ) -> List<Shortfall> {
   proved require in_deadline_order(promises)
   proved require every i, promise in promises {
-    unfinished(promise, shortages) <= 1 << 60 and every j in 0..i { promises[j].id != promise.id }
+    outstanding_work(promise, shortages) <= 1 << 60
+      and every j in 0..i { promises[j].id != promise.id }
   }
 
   claim is_cut_from(promises, old promises) and fits(promises, calendar, now)
   claim every i, before in old promises {
-    promises[i].left == before.left or is_blocked(promises, i, calendar, now)
+    promises[i].left == before.left or fills_its_window(promises, i, calendar, now)
   }
 
   claim every i, before in old promises {
-    unfinished(promises[i], shortages) == unfinished(before, old shortages)
+    outstanding_work(promises[i], shortages) == outstanding_work(before, old shortages)
   }
 
   claim every id: JobId {
@@ -269,7 +275,7 @@ pub fn refit(
 
     // A job that was cut has all that fits beside those before it.
     invariant every i in 0..done {
-      promises[i].left == (old promises)[i].left or is_blocked(promises, i, calendar, now)
+      promises[i].left == (old promises)[i].left or fills_its_window(promises, i, calendar, now)
     }
 
     spec before = promises
@@ -303,14 +309,15 @@ pub fn give_back(
 ) {
   proved require in_deadline_order(promises), fits(promises, calendar, now)
   proved require every i, promise in promises {
-    unfinished(promise, shortages) <= 1 << 60 and every j in 0..i { promises[j].id != promise.id }
+    outstanding_work(promise, shortages) <= 1 << 60
+      and every j in 0..i { promises[j].id != promise.id }
   }
 
   claim is_cut_from(old promises, promises) and fits(promises, calendar, now)
-  claim have_all_that_fits(promises, shortages, calendar, now)
+  claim short_only_when_full(promises, shortages, calendar, now)
   claim are_given_in_order(old promises, promises, shortages, calendar, now)
   claim every i, before in old promises {
-    unfinished(promises[i], shortages) == unfinished(before, old shortages)
+    outstanding_work(promises[i], shortages) == outstanding_work(before, old shortages)
   }
 
   claim every id: JobId { shortages.of(id) <= (old shortages).of(id) }
@@ -326,7 +333,7 @@ pub fn give_back(
     invariant is_cut_from(old promises, promises) and fits(promises, calendar, now)
     invariant is_due_load(due.added, promises, done, calendar, now)
     invariant every i, before in old promises {
-      unfinished(promises[i], shortages) == unfinished(before, old shortages)
+      outstanding_work(promises[i], shortages) == outstanding_work(before, old shortages)
         and (i < done or promises[i] == before)
     }
 

@@ -28,10 +28,10 @@ test "a later promise only holds back the short jobs whose time it needs" {
   expect promises.map(each => each.left) == [0s, 1h, 2h]
 }
 
-test "refitting only cuts, so it gives a short job nothing" {
+test "cutting for a breakdown gives a short job nothing" {
   var promises: List<Promise> = [promise(1, 0, 30m, 2), promise(2, 0, 150m, 3)]
   var shortages = short_by(30m, [1])
-  expect refit(edit promises, edit shortages, Calendar.new(), hour(1))
+  expect cut_for_breakdown(edit promises, edit shortages, Calendar.new(), hour(1))
     == [Shortfall { id: JobId(2), work: 1h }]
   expect promises.map(each => each.left) == [30m, 90m]
 }

@@ -141,7 +141,7 @@ proof fn demand_from_now(promises: [Promise], now: Moment, later: Moment, to: Mo
   claim demand(promises, later, later, to) == demand(promises, now, now, to)
 }
 
-proof fn fits_after_trim(
+proof fn fits_after_lateness(
   before: [Promise],
   after: [Promise],
   calendar_now: Calendar,
@@ -270,7 +270,7 @@ proof fn following_keeps_schedule(before: Queue, after: Queue) {
 
 proof fn finished_jobs_change_nothing(before: Queue, after: Queue) {
   require after.now == before.now, after.keeps_downtime(before)
-  require schedule.unfinished(after.promises) == schedule.unfinished(before.promises)
+  require schedule.with_work_left(after.promises) == schedule.with_work_left(before.promises)
   claim after.keeps_schedule(before)
 
   prove every moment: Moment { after.runs_at(moment) == before.runs_at(moment) } by {

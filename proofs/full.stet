@@ -81,19 +81,24 @@ proof fn work_after_step(
   if count > 0 { work_after_step(queue, after, later, count - 1, from, to) }
 }
 
-// Whether the promises are the queue's, as `trim` leaves them at a later time.
-spec fn are_trimmed(queue: Queue, after: [Promise], kept: Calendar, later: Moment) -> Bool {
+// Whether the promises are the queue's, as `cut_for_lateness` leaves them at a later time.
+spec fn are_cut_for_lateness(
+  queue: Queue,
+  after: [Promise],
+  kept: Calendar,
+  later: Moment,
+) -> Bool {
   queue.now <= later
     and recovery.are_same_jobs(queue.promises, after)
     and recovery.has_more_time(kept, queue.downtime.calendar, later)
     and recovery.has_more_time(queue.downtime.calendar, kept, later)
     and every i, promise in queue.promises {
-      after[i].left == promise.left or recovery.has_all_it_can(after, i, kept, later)
+      after[i].left == promise.left or recovery.fills_from_now_to_deadline(after, i, kept, later)
     }
 }
 
-proof fn full_after_trim(queue: Queue, after: [Promise], kept: Calendar, later: Moment) {
-  require are_trimmed(queue, after, kept, later), in_deadline_order(after)
+proof fn full_after_lateness(queue: Queue, after: [Promise], kept: Calendar, later: Moment) {
+  require are_cut_for_lateness(queue, after, kept, later), in_deadline_order(after)
   claim every place, promise in queue.promises {
     after[place].left == promise.left
       or is_full(after, kept, later, promise.start, promise.deadline)
@@ -118,7 +123,7 @@ proof fn full_after_trim(queue: Queue, after: [Promise], kept: Calendar, later: 
     count = queue.promises.find_where(promise => to < promise.deadline) else after.size
     begun = max(from, later)
     only_prefix_is_due(queue.promises, count, queue.now, from, to)
-    backlog_after_trim(queue, after, kept, later, count, from)
+    backlog_after_lateness(queue, after, kept, later, count, from)
     calendar.uptime_never_falls(kept)
     calendar.supply_is_at_most(kept, queue.downtime.calendar, begun, max(to, begun))
     full_when_busy(after, count, kept, later, begun, to)
@@ -134,7 +139,7 @@ proof fn busy_with_all(promises: [Promise], calendar: Calendar, now: Moment, sta
 }
 
 // A job that's cut still fills the time up to its deadline, so the work ends no sooner than it did.
-proof fn backlog_after_trim(
+proof fn backlog_after_lateness(
   queue: Queue,
   after: [Promise],
   kept: Calendar,
@@ -142,7 +147,9 @@ proof fn backlog_after_trim(
   count: Int,
   from: Moment,
 ) {
-  require are_trimmed(queue, after, kept, later), 0 <= count <= after.size, queue.now <= from
+  require are_cut_for_lateness(queue, after, kept, later),
+    0 <= count <= after.size,
+    queue.now <= from
   decreases count
 
   spec begun = max(from, later)
@@ -154,7 +161,7 @@ proof fn backlog_after_trim(
   if count > 0 {
     promise = queue.promises[count - 1]
     if after[count - 1].left == promise.left {
-      backlog_after_trim(queue, after, kept, later, count - 1, from)
+      backlog_after_lateness(queue, after, kept, later, count - 1, from)
       busy_with_one_more(after, count - 1, kept, later)
     } else {
       due = max(promise.deadline, begun)

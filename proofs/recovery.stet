@@ -14,7 +14,7 @@ proof fn fits_with_one_more(promises: [Promise], done: Int, calendar: Calendar, 
 
   claim fits(promises[..done + 1], calendar, now)
   claim demand(promises[..done], now, now, end_of_time) + promise.left.micros() <= 1 << 60
-  claim promise.left.micros() < room or is_blocked(promises, done, calendar, now)
+  claim promise.left.micros() < room or fills_its_window(promises, done, calendar, now)
 
   uptime_never_falls(calendar)
   demand_of_one_more(promises, done, now)
@@ -101,7 +101,7 @@ pub spec fn are_both_fitted(
     and fits(more, ample, now)
     and fits(less, tight, now)
     and every i, promise in less {
-      more[i].left == promise.left or is_blocked(less, i, tight, now)
+      more[i].left == promise.left or fills_its_window(less, i, tight, now)
     }
 }
 
@@ -157,7 +157,7 @@ proof fn one_more_leaves_more_free(
   }
 }
 
-// A promise takes no more than is free in its window, and it's blocked if it takes all of that.
+// A promise takes no more than is free in its window, and takes all of that if it fills it.
 proof fn has_its_room(promises: [Promise], done: Int, calendar: Calendar, now: Moment) {
   require 0 <= done < promises.size, in_deadline_order(promises), fits(promises, calendar, now)
 
@@ -165,7 +165,7 @@ proof fn has_its_room(promises: [Promise], done: Int, calendar: Calendar, now: M
   spec room =
     free_time(promises[..done], calendar, now, promise.start, max(promise.deadline, promise.start))
   claim promise.left.micros() <= room
-  claim if is_blocked(promises, done, calendar, now) { promise.left.micros() == room }
+  claim if fills_its_window(promises, done, calendar, now) { promise.left.micros() == room }
 
   busy_with_one_more(promises, done, calendar, now)
   done_when_due(promises, done + 1, calendar, now)
@@ -242,7 +242,7 @@ pub proof fn cut_is_at_most_time_taken(
 }
 
 // A cut frees no time, so a breakdown never has anything to give back.
-pub proof fn full_after_refit(
+pub proof fn full_after_breakdown(
   more: [Promise],
   ample: Calendar,
   less: [Promise],
@@ -305,7 +305,7 @@ proof fn keeps_the_most_so_far(
     0 <= count <= kept.size
   require fits(kept, calendar, now), fits(other, calendar, now)
   require every i, promise in kept {
-    other[i].left <= promise.left or is_blocked(kept, i, calendar, now)
+    other[i].left <= promise.left or fills_its_window(kept, i, calendar, now)
   }
 
   decreases count
@@ -332,7 +332,7 @@ proof fn keeps_the_most_so_far(
 pub proof fn keeps_the_most(before: [Promise], kept: [Promise], calendar: Calendar, now: Moment) {
   require are_same_jobs(before, kept), in_deadline_order(kept), fits(kept, calendar, now)
   require every i, promise in before {
-    kept[i].left == promise.left or is_blocked(kept, i, calendar, now)
+    kept[i].left == promise.left or fills_its_window(kept, i, calendar, now)
   }
 
   claim every other: [Promise] {

@@ -32,21 +32,21 @@ pub proof fn step_is_scheduled(
   }
 }
 
-pub spec fn unfinished(promises: [Promise]) -> [Promise] {
+pub spec fn with_work_left(promises: [Promise]) -> [Promise] {
   promises.filter(promise => promise.left > 0s)
 }
 
 proof fn finished_have_no_turn(promises: [Promise], calendar: Calendar, now: Moment) {
   decreases promises.size
-  claim turn(unfinished(promises), calendar, now) == turn(promises, calendar, now)
+  claim turn(with_work_left(promises), calendar, now) == turn(promises, calendar, now)
 
   if promises.size > 0 { finished_have_no_turn(promises[1..], calendar, now) }
 }
 
 proof fn finished_stay_finished(promises: [Promise], id: JobId?) {
   decreases promises.size
-  claim unfinished(all_worked(unfinished(promises), id, 1us))
-    == unfinished(all_worked(promises, id, 1us))
+  claim with_work_left(all_worked(with_work_left(promises), id, 1us))
+    == with_work_left(all_worked(promises, id, 1us))
 
   if promises.size > 0 { finished_stay_finished(promises[..promises.size - 1], id) }
 }
@@ -60,7 +60,7 @@ pub proof fn only_the_future_counts(
   now: Moment,
   moment: Moment,
 ) {
-  require unfinished(promises) == unfinished(others)
+  require with_work_left(promises) == with_work_left(others)
   require every each: Moment {
     each < now or calendar.is_down(each) == other_calendar.is_down(each)
   }
