@@ -752,8 +752,7 @@ pub fn Queue.advance(edit self, to: Moment) -> List<Shortfall> fails ClockWentBa
     return []
   }
 
-  shortfalls = recovery.cut_for_lateness(edit @promises, @downtime.calendar, to)
-  recovery.record(edit @shortages, shortfalls)
+  shortfalls = recovery.cut_for_lateness(edit @promises, edit @shortages, @downtime.calendar, to)
   proof fits_after_lateness(
     followed.promises, @promises, followed.downtime.calendar, @downtime.calendar, followed.now, to,
   )

@@ -1,4 +1,7 @@
 // Fits the promises to the time that there is, after some has been lost or freed.
+//
+// `cut_for_lateness` and `cut_for_breakdown` move work from the promises to the shortages, and
+// return the cuts. `give_back` moves it the other way.
 
 part proofs/giving_back, proofs/recovery
 
@@ -85,6 +88,30 @@ pub spec fn outstanding_work(promise: Promise, shortages: Shortages) -> Int {
   promise.left.micros() + shortages.of(promise.id).micros()
 }
 
+// Whether each job is listed once, and its work adds up to no more than all of time.
+pub spec fn are_well_formed(promises: [Promise], shortages: Shortages) -> Bool {
+  every i, promise in promises {
+    outstanding_work(promise, shortages) <= 1 << 60
+      and every j in 0..i { promises[j].id != promise.id }
+  }
+}
+
+// Whether each job is short by as much more as it's promised less, and no other id is touched.
+pub spec fn only_moves_work(
+  before: [Promise],
+  short_before: Shortages,
+  after: [Promise],
+  short_after: Shortages,
+) -> Bool {
+  before.size == after.size
+    and (every i, promise in before {
+      outstanding_work(after[i], short_after) == outstanding_work(promise, short_before)
+    })
+    and every id: JobId {
+      short_after.of(id) == short_before.of(id) or after.any(promise => promise.id == id)
+    }
+}
+
 // Whether these are the same jobs, whatever they're promised.
 pub spec fn are_same_jobs(before: [Promise], after: [Promise]) -> Bool {
   before.size == after.size
@@ -145,16 +172,15 @@ pub spec fn are_given_in_order(
 // Cuts each promise down to what fits before its deadline, after those that come before it.
 //
 // Lost time only adds to the load on intervals that begin now, so no others need to be checked.
+// That makes it O(n), which matters since nearly every advance by a real clock is a little late.
 pub fn cut_for_lateness(
   edit promises: List<Promise>,
+  edit shortages: Shortages,
   calendar: Calendar,
   now: Moment,
 ) -> List<Shortfall> {
-  proved require in_deadline_order(promises)
-  proved require every i, promise in promises {
-    every j in 0..i { promises[j].id != promise.id }
-  }
-
+  proved require in_deadline_order(promises), are_well_formed(promises, shortages)
+  claim only_moves_work(old promises, old shortages, promises, shortages)
   claim promises.size == old promises.size
   claim every i, before in old promises { is_accounted_for(before, promises[i], result) }
   claim are_real(result, old promises, promises)
@@ -196,6 +222,7 @@ pub fn cut_for_lateness(
     room = calendar.available(Interval { from: now, to: max(promise.deadline, now) }) - kept
     if promise.left > room {
       shortfalls.push(Shortfall { id: promise.id, work: promise.left - room })
+      shortages.add(promise.id, promise.left - room)
       promise.left = room
       spec tightest = max(promise.deadline, now)
       proof prefix_is_due(old promises, done + 1, now, now, tightest)
@@ -209,60 +236,21 @@ pub fn cut_for_lateness(
   shortfalls
 }
 
-// Makes each job that was cut short by that much more.
-pub fn record(edit shortages: Shortages, shortfalls: [Shortfall]) {
-  proved require every at, shortfall in shortfalls {
-    shortfall.work > 0s and every earlier in 0..at { shortfalls[earlier].id != shortfall.id }
-  }
-
-  claim every shortfall in shortfalls {
-    shortages.of(shortfall.id) == (old shortages).of(shortfall.id) + shortfall.work
-  }
-
-  claim every id: JobId {
-    shortages.of(id) == (old shortages).of(id) or shortfalls.any(shortfall => shortfall.id == id)
-  }
-
-  for done, shortfall in shortfalls {
-    invariant every id: JobId {
-      shortages.of(id) == (old shortages).of(id) or shortfalls[..done].any(each => each.id == id)
-    }
-
-    shortages.add(shortfall.id, shortfall.work)
-  }
-}
-
-// Whether any job is short whose deadline is still to come. No other can be promised anything.
-fn is_any_short_in_time(promises: [Promise], shortages: Shortages, now: Moment) -> Bool {
-  not shortages.is_empty()
-    and promises.any(promise => now < promise.deadline and shortages.of(promise.id) > 0s)
-}
-
-// Lets each job in turn keep as much of its promise as fits beside those before it, and returns the
-// cuts. That takes O(n log n) time, where `cut_for_lateness` takes O(n).
+// Lets each job in turn keep as much of its promise as fits beside those before it.
+//
+// A breakdown may be ahead, and so overload an interval that begins at any job's start. Checking
+// all of those takes O(n log n) time.
 pub fn cut_for_breakdown(
   edit promises: List<Promise>,
   edit shortages: Shortages,
   calendar: Calendar,
   now: Moment,
 ) -> List<Shortfall> {
-  proved require in_deadline_order(promises)
-  proved require every i, promise in promises {
-    outstanding_work(promise, shortages) <= 1 << 60
-      and every j in 0..i { promises[j].id != promise.id }
-  }
-
+  proved require in_deadline_order(promises), are_well_formed(promises, shortages)
+  claim only_moves_work(old promises, old shortages, promises, shortages)
   claim is_cut_from(promises, old promises) and fits(promises, calendar, now)
   claim every i, before in old promises {
     promises[i].left == before.left or fills_its_window(promises, i, calendar, now)
-  }
-
-  claim every i, before in old promises {
-    outstanding_work(promises[i], shortages) == outstanding_work(before, old shortages)
-  }
-
-  claim every id: JobId {
-    shortages.of(id) == (old shortages).of(id) or promises.any(promise => promise.id == id)
   }
 
   claim are_reported(result, old promises, promises)
@@ -308,18 +296,11 @@ pub fn give_back(
   now: Moment,
 ) {
   proved require in_deadline_order(promises), fits(promises, calendar, now)
-  proved require every i, promise in promises {
-    outstanding_work(promise, shortages) <= 1 << 60
-      and every j in 0..i { promises[j].id != promise.id }
-  }
-
+  proved require are_well_formed(promises, shortages)
+  claim only_moves_work(old promises, old shortages, promises, shortages)
   claim is_cut_from(old promises, promises) and fits(promises, calendar, now)
   claim short_only_when_full(promises, shortages, calendar, now)
   claim are_given_in_order(old promises, promises, shortages, calendar, now)
-  claim every i, before in old promises {
-    outstanding_work(promises[i], shortages) == outstanding_work(before, old shortages)
-  }
-
   claim every id: JobId { shortages.of(id) <= (old shortages).of(id) }
 
   // An overdue job has no time left in its window, so there's nothing to give it.
@@ -361,4 +342,10 @@ pub fn give_back(
 
     proof one_more_turn(old promises, before, promises, done, calendar, now)
   }
+}
+
+// Whether any job is short whose deadline is still to come. No other can be promised anything.
+fn is_any_short_in_time(promises: [Promise], shortages: Shortages, now: Moment) -> Bool {
+  not shortages.is_empty()
+    and promises.any(promise => now < promise.deadline and shortages.of(promise.id) > 0s)
 }

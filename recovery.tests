@@ -1,4 +1,4 @@
-// Tests of a job that's short although the jobs before it leave room, since a later one needs that.
+// In most of these a job is short although those before it leave room, since a later one needs it.
 
 import ./jobs { Work }
 
@@ -34,4 +34,16 @@ test "cutting for a breakdown gives a short job nothing" {
   expect cut_for_breakdown(edit promises, edit shortages, Calendar.new(), hour(1))
     == [Shortfall { id: JobId(2), work: 1h }]
   expect promises.map(each => each.left) == [30m, 90m]
+}
+
+test "both ways of cutting add the cut to what a job is short by" {
+  var promises: List<Promise> = [promise(1, 0, 2h, 2)], shortages = short_by(30m, [1])
+  shortfalls = if each(true, false) {
+    cut_for_lateness(edit promises, edit shortages, Calendar.new(), hour(1))
+  } else {
+    cut_for_breakdown(edit promises, edit shortages, Calendar.new(), hour(1))
+  }
+
+  expect shortfalls == [Shortfall { id: JobId(1), work: 1h }]
+  expect promises[0].left == 1h and shortages.of(JobId(1)) == 90m
 }
