@@ -10,7 +10,7 @@ must terminate
 
 part proofs/full, proofs/deadlines
 
-import ./admission { find_bottleneck }
+import ./admission { Bottleneck, find_bottleneck }
 import ./calendar { Calendar }
 import ./demand {
   busy_never_falls, busy_until, busy_with_one_more, demand, demand_is_at_most, demand_shrinks, fits,
@@ -368,7 +368,7 @@ pub fn Queue.change(edit self, id: JobId, job: Job) fails ChangeRefusal | NoSuch
   bottleneck = find_bottleneck(others, @downtime.calendar, @now, job.start, job.work)
   if bottleneck.overload(others, @downtime.calendar, @now, job.work, job.deadline)
       is some(overload) {
-    fail ChangeRefusal { overload, offers: @offers(id, job) }
+    fail ChangeRefusal { overload, offers: @offers_beside(others, bottleneck, id, job) }
   }
 
   place = others.partition_point(other => (other.deadline, Int(other.id)) < (job.deadline, Int(id)))
@@ -393,6 +393,20 @@ pub fn Queue.offers(self, id: JobId, job: Job) -> Offers fails NoSuchJob {
 
   others = @set_aside(id)
   bottleneck = find_bottleneck(others, @downtime.calendar, @now, job.start, job.work)
+  @offers_beside(others, bottleneck, id, job)
+}
+
+// Returns a job's offers, given the other jobs' promises and the bottleneck that they make for it.
+fn Queue.offers_beside(
+  self,
+  others: [Promise],
+  bottleneck: Bottleneck,
+  id: JobId,
+  job: Job,
+) -> Offers {
+  proved require in_deadline_order(others), fits(others, @downtime.calendar, @now)
+  proved require bottleneck.finish > 0
+
   wanted = Promise { id, start: job.start, deadline: job.deadline, left: job.work }
   Offers {
     earliest_deadline: @downtime.calendar.first_reaching(bottleneck.finish),
