@@ -676,6 +676,7 @@ pub fn Queue.plan(self) -> List<Slot> {
   claim are_in_order(result) and every slot in result { @allows(slot) }
   claim every promise in @promises { time_shown(result, promise.id) == promise.left.micros() }
 
+  // Only promised work is planned, so the copy leaves out short work, and jobs with no promise.
   var future = Queue { ..self, shortages: Shortages.new() }, slots = List<Slot>()
   future.promises.retain(promise => promise.left > 0s)
   prove future.promises == schedule.with_work_left(@promises)
@@ -751,29 +752,53 @@ pub fn Queue.advance(edit self, to: Moment) -> List<Shortfall> fails ClockWentBa
 
   if to < @now { fail ClockWentBack { by: @now - to } }
 
-  step = @next_step()
-  began = @now
+  @use_step(to)
+  shortfalls = if @now < to { @lose_time(to) } else { [] }
+  @forget_past()
+  shortfalls
+}
+
+// Follows the next step as far as `to`, or to its end. Spare time makes short work good.
+fn Queue.use_step(edit self, to: Moment) {
+  proved require @now <= to
+
+  (step, began) = (@next_step(), @now)
   @follow(min(to, step.until))
   if step.action is :run_spare(id) { @shortages.make_good(id, @now - began) }
-  is_on_time = to == @now
-  spec followed = self
+}
+
+// Moves on to `to` with nothing done, and cuts the promises that no longer fit.
+fn Queue.lose_time(edit self, to: Moment) -> List<Shortfall> {
+  proved require @now < to
+  claim recovery.total_cut(result) <= (to - old @now).micros()
+
   @now = to
-  @downtime.forget_before(to)
-  if is_on_time {
-    proof fits_with_more_time(@promises, followed.downtime.calendar, @downtime.calendar, to)
-    proof full_with_less_time(@promises, followed.downtime.calendar, @downtime.calendar, to)
-    proof following_keeps_schedule(old self, self)
-    return []
+  shortfalls = recovery.cut_for_lateness(edit @promises, edit @shortages, @downtime.calendar, to)
+  proof fits_after_lateness(old self, @promises, to)
+  proof full_after_lateness(old self, @promises, to)
+  proof cut_is_at_most_time_lost(old self, to, shortfalls)
+  shortfalls
+}
+
+// Frees the memory of the down time that's over.
+fn Queue.forget_past(edit self) {
+  claim @now == old @now and @promises == old @promises and identical(@shortages, old @shortages)
+  claim @keeps_downtime(old self) and @keeps_schedule(old self) by {
+    finished_jobs_change_nothing(old self, self)
   }
 
-  shortfalls = recovery.cut_for_lateness(edit @promises, edit @shortages, @downtime.calendar, to)
-  proof fits_after_lateness(
-    followed.promises, @promises, followed.downtime.calendar, @downtime.calendar, followed.now, to,
-  )
-  proof full_after_lateness(followed, @promises, @downtime.calendar, to)
-  prove followed.promises == owed
-  proof cut_is_at_most_time_lost(followed, @downtime.calendar, to, shortfalls)
-  shortfalls
+  claim every to: Moment {
+    if @now <= to {
+      @downtime.calendar.supply(@now, to) == (old @downtime).calendar.supply(@now, to)
+    }
+  } by {
+    calendar.supply_is_at_most(@downtime.calendar, (old @downtime).calendar, @now, to)
+    calendar.supply_is_at_most((old @downtime).calendar, @downtime.calendar, @now, to)
+  }
+
+  @downtime.forget_before(@now)
+  proof fits_with_more_time(@promises, old @downtime.calendar, @downtime.calendar, @now)
+  proof full_with_less_time(@promises, old @downtime.calendar, @downtime.calendar, @now)
 }
 
 // Moves on to a moment within the current step, and charges the job that it runs.

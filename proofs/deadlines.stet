@@ -141,67 +141,40 @@ proof fn demand_from_now(promises: [Promise], now: Moment, later: Moment, to: Mo
   claim demand(promises, later, later, to) == demand(promises, now, now, to)
 }
 
-proof fn fits_after_lateness(
-  before: [Promise],
-  after: [Promise],
-  calendar_now: Calendar,
-  later_calendar: Calendar,
-  now: Moment,
-  later: Moment,
-) {
-  require fits(before, calendar_now, now), now <= later, after.size == before.size
-  require every i, promise in before {
-    after[i].start == promise.start
-      and after[i].deadline == promise.deadline
-      and after[i].left <= promise.left
-  }
-
-  require every moment: Moment {
-    if later <= moment and later_calendar.is_down(moment) { calendar_now.is_down(moment) }
-  }
-
+proof fn fits_after_lateness(queue: Queue, after: [Promise], later: Moment) {
+  require queue.now <= later, recovery.is_cut_from(after, queue.promises)
   require every to: Moment {
     if later <= to {
-      demand(after, later, later, to) <= later_calendar.supply(later, to)
+      demand(after, later, later, to) <= queue.downtime.calendar.supply(later, to)
     }
   }
 
-  claim fits(after, later_calendar, later)
+  claim fits(after, queue.downtime.calendar, later)
 
   prove every from: Moment {
     every to: Moment {
       if later < from <= to {
-        demand(after, later, from, to) <= later_calendar.supply(from, to)
+        demand(after, later, from, to) <= queue.downtime.calendar.supply(from, to)
       }
     }
   } by {
-    demand_shrinks(before, after, now, later, from, to)
-    calendar.supply_is_at_most(calendar_now, later_calendar, from, to)
+    demand_shrinks(queue.promises, after, queue.now, later, from, to)
   }
 }
 
 // The overloaded interval wasn't overloaded when it began at the end of the step.
-proof fn cut_is_at_most_time_lost(
-  queue: Queue,
-  kept: Calendar,
-  later: Moment,
-  shortfalls: [Shortfall],
-) {
-  require queue.now <= later, recovery.is_least(shortfalls, queue.promises, kept, later)
-  require every moment: Moment {
-    if later <= moment and kept.is_down(moment) { queue.downtime.calendar.is_down(moment) }
-  }
-
+proof fn cut_is_at_most_time_lost(queue: Queue, later: Moment, shortfalls: [Shortfall]) {
+  require queue.now <= later,
+    recovery.is_least(shortfalls, queue.promises, queue.downtime.calendar, later)
   claim recovery.total_cut(shortfalls) <= (later - queue.now).micros()
 
   prove every to: Moment {
     if later <= to {
-      demand(queue.promises, later, later, to) - kept.supply(later, to)
+      demand(queue.promises, later, later, to) - queue.downtime.calendar.supply(later, to)
         <= (later - queue.now).micros()
     }
   } by {
     demand_from_now(queue.promises, queue.now, later, to)
-    calendar.supply_is_at_most(queue.downtime.calendar, kept, later, to)
     calendar.supply_is_bounded(queue.downtime.calendar, queue.now, later)
   }
 }

@@ -82,51 +82,53 @@ proof fn work_after_step(
 }
 
 // Whether the promises are the queue's, as `cut_for_lateness` leaves them at a later time.
-spec fn are_cut_for_lateness(
-  queue: Queue,
-  after: [Promise],
-  kept: Calendar,
-  later: Moment,
-) -> Bool {
+spec fn are_cut_for_lateness(queue: Queue, after: [Promise], later: Moment) -> Bool {
   queue.now <= later
     and recovery.are_same_jobs(queue.promises, after)
-    and recovery.has_more_time(kept, queue.downtime.calendar, later)
-    and recovery.has_more_time(queue.downtime.calendar, kept, later)
     and every i, promise in queue.promises {
-      after[i].left == promise.left or recovery.fills_from_now_to_deadline(after, i, kept, later)
+      after[i].left == promise.left
+        or recovery.fills_from_now_to_deadline(after, i, queue.downtime.calendar, later)
     }
 }
 
-proof fn full_after_lateness(queue: Queue, after: [Promise], kept: Calendar, later: Moment) {
-  require are_cut_for_lateness(queue, after, kept, later), in_deadline_order(after)
+proof fn full_after_lateness(queue: Queue, after: [Promise], later: Moment) {
+  require are_cut_for_lateness(queue, after, later), in_deadline_order(after)
   claim every place, promise in queue.promises {
     after[place].left == promise.left
-      or is_full(after, kept, later, promise.start, promise.deadline)
+      or is_full(after, queue.downtime.calendar, later, promise.start, promise.deadline)
   } by {
     if after[place].left != promise.left {
-      busy_with_all(after[..place + 1], kept, later, promise.start)
-      full_when_busy(after, place + 1, kept, later, promise.start, promise.deadline)
+      busy_with_all(after[..place + 1], queue.downtime.calendar, later, promise.start)
+      full_when_busy(
+        after,
+        place + 1,
+        queue.downtime.calendar,
+        later,
+        promise.start,
+        promise.deadline,
+      )
     }
   }
 
-  claim stays_full(queue.promises, queue.downtime.calendar, queue.now, after, kept, later)
+  claim stays_full(
+    queue.promises, queue.downtime.calendar, queue.now, after, queue.downtime.calendar, later,
+  )
 
   prove every from: Moment {
     every to: Moment {
       if queue.now <= from <= to
           and demand(queue.promises, queue.now, from, to)
             >= queue.downtime.calendar.supply(from, to) {
-        is_full(after, kept, later, from, to)
+        is_full(after, queue.downtime.calendar, later, from, to)
       }
     }
   } by {
     count = queue.promises.find_where(promise => to < promise.deadline) else after.size
     begun = max(from, later)
     only_prefix_is_due(queue.promises, count, queue.now, from, to)
-    backlog_after_lateness(queue, after, kept, later, count, from)
-    calendar.uptime_never_falls(kept)
-    calendar.supply_is_at_most(kept, queue.downtime.calendar, begun, max(to, begun))
-    full_when_busy(after, count, kept, later, begun, to)
+    backlog_after_lateness(queue, after, later, count, from)
+    calendar.uptime_never_falls(queue.downtime.calendar)
+    full_when_busy(after, count, queue.downtime.calendar, later, begun, to)
   }
 }
 
@@ -142,32 +144,29 @@ proof fn busy_with_all(promises: [Promise], calendar: Calendar, now: Moment, sta
 proof fn backlog_after_lateness(
   queue: Queue,
   after: [Promise],
-  kept: Calendar,
   later: Moment,
   count: Int,
   from: Moment,
 ) {
-  require are_cut_for_lateness(queue, after, kept, later),
-    0 <= count <= after.size,
-    queue.now <= from
+  require are_cut_for_lateness(queue, after, later), 0 <= count <= after.size, queue.now <= from
   decreases count
 
   spec begun = max(from, later)
-  claim busy_until(after[..count], kept, later, begun) - kept.counted(begun)
+  claim busy_until(after[..count], queue.downtime.calendar, later, begun)
+      - queue.downtime.calendar.counted(begun)
     >= work_ends(queue.promises[..count], queue.downtime.calendar, queue.now, from)
       - queue.downtime.calendar.counted(begun)
 
-  busy_never_falls(after[..count], kept, later)
+  busy_never_falls(after[..count], queue.downtime.calendar, later)
   if count > 0 {
     promise = queue.promises[count - 1]
     if after[count - 1].left == promise.left {
-      backlog_after_lateness(queue, after, kept, later, count - 1, from)
-      busy_with_one_more(after, count - 1, kept, later)
+      backlog_after_lateness(queue, after, later, count - 1, from)
+      busy_with_one_more(after, count - 1, queue.downtime.calendar, later)
     } else {
       due = max(promise.deadline, begun)
-      busy_with_all(after[..count], kept, later, begun)
+      busy_with_all(after[..count], queue.downtime.calendar, later, begun)
       prefix_is_due(queue.promises, count, queue.now, from, due)
-      calendar.supply_is_at_most(queue.downtime.calendar, kept, begun, due)
     }
   }
 }
