@@ -8,9 +8,9 @@ part proofs/giving_back, proofs/recovery
 import ./calendar { Calendar, supply_is_at_most, uptime_never_falls }
 import ./demand {
   busy_never_falls, busy_since, busy_until, busy_with_one_more, demand, demand_is_at_most,
-  demand_of_one_more, done_when_due, fits, full_when_busy, has_room, idle_without_work,
-  in_deadline_order, fills_its_window, is_full, only_prefix_is_due, overdue_are_full, prefix_is_due,
-  stays_full, with_extra_work, work_ends,
+  demand_of_one_more, done_when_due, fills_its_window, fits, full_when_busy, has_room,
+  idle_without_work, in_deadline_order, is_full, only_prefix_is_due, overdue_are_full,
+  prefix_is_due, stays_full, with_extra_work, work_ends,
 }
 import ./jobs { JobId, Promise, Work }
 import ./load { Load }
