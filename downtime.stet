@@ -69,8 +69,14 @@ pub fn Downtime.forget_before(edit self, moment: Moment) {
   @since = proof_only(max(@since, moment))
 }
 
-// Returns what `add` would leave.
+// Returns what `add` would leave. Only claims use it, but as a spec function it would have to be
+// proved never to outgrow a list.
 pub fn Downtime.plus(self, kind: Kind, interval: Interval) -> Downtime {
+  claim every moment: Moment {
+    result.calendar.is_down(moment)
+      == (@calendar.is_down(moment) or interval.from <= moment < interval.to)
+  }
+
   var after = copy self
   after.add(kind, interval)
   after
@@ -78,6 +84,16 @@ pub fn Downtime.plus(self, kind: Kind, interval: Interval) -> Downtime {
 
 // Returns what `remove` would leave.
 pub fn Downtime.minus(self, kind: Kind, interval: Interval) -> Downtime {
+  spec other_kind = if kind == :outage { @broken } else { @planned }
+  claim every moment: Moment {
+    result.calendar.is_down(moment)
+      == if interval.from <= moment < interval.to {
+        other_kind.has(moment)
+      } else {
+        @calendar.is_down(moment)
+      }
+  }
+
   var after = copy self
   after.remove(kind, interval)
   after

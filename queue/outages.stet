@@ -164,7 +164,8 @@ pub fn Queue.move_outage(edit self, old_time: Interval, new_time: Interval) fail
   claim @now == old @now and @promises.size == old @promises.size
   claim every i, earlier in old @promises { @carries_on(@promises[i], old self, earlier) }
 
-  // The move is made on a copy, so that a refusal leaves the old outage in place.
+  // The move is made on a copy, so that a refusal leaves the old outage in place. Nothing is given
+  // back until it's done, or short jobs would take the freed time that the new outage needs.
   var trial = @downtime.minus(:outage, old_time)
   proof fits_with_more_time(@promises, @downtime.calendar, freed, @now)
   proof outage_needs_room(@promises, freed, moved, @now, new_time)
