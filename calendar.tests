@@ -1,27 +1,24 @@
-type Tick = Int where 0 <= it <= 20
-
-data Mark { from: Tick, to: Tick, is_down: Bool }
-
-fn at(tick: Int) -> Moment { Moment.epoch() + tick * 1us }
+import ./tests/internals { Mark, at_tick, ticks }
 
 test "a calendar agrees with a list that has a flag for each microsecond" (marks: List<Mark>) {
   var calendar = Calendar.new(), is_down = List.filled(22, false)
   for mark in marks {
-    (from, to) = (min(mark.from, mark.to), max(mark.from, mark.to))
-    interval = Interval { from: at(from), to: at(to) }
-    if mark.is_down { calendar.add(interval) } else { calendar.copy_from(TimeSet.new(), interval) }
-    for tick in from..to { is_down[tick] = mark.is_down }
+    (from, to) = mark.ends()
+    interval = ticks(from, to)
+    if mark.is_added { calendar.add(interval) } else { calendar.copy_from(TimeSet.new(), interval) }
+    for tick in from..to { is_down[tick] = mark.is_added }
   }
 
   for tick in 0..is_down.size {
-    available = calendar.available(Interval { from: at(0), to: at(tick) })
+    available = calendar.available(ticks(0, tick))
     expect available.micros() == is_down[..tick].count(flag => not flag)
 
-    next_down = is_down[tick..].find(true).map(ahead => at(tick + ahead))
-    expect calendar.next_outage(at(tick)).map(outage => max(outage.from, at(tick))) == next_down
+    next_down = is_down[tick..].find(true).map(ahead => at_tick(tick + ahead))
+    expect calendar.next_outage(at_tick(tick)).map(outage => max(outage.from, at_tick(tick)))
+      == next_down
 
     if not is_down[tick] {
-      expect calendar.first_reaching(calendar.uptime(at(tick)) + 1) == at(tick + 1)
+      expect calendar.first_reaching(calendar.uptime(at_tick(tick)) + 1) == at_tick(tick + 1)
     }
   }
 }
@@ -36,16 +33,16 @@ test "uptime covers the whole range of a Moment" {
 
 test "no uptime is gained after an outage that never ends" {
   var calendar = Calendar.new()
-  calendar.add(Interval { from: at(5), to: end_of_time })
-  expect calendar.first_reaching(calendar.uptime(at(0)) + 5) == at(5)
-  expect calendar.first_reaching(calendar.uptime(at(0)) + 6) is none
+  calendar.add(Interval { from: at_tick(5), to: end_of_time })
+  expect calendar.first_reaching(calendar.uptime(at_tick(0)) + 5) == at_tick(5)
+  expect calendar.first_reaching(calendar.uptime(at_tick(0)) + 6) is none
 }
 
 test "outages that are over are forgotten" {
   var calendar = Calendar.new()
-  for tick in [0, 10, 20] { calendar.add(Interval { from: at(tick), to: at(tick + 5) }) }
+  for tick in [0, 10, 20] { calendar.add(ticks(tick, tick + 5)) }
 
-  calendar.forget_before(at(22))
+  calendar.forget_before(at_tick(22))
   expect calendar.down.intervals.size == 1
-  expect calendar.available(Interval { from: at(22), to: at(30) }) == 5us
+  expect calendar.available(ticks(22, 30)) == 5us
 }

@@ -1,10 +1,5 @@
-import ./jobs { JobId }
-
-fn hour(count: Int) -> Moment { Moment.epoch() + count * 1h }
-
-fn promise(number: Int, start: Int, left: Duration, deadline: Int) -> Promise {
-  Promise { id: JobId(number), start: hour(start), deadline: hour(deadline), left }
-}
+import ./tests/helpers { hour, hours }
+import ./tests/internals { promise }
 
 // Each stage's work, by the hour at which it may start.
 fn work_in_stages(promises: [Promise], calendar: Calendar) -> List<List<(Int, Duration)>> {
@@ -26,7 +21,7 @@ test "the work that's brought forward is that which may start soonest" {
 
 test "an outage or a shared deadline leaves no time for a stage" {
   var calendar = Calendar.new()
-  calendar.add(Interval { from: hour(3), to: hour(4) })
+  calendar.add(hours(3, 4))
   promises = [promise(1, 0, 1h, 3), promise(2, 1, 1h, 3), promise(3, 2, 1h, 4)]
   expect work_in_stages(promises, calendar) == [[(0, 1h), (1, 1h), (2, 1h)], [], []]
 }

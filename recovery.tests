@@ -1,12 +1,7 @@
 // In most of these a job is short although those before it leave room, since a later one needs it.
 
-import ./jobs { Work }
-
-fn hour(count: Int) -> Moment { Moment.epoch() + count * 1h }
-
-fn promise(number: Int, start: Int, left: Duration, deadline: Int) -> Promise {
-  Promise { id: JobId(number), start: hour(start), deadline: hour(deadline), left }
-}
+import ./tests/helpers { hour }
+import ./tests/internals { promise }
 
 fn short_by(work: Work, numbers: [Int]) -> Shortages {
   var shortages = Shortages.new()

@@ -1,12 +1,5 @@
 import random
-
-type Tick = Int where 0 <= it <= 20
-
-data Mark { from: Tick, to: Tick, is_added: Bool }
-
-fn at(tick: Int) -> Moment { Moment.epoch() + tick * 1us }
-
-fn ticks(from: Int, to: Int) -> Interval { Interval { from: at(from), to: at(to) } }
+import ./tests/internals { Mark, Tick, at_tick, ticks }
 
 // Returns each run of flags that are set.
 fn runs(flags: [Bool]) -> List<Interval> {
@@ -23,7 +16,7 @@ fn runs(flags: [Bool]) -> List<Interval> {
 test "a time set agrees with a list that has a flag for each microsecond" (marks: List<Mark>) {
   var set = TimeSet.new(), flags = List.filled(21, false)
   for mark in marks {
-    (from, to) = (min(mark.from, mark.to), max(mark.from, mark.to))
+    (from, to) = mark.ends()
     if mark.is_added {
       expect set.add(ticks(from, to)) == flags[from..to].has(false)
     } else {
@@ -54,7 +47,7 @@ test "copying from another set agrees with copying its flags" (seed: u64, one: T
 test "intervals that are over are forgotten" {
   var set = TimeSet.new()
   for tick in [0, 10, 20] { _ = set.add(ticks(tick, tick + 5)) }
-  expect not set.forget_before(at(4))
-  expect set.forget_before(at(22))
+  expect not set.forget_before(at_tick(4))
+  expect set.forget_before(at_tick(22))
   expect set.intervals == [ticks(22, 25)]
 }
