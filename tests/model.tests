@@ -284,6 +284,25 @@ fn Pair.add_breakdown(edit self, from: Int, to: Int) {
   expect shortfalls.sum(shortfall => shortfall.work.micros()) <= taken.micros()
 }
 
+fn Pair.end_breakdowns(edit self, from: Int, to: Int) {
+  @queue.end_breakdowns(@scale.ticks(from, to))
+  @model.broken.retain(tick => not from <= tick < to)
+  @model.give_back()
+}
+
+fn Pair.cancel_outages(edit self, from: Int, to: Int) {
+  @queue.cancel_outages(@scale.ticks(from, to))
+  @model.planned.retain(tick => not from <= tick < to)
+  @model.broken.retain(tick => not from <= tick < to)
+  @model.give_back()
+}
+
+fn Pair.remove(edit self, id: JobId) {
+  expect @queue.remove(id)
+  @model = @model.without(id)
+  @model.give_back()
+}
+
 // Moves on by `length`, and does nothing once the step has ended.
 fn Pair.advance(edit self, length: Int) {
   step = @queue.next_step()
@@ -372,25 +391,13 @@ fn Pair.call(edit self, call: Call) {
     }
     :add_outage(offset, length) => @add_outage(now + offset, now + offset + length)
     :add_breakdown(offset, length) => @add_breakdown(now + offset, now + offset + length)
-    :end_breakdowns(offset, length) => {
-      @queue.end_breakdowns(@scale.ticks(now + offset, now + offset + length))
-      @model.broken.retain(tick => not now + offset <= tick < now + offset + length)
-      @model.give_back()
-    }
-    :cancel_outages(offset, length) => {
-      @queue.cancel_outages(@scale.ticks(now + offset, now + offset + length))
-      @model.planned.retain(tick => not now + offset <= tick < now + offset + length)
-      @model.broken.retain(tick => not now + offset <= tick < now + offset + length)
-      @model.give_back()
-    }
+    :end_breakdowns(offset, length) => @end_breakdowns(now + offset, now + offset + length)
+    :cancel_outages(offset, length) => @cancel_outages(now + offset, now + offset + length)
     :move_outage(old_offset, old_length, offset, length) => {
       (old_from, from) = (now + old_offset, now + offset)
       @move_outage(old_from, old_from + old_length, from, from + length)
     }
-    :remove(pick) => if not @model.jobs.is_empty() {
-      expect @queue.remove(@model.jobs.remove(Int(pick) % @model.jobs.size).id)
-      @model.give_back()
-    }
+    :remove(pick) => if @model.pick(pick) is some(id) { @remove(id) }
     :follow(length) => @advance(min(length, (@queue.next_step().until - @queue.now) / @scale.tick))
     :fall_behind(length) => @advance(length)
   }
