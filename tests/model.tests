@@ -420,102 +420,164 @@ test "the queue agrees with the model" (calls: Calls, pick: u8) {
   for call in calls { pair.call(call) }
 }
 
+// The cases of a Call, without their arguments.
+type Kind =
+  | submit
+  | take_offer
+  | change
+  | change_to_offered_deadline
+  | change_to_offered_work
+  | add_outage
+  | add_breakdown
+  | end_breakdowns
+  | cancel_outages
+  | move_outage
+  | remove
+  | follow
+  | fall_behind
+
+// The jobs that a run begins with. Each may start at any tick up to `last_start`.
+type Opening =
+  | no_jobs
+  | tight_jobs(count: Int, last_start: Int)
+  | offers_taken(count: Int, last_start: Int)
+
+// Says how to draw the calls of a run that's aimed at one kind of trouble.
+data Mix {
+  opening: Opening,
+  count: Int = 30,  // The number of calls after the opening.
+  last_offset: Offset,
+  longest: Length = 5,
+  weights: List<(Kind, Int)>,
+}
+
+fn Opening.draw(self, edit rng: random.Rng) -> List<Call> {
+  match self {
+    :no_jobs => []
+    :tight_jobs(count, last_start) => List.filled_by(
+      count,
+      _ => Call.submit(rng.below(last_start + 1), rng.below(3) + 1, rng.below(9)),
+    )
+    :offers_taken(count, last_start) =>
+      List.filled_by(count, _ => Call.take_offer(rng.below(last_start + 1), rng.below(3) + 1))
+  }
+}
+
+fn Mix.draw_offset(self, edit rng: random.Rng) -> Offset { rng.below(@last_offset + 3) - 2 }
+
+fn Mix.draw(self, edit rng: random.Rng) -> Call {
+  (offset, length) = (@draw_offset(edit rng), rng.below(@longest) + 1)
+  kinds = @weights.flat_map(((kind, weight)) => List.filled(weight, kind))
+  match kinds[rng.below(kinds.size)] {
+    :submit => :submit(offset, length, rng.below(15) - 2)
+    :take_offer => :take_offer(offset, length)
+    :change => :change(u8(rng.below(256)), offset, length, rng.below(15) - 2)
+    :change_to_offered_deadline => :change_to_offered_deadline(u8(rng.below(256)), offset, length)
+    :change_to_offered_work => :change_to_offered_work(u8(rng.below(256)), offset, rng.below(13))
+    :add_outage => :add_outage(offset, length)
+    :add_breakdown => :add_breakdown(offset, length)
+    :end_breakdowns => :end_breakdowns(offset, rng.below(9))
+    :cancel_outages => :cancel_outages(offset, length)
+    :move_outage => :move_outage(offset, rng.below(9), @draw_offset(edit rng), rng.below(4))
+    :remove => :remove(u8(rng.below(256)))
+    :follow => :follow(length)
+    :fall_behind => :fall_behind(length)
+  }
+}
+
+// Makes a run for each seed, on each scale.
+fn check_mix(seeds: Int, mix: Mix) {
+  var rng = random.new(u64(each(0..seeds))), pair = Pair(each(scales))
+  for call in mix.opening.draw(edit rng) { pair.call(call) }
+  for _ in 0..mix.count { pair.call(mix.draw(edit rng)) }
+}
+
 // Most of these calls submit a job, so the queue fills up with many different starts.
 test "the queue agrees with the model when it's crowded" {
-  var rng = random.new(u64(each(0..40))), pair = Pair(each(scales))
-  for _ in 0..40 {
-    (offset, length) = (rng.below(19) - 2, rng.below(3) + 1)
-    pair.call(match rng.below(12) {
-      0 => :take_offer(offset, length)
-      1 => :add_outage(offset, length)
-      2 => :remove(u8(rng.below(256)))
-      3 | 4 => :follow(length)
-      5 => :fall_behind(length)
-      else => :submit(offset, length, rng.below(15) - 2)
-    })
-  }
+  check_mix(seeds: 40, mix: Mix {
+    opening: :no_jobs,
+    count: 40,
+    last_offset: 16,
+    longest: 3,
+    weights: [
+      (:take_offer, 1),
+      (:add_outage, 1),
+      (:remove, 1),
+      (:follow, 2),
+      (:fall_behind, 1),
+      (:submit, 6),
+    ],
+  })
 }
 
 // The queue is filled with tight jobs, and then time is taken from them and freed again.
 test "the queue agrees with the model when many jobs are short" {
-  var rng = random.new(u64(each(0..40))), pair = Pair(each(scales))
-  for _ in 0..8 {
-    pair.call(:submit(rng.below(17), rng.below(3) + 1, rng.below(9)))
-  }
-
-  for _ in 0..30 {
-    (offset, length) = (rng.below(15) - 2, rng.below(5) + 1)
-    pair.call(match rng.below(10) {
-      0 | 1 | 2 => :add_breakdown(offset, length)
-      3 | 4 => :cancel_outages(offset, length)
-      5 => :remove(u8(rng.below(256)))
-      6 | 7 => :follow(length)
-      8 => :fall_behind(length)
-      else => :take_offer(offset, length)
-    })
-  }
+  check_mix(seeds: 40, mix: Mix {
+    opening: :tight_jobs(count: 8, last_start: 16),
+    last_offset: 12,
+    weights: [
+      (:add_breakdown, 3),
+      (:cancel_outages, 2),
+      (:remove, 1),
+      (:follow, 2),
+      (:fall_behind, 1),
+      (:take_offer, 1),
+    ],
+  })
 }
 
 // Changes that take all the time there is leave short jobs behind promises that are due after them.
 test "the queue agrees with the model when jobs are changed while others are short" {
-  var rng = random.new(u64(each(0..60))), pair = Pair(each(scales))
-  for _ in 0..8 { pair.call(:take_offer(rng.below(12), rng.below(3) + 1)) }
-
-  for _ in 0..30 {
-    (pick, offset, length) = (u8(rng.below(256)), rng.below(13) - 2, rng.below(5) + 1)
-    pair.call(match rng.below(14) {
-      0 | 1 | 2 => :add_breakdown(offset, length)
-      3 | 4 => :cancel_outages(offset, length)
-      5 => :remove(pick)
-      6 => :follow(length)
-      7 => :fall_behind(length)
-      8 => :take_offer(offset, length)
-      9 => :change(pick, offset, length, rng.below(15) - 2)
-      10 => :change_to_offered_deadline(pick, offset, length)
-      else => :change_to_offered_work(pick, offset, rng.below(13))
-    })
-  }
+  check_mix(seeds: 60, mix: Mix {
+    opening: :offers_taken(count: 8, last_start: 11),
+    last_offset: 10,
+    weights: [
+      (:add_breakdown, 3),
+      (:cancel_outages, 2),
+      (:remove, 1),
+      (:follow, 1),
+      (:fall_behind, 1),
+      (:take_offer, 1),
+      (:change, 1),
+      (:change_to_offered_deadline, 1),
+      (:change_to_offered_work, 3),
+    ],
+  })
 }
 
 // There's little slack, so a move is often refused, or only fits in the time that it frees.
 test "the queue agrees with the model when outages are moved while jobs are short" {
-  var rng = random.new(u64(each(0..60))), pair = Pair(each(scales))
-  for _ in 0..8 { pair.call(:take_offer(rng.below(12), rng.below(3) + 1)) }
-
-  for _ in 0..30 {
-    (offset, length) = (rng.below(15) - 2, rng.below(5) + 1)
-    pair.call(match rng.below(12) {
-      0 | 1 => :add_breakdown(offset, length)
-      2 => :change_to_offered_work(u8(rng.below(256)), offset, rng.below(13))
-      3 => :follow(length)
-      4 => :fall_behind(length)
-      5 => :take_offer(offset, length)
-      else => :move_outage(offset, rng.below(9), rng.below(15) - 2, rng.below(4))
-    })
-  }
+  check_mix(seeds: 60, mix: Mix {
+    opening: :offers_taken(count: 8, last_start: 11),
+    last_offset: 12,
+    weights: [
+      (:add_breakdown, 2),
+      (:change_to_offered_work, 1),
+      (:follow, 1),
+      (:fall_behind, 1),
+      (:take_offer, 1),
+      (:move_outage, 6),
+    ],
+  })
 }
 
 // All of these calls fall in a few ticks, so the two kinds overlap in every way, and in either
 // order.
 test "the queue agrees with the model when outages and breakdowns overlap" {
-  var rng = random.new(u64(each(0..60))), pair = Pair(each(scales))
-  for _ in 0..4 {
-    pair.call(:submit(rng.below(6), rng.below(3) + 1, rng.below(9)))
-  }
-
-  for _ in 0..30 {
-    (offset, length) = (rng.below(10) - 2, rng.below(5) + 1)
-    pair.call(match rng.below(16) {
-      0 | 1 | 2 => :add_breakdown(offset, length)
-      3 | 4 | 5 => :add_outage(offset, length)
-      6 => :cancel_outages(offset, length)
-      7 => :follow(length)
-      8 => :fall_behind(length)
-      9 => :take_offer(offset, length)
-      10 | 11 | 12 => :end_breakdowns(offset, rng.below(9))
-      else => :move_outage(offset, rng.below(9), rng.below(10) - 2, rng.below(4))
-    })
-  }
+  check_mix(seeds: 60, mix: Mix {
+    opening: :tight_jobs(count: 4, last_start: 5),
+    last_offset: 7,
+    weights: [
+      (:add_breakdown, 3),
+      (:add_outage, 3),
+      (:cancel_outages, 1),
+      (:follow, 1),
+      (:fall_behind, 1),
+      (:take_offer, 1),
+      (:end_breakdowns, 3),
+      (:move_outage, 3),
+    ],
+  })
 }
 
 test "every three jobs in a small world get the model's answers" {
