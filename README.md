@@ -327,7 +327,7 @@ of them short, bench/changes.stet takes about 10 ms for a change, or for a remov
 cancellation after it, and about 15 ms for a change that's refused.
 
 A move takes about as long as canceling one outage and planning another. With those 30,000 jobs and
-a year of hourly outages, bench/moves.stet takes about 15 ms for one, or about 5 ms if it's refused.
+a year of hourly outages, bench/moves_and_repairs.stet takes about 15 ms for one, or about 5 ms if it's refused.
 It takes about 10 ms to end a breakdown.
 
 With 30,000 jobs, the example's `promise_short_work` takes about 1 ms, and 1 to 3 ms more for each

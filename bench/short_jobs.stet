@@ -1,20 +1,7 @@
 // Breaks down under a large backlog with no slack, and times the calls that make it good again.
 
-import deadlines { Interval, Job, JobId, Queue }
-
-const count = 30_000
-
-fn minute(number: Int) -> Moment { Moment.epoch() + number * 1m }
-
-fn timed<E>(what: Str, calls: Int, call: fn(Int) fails E) fails E {
-  began = Clock.monotonic()
-  for number in 0..calls { call(number) }
-  Console.print("{what}: {(Clock.monotonic() - began) / calls} each")
-}
-
-fn expect_short(queue: Queue, jobs: Int) {
-  if queue.short_jobs().size != jobs { panic("the wrong number of jobs are short") }
-}
+import deadlines { Job, JobId, Queue }
+import ./helpers { count, expect_short, minute, minutes, timed }
 
 fn main() {
   // Each job has its own minute. They're submitted last first, which is the quickest.
@@ -23,11 +10,11 @@ fn main() {
     _ = queue.submit(Job { start: minute(number), work: 1m, deadline: minute(number + 1) })
   }
 
-  all = Interval { from: minute(0), to: minute(count) }
+  all = minutes(0, count)
   timed("a breakdown that cuts them all", 1, _ => { _ = queue.add_breakdown(all) })
   expect_short(queue, count)
 
-  second_half = Interval { from: minute(count / 2), to: minute(count) }
+  second_half = minutes(count / 2, count)
   timed("canceling half of it", 1, _ => queue.cancel_outages(second_half))
   expect_short(queue, count / 2)
 

@@ -1,7 +1,0 @@
-#!/bin/sh
-# With 30,000 jobs, half of them short, moving an outage or ending a breakdown takes well under a
-# second.
-set -eu
-
-stet build bench/moves.stet -o tmp/moves
-timeout 120 tmp/moves || { echo "the answers were wrong, or a call was too slow"; exit 1; }
