@@ -10,12 +10,13 @@ import ./time_set { Interval, TimeSet, beginning_of_time, end_of_time }
 pub type Uptime = Int where 0 <= it <= 1 << 60
 
 // A set of down time, with an index of its uptimes. Here each of its intervals is called an outage,
-// whether it was planned or is a breakdown.
+// whether it was planned or is a breakdown. The `where` spares each lookup a test of its index,
+// which a claim wouldn't.
 pub type Calendar {
   pub readonly down: TimeSet,
   uptimes: List<Uptime>,  // Uptime stands still during an outage, so one number serves for each.
-}
-  claim are_uptimes(@uptimes, @down.intervals) and @uptimes.size == @down.intervals.size
+} where uptimes.size == down.intervals.size
+  claim are_uptimes(@uptimes, @down.intervals)
 
 // Whether each number is the uptime during the outage at the same place.
 spec fn are_uptimes(uptimes: [Uptime], outages: [Interval]) -> Bool {

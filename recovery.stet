@@ -222,7 +222,6 @@ pub fn cut_for_lateness(
     room = calendar.available(Interval { from: now, to: max(promise.deadline, now) }) - kept
     if promise.left > room {
       shortfalls.push(Shortfall { id: promise.id, work: promise.left - room })
-      shortages.add(promise.id, promise.left - room)
       promise.left = room
       spec tightest = max(promise.deadline, now)
       proof prefix_is_due(old promises, done + 1, now, now, tightest)
@@ -233,7 +232,38 @@ pub fn cut_for_lateness(
     kept += promise.left
   }
 
+  // Doing this inside the loop would slow every pass, even one that cuts nothing.
+  record(edit shortages, shortfalls)
+  prove every i, before in old promises {
+    shortages.of(before.id) == (old shortages).of(before.id) + (before.left - promises[i].left)
+  } by {
+    cases promises[i].left == before.left
+  }
+
   shortfalls
+}
+
+// Makes each job that was cut short by that much more.
+fn record(edit shortages: Shortages, shortfalls: [Shortfall]) {
+  proved require every at, shortfall in shortfalls {
+    shortfall.work > 0s and every earlier in 0..at { shortfalls[earlier].id != shortfall.id }
+  }
+
+  claim every shortfall in shortfalls {
+    shortages.of(shortfall.id) == (old shortages).of(shortfall.id) + shortfall.work
+  }
+
+  claim every id: JobId {
+    shortages.of(id) == (old shortages).of(id) or shortfalls.any(shortfall => shortfall.id == id)
+  }
+
+  for done, shortfall in shortfalls {
+    invariant every id: JobId {
+      shortages.of(id) == (old shortages).of(id) or shortfalls[..done].any(each => each.id == id)
+    }
+
+    shortages.add(shortfall.id, shortfall.work)
+  }
 }
 
 // Lets each job in turn keep as much of its promise as fits beside those before it.
