@@ -36,7 +36,6 @@ A job that has been changed is held to its new terms.
 - If several intervals would be overloaded, a refusal names the one that sets the offer, stretched
   to the deadline that was asked for if it ends sooner.
 - Changing a job to less work isn't a cut.
-- Any part of a planned outage that has passed is ignored.
 - Shortfalls and short jobs are listed in order of deadline, and then of acceptance.
 - README.md's loop changes short jobs in that order too, and each keeps its start. If no deadline is
   on offer, the job stays short, and nothing is logged.

@@ -1,16 +1,74 @@
 # deadlines
 
-An earliest-deadline-first queue for one worker, for a service that promises finish times. Each job
-has an earliest start, a maximum amount of work and a deadline, and may be interrupted and resumed.
-The queue accepts a job only if every promise still fits around the planned outages. Otherwise it
-names the overloaded interval, and offers the earliest deadline that it would accept. A job can be
-changed on the same conditions, without giving up its promise.
+This package is for a service that promises finish times, and has one worker to do the work. It
+keeps a queue of jobs, each with an earliest start, a maximum amount of work and a deadline. The job
+with the earliest deadline runs first, and a job may be interrupted and resumed.
 
-It runs nothing and reads no clock: you tell it the time, and it tells you what to run.
+The queue accepts a job only if every promise still fits. Otherwise it names the interval that would
+be overloaded, and offers the earliest deadline that it would accept. It runs nothing and reads no
+clock: you tell it the time, and it tells you what to run.
 
-## Using it
+## A first example
 
-Add this folder to your project with `stet add DIR team/deadlines`.
+Add this folder to your project with `stet add DIR team/deadlines`. This program books two jobs. The
+second doesn't fit as it was asked for, so it takes the offer.
+
+```stet
+import team/deadlines { Job, Queue }
+
+fn at(hour: Int) -> Moment { Moment.epoch() + hour * 1h }
+
+fn hour_of(moment: Moment) -> Text { "{(moment - at(0)) / 1h}:00" }
+
+fn main() {
+  var queue = Queue.new(at(9))
+  first = queue.submit(Job { start: at(9), work: 2h, deadline: at(12) })
+  Console.print("job {first} is accepted")
+
+  var job = Job { start: at(9), work: 2h, deadline: at(11) }
+  second = queue.submit(job) catch refusal {
+    full = refusal.overload.interval
+    Console.print("refused, since {hour_of(full.from)} to {hour_of(full.to)} would be overloaded")
+    job.deadline = refusal.earliest_deadline else return
+    queue.submit(job)
+  }
+
+  Console.print("job {second} is accepted, with the offered deadline of {hour_of(job.deadline)}")
+  for slot in queue.plan() {
+    time = slot.interval
+    Console.print("job {slot.id} runs from {hour_of(time.from)} to {hour_of(time.to)}")
+  }
+}
+```
+
+It prints:
+
+```text
+job 1 is accepted
+refused, since 9:00 to 12:00 would be overloaded
+job 2 is accepted, with the offered deadline of 13:00
+job 1 runs from 9:00 to 11:00
+job 2 runs from 11:00 to 13:00
+```
+
+## Words
+
+- A job's **promise** is the work that it's still sure to get by its deadline.
+- A **step** says what the worker should do now, and until when.
+- A **planned outage** is time off that you ask for, and it's refused if it would break a promise. A
+  **breakdown** is time off that can't be refused.
+- A breakdown, or running late, can leave too little time for a promise. The queue then cuts the
+  promise, and gives you a `Shortfall`. The job is **short** by the work that was cut, until that's
+  made good.
+- An **overrun** is a job that has had all the work that it declared, and that you haven't removed.
+- **Spare time** is time in which no promised work can run. It goes to short jobs first, and then to
+  overruns. A job that could run later and still be on time has **slack**, but that isn't spare.
+
+## Running the jobs
+
+To follow the plan, do what `next_step` says, and call `advance` when the step ends. Call it before
+any other change to the queue too, since every other call happens at `queue.now`. A job stays in the
+queue until you remove it. This program does all of that by a real clock:
 
 ```stet
 import team/deadlines { ChangeRefusal, Interval, Job, JobId, Queue, Work, end_of_time }
@@ -83,10 +141,17 @@ fn main() {
 }
 ```
 
-**Don't advance by the wall clock.** An advance can't be undone, so one wrong reading would charge
-work that was never done, cut promises, and leave the queue ahead. The example reads the wall clock
-once, and that reading has to be right. The queue's time may then drift from the wall clock's, as
-when that's set or the machine sleeps. So count a new job's start and deadline from `clock.now()`.
+Each `advance` begins a new step, so only call it when the worker can switch jobs. A step's job is
+charged for the time whether or not you ran it, unless you record a breakdown before you advance.
+
+If you're late, the time past the step's end is lost. Slack absorbs what it can, and `advance`
+returns a `Shortfall` for each job that's now promised less work. Switching jobs takes time too, so
+declare a little more work than a job needs.
+
+demo/main.stet is a longer example, with an interruption and an overrun. Build it with
+`stet build demo/main.stet -o tmp/demo`, and run `tmp/demo`.
+
+### Stalls
 
 If the worker stalls, record a breakdown over that time, and then advance to its end:
 
@@ -99,8 +164,10 @@ fn report_stall(edit queue: Queue, stall: Interval) {
 }
 ```
 
-A job that overruns only gets spare time, so it may wait behind the whole backlog. To get it more
-time, advance the queue and then change the job to the work that it still needs:
+### Overruns
+
+An overrun only gets spare time, so it may wait behind the whole backlog. To get it more time,
+advance the queue and then change the job to the work that it still needs:
 
 ```stet
 fn get_more_time(edit queue: Queue, id: JobId, needed: Work) {
@@ -115,9 +182,11 @@ fn get_more_time(edit queue: Queue, id: JobId, needed: Work) {
 }
 ```
 
-**To survive a restart, save your calls.** The package saves nothing, and it doesn't work to list
-the jobs and submit them to a new queue. Short work and outages are lost, an overrun can't be
-submitted, and ids start from 1 again, so an old id could remove someone else's job.
+### Restarts
+
+To survive a restart, save your calls. The package saves nothing, and it doesn't work to list the
+jobs and submit them to a new queue. Short work and outages are lost, an overrun can't be submitted,
+and ids start from 1 again, so an old id could remove someone else's job.
 
 What works is to begin a new queue at the same time as the old one, and repeat every call that
 changed the old one, in order and with the same arguments. That's each `submit`, `change`, `remove`,
@@ -137,9 +206,7 @@ fn resume(edit queue: Queue) -> SteadyClock {
 }
 ```
 
-test/readme.sh builds and runs those examples in a new project. demo/main.stet is a longer one, with
-an interruption and an overrun. Build it with `stet build demo/main.stet -o tmp/demo`, and run
-`tmp/demo`.
+## The calls
 
 | Call | What it does |
 |-|-|
@@ -161,42 +228,77 @@ an interruption and an overrun. Build it with `stet build demo/main.stet -o tmp/
 | `short_jobs()` | Lists the jobs that are short, each with the work that was cut and hasn't been made good. |
 | `plan()` | Lists when each job will run, if they all take their promised work. |
 
-- **To follow the plan,** do what `next_step` says, and call `advance` when the step ends, and
-  before any other change to the queue. Every other call happens at `queue.now`.
-- **Each `advance` begins a new step,** so only call it when the worker can switch jobs. A step's
-  job is charged whether or not you ran it, unless you record a breakdown before you advance.
-- **An offer reserves nothing,** and leaves no slack. It holds until the queue or its clock changes,
-  even by a microsecond. If a client needs time to answer, submit with the offered deadline at once,
-  and remove the job if they decline.
-- **A job stays until you remove it.** Once it has had its declared work, it's only given spare
-  time.
-- **A change** is accepted if it fits around the outages and the other jobs' promises. Its work is
-  all that the job is to have from now on, so the job is no longer short or an overrun. It keeps its
-  id and its place in the order of acceptance. If it's refused, it keeps its old promise.
-- **If you're late,** the time past the step's end is lost. Slack absorbs what it can, and `advance`
-  returns a `Shortfall` for each job that's now promised less work. Switching jobs takes time too,
-  so declare a little more work than a job needs.
-- **A breakdown** may be ahead, and may overlap outages. Any part that has passed is ignored, and it
-  doesn't move the clock. In order of deadline, and then of acceptance, each job keeps as much as
-  fits beside those before it.
-- **When the worker is repaired,** advance, and then use `end_breakdowns`, since `cancel_outages`
-  would cancel your maintenance too. So a breakdown of unknown length can run to `end_of_time`. The
-  interval may be empty or hold no breakdown, and any part that has passed is ignored.
-- **Where a planned outage and a breakdown overlap,** both count, whichever came first, and the
-  worker is down until both are gone. But two of the same kind that overlap become one. So moving
-  one outage, or ending one breakdown, also frees the time that it shared with the other, and you
-  have to add that again.
-- **To reschedule an outage,** use `move_outage`. It takes any planned outages out of the old time,
-  and plans the new. The two may differ in length, overlap or be empty, and any part that has passed
-  is ignored. If it's refused, the old outage stays, though the overload's figures leave it out.
-  Breakdowns stay either way, and count as down there. Short jobs get what's free after the move.
-- **A job that's cut is short** until that's made good. When `remove`, `change`, `end_breakdowns`,
-  `cancel_outages` or `move_outage` frees time, short jobs are at once promised as much as fits by
-  their deadlines, in order of deadline and then of acceptance, and never out of another promise.
-  Otherwise they get spare time, ahead of any overrun. Short work isn't promised, so it's not in the
-  plan, it never causes a refusal or moves an offer, and it may be done long after its deadline.
-- **Times are exact to the microsecond.** Work has to be more than 0s, so check a client's number
-  with `Work.of`, and an interval can't end before it begins.
+### Submitting and changing jobs
+
+Times are exact to the microsecond, and a start that has passed counts as now. Work has to be more
+than 0s, so check a client's number with `Work.of`. An interval can't end before it begins.
+
+A change is accepted if it fits around the outages and the other jobs' promises. Its work is all
+that the job is to have from now on, so the job is no longer short or an overrun. The job keeps its
+id and its place in the order of acceptance. If the change is refused, it keeps its old promise.
+
+An id that isn't in the queue has no terms. Changing it, or asking for its offers, fails with
+`NoSuchJob`, which isn't a refusal.
+
+### Outages and breakdowns
+
+The calls on outages and breakdowns ignore any part of an interval that has passed, and none of them
+moves the clock. An interval may be empty, and needn't hold anything for the call to free.
+
+A breakdown may be ahead, and may overlap outages. In order of deadline, and then of acceptance,
+each job keeps as much of its promise as fits beside those before it.
+
+When the worker is repaired, advance the queue and then use `end_breakdowns`. That leaves your
+maintenance in place, which `cancel_outages` wouldn't. So a breakdown of unknown length can run to
+`end_of_time`.
+
+Where a planned outage and a breakdown overlap, both count, whichever came first, and the worker is
+down until both are gone.
+
+To reschedule an outage, use `move_outage`. It takes any planned outages out of the old time, and
+plans the new. The two times may differ in length, and may overlap. If the move is refused, the old
+outage stays, though the overload's figures leave it out. Breakdowns stay either way, and count as
+down in those figures. Short jobs get what's free once the new time is planned.
+
+### Short jobs
+
+When `remove`, `change`, `end_breakdowns`, `cancel_outages` or `move_outage` frees time, short jobs
+are at once promised as much as fits by their deadlines. That goes in order of deadline and then of
+acceptance, and never comes out of another promise, even one that's due later.
+
+The rest of their work only gets spare time. It isn't promised, so it's not in the plan, and it
+never causes a refusal or moves an offer. It may be done long after its deadline.
+
+## Traps
+
+**Don't advance by the wall clock.** An advance can't be undone, so one wrong reading would charge
+work that was never done, cut promises, and leave the queue ahead. The loop reads the wall clock
+once, and that reading has to be right. Setting the clock after that changes nothing that the loop
+does. But the queue's time may drift from the wall clock's, as when that's set or the machine
+sleeps. So count a new job's start and deadline from `clock.now()`.
+
+**An offer reserves nothing,** and leaves no slack. It holds until the queue or its clock changes,
+even by a microsecond. If a client needs time to answer, submit with the offered deadline at once,
+and remove the job if they decline.
+
+**Two outages of the same kind that overlap become one.** So moving one planned outage, or ending
+one breakdown, also frees the time that it shared with the other, and you have to add that again.
+
+**A move from the wrong time gives no warning.** Say that you move an outage from 1:00–2:00 to
+3:00–4:00, and then move 1:00–2:00 to 5:00–6:00. Both succeed, and there are now two outages. No
+call lists the outages, so keep your own record of where each one is.
+
+**Putting off a short job's deadline can drop its work.** Say that a job of 1 h is cut by 20 min,
+and you change it to its `work_left` with a later deadline. It then has 40 min and isn't short, even
+if the whole hour would fit. Ask for `work_left + short_by` instead.
+
+**The loop can log a loss that it at once makes good.** It advances before it removes a finished
+job, and that removal can give back what the advance cut, without a word. So check `short_jobs()`
+before you tell a client.
+
+**The loop's new deadline may come after all the work that has no slack,** since it never takes from
+another promise. Say that A, B and C take 1 h each, and are due at 1:00, 2:00 and 3:00. If A is done
+at 1:01, B is cut by 1 min. That minute has to wait for C, so B is now due at 3:01.
 
 ## What's proved
 
@@ -273,34 +375,36 @@ work and its cuts are counted from the change.
 - `terms` and `jobs()` give each job's true terms, and `jobs()` lists them all, in order.
 - Every call ends, and no index or sum goes out of range, except for the count of jobs below.
 
-The claims on each call are in deadlines.stet, and the laws about several calls are in proved.stet.
+## Where the proofs stop
 
-**Where the proofs stop.** They're about what the queue tells you, given the times that you tell it.
-It can't see whether your worker did what a step said, or stopped by `until`. So "late" only means
-giving `advance` a time after the step's end, and a stall within a step only counts if you report
-it. An id only means something to the queue that gave it out: a new queue starts from 1 again, and a
-copy carries on from the same count. Nothing is proved about how much time or memory a call takes.
+The proofs are about what the queue tells you, given the times that you tell it. It can't see
+whether your worker did what a step said, or stopped by `until`. So "late" only means giving
+`advance` a time after the step's end, and a stall within a step only counts if you report it. An id
+only means something to the queue that gave it out: a new queue starts from 1 again, and a copy
+carries on from the same count. Nothing is proved about how much time or memory a call takes.
 
-**Checked at run time,** with a panic if it fails:
+Two things are checked at run time, and panic if they fail:
 
 - A queue can accept 2^56 jobs, which takes over 2,000 years at a million a second. After that,
   `submit` panics rather than reuse a number. This is the "1 unproved guard" that `stet add`
   reports.
 - A `Work` that you make has to be more than 0s, and an `Interval` can't end before it begins.
 
-**Only tested:**
+## What's only tested
 
-- Which interval is named for a refused job or change if several are overloaded, the order of the
-  shortfalls and of `short_jobs()`, that it lists a job only once, and that slots aren't split
-  needlessly. These are compared with a model that runs a tick at a time, with ticks from a
-  microsecond to 50 years.
-- That a move has the same result as canceling and then planning, wherever those two calls succeed
-  and the old time holds no breakdown.
-- The examples above. The loop is run with generated jobs, lateness and jumps of the wall clock.
-- By example: that repeating the calls restores a queue, that outages which are over are freed, the
-  amount in `ClockWentBack`, and the wording of failures.
-- That `plan()` stays quick with one job behind a year of hourly outages, and that changing a job,
-  moving an outage, ending a breakdown and giving work back stay quick with 30,000 jobs.
+- A model that runs a tick at a time, with ticks from a microsecond to 50 years, checks four things
+  that no proof covers. They are which interval is named for a refused job or change if several are
+  overloaded, the order of the shortfalls and of `short_jobs()`, that it lists a job only once, and
+  that slots aren't split needlessly.
+- The same tests check that a move has the same result as canceling and then planning, wherever
+  those two calls succeed and the old time holds no breakdown.
+- The examples above are built and run from this file's own text. The loop is also run with
+  generated jobs, lateness and jumps of the wall clock.
+- A few cases show that repeating the calls restores a queue, and that outages which are over are
+  freed. Others check the amount in `ClockWentBack`, and the wording of failures.
+- Scripts check that `plan()` stays quick with one job behind a year of hourly outages, and that
+  changing a job, moving an outage, ending a breakdown and giving work back stay quick with 30,000
+  jobs.
 
 ## Speed
 
@@ -316,7 +420,17 @@ one, also takes time in proportion to the number of outages. bench/main.stet fil
 | 10,000 | 0.2 ms | 0.5 ms | 3 µs | 45 ms |
 | 30,000 | 0.5 ms | 2 ms | 16 µs | 500 ms |
 
-The figures for `submit` and a step are means over filling the queue and emptying it.
+The figures for `submit` and a step are means over filling the queue and emptying it. Some cases are
+much slower than those. These were measured with 30,000 jobs:
+
+| Slow case | Time | For comparison |
+|-|-:|-|
+| One `plan()`, where the jobs' windows nest inside each other | 2.7 s | It's 500 ms above. |
+| Planning 30,000 outages, one after another | 53 s | Each costs about as much as a `submit`. |
+| Finishing every job early, while one job is short | 76 s | It's 1.8 s with none short. |
+| Running every job, with each `advance` 1 µs late | 3.1 s | It's 0.5 s on time. |
+
+The last of those is the usual case on a real clock, and a late `advance` looks at every job.
 
 A breakdown takes time in proportion to n log n, however many jobs it cuts. So does freeing time
 while a job is short and its deadline is still to come. With 30,000 jobs, half or all of them short,
@@ -324,12 +438,27 @@ bench/short_jobs.stet takes about 10 ms for either, and under 1 ms for a step of
 
 A change, or asking for its offers, also takes time in proportion to n log n. With 30,000 jobs, half
 of them short, bench/changes.stet takes about 10 ms for a change, or for a removal, a breakdown or a
-cancellation after it, and about 15 ms for a change that's refused.
+cancellation after it, and about as long for a change that's refused.
 
 A move takes about as long as canceling one outage and planning another. With those 30,000 jobs and
-a year of hourly outages, bench/moves_and_repairs.stet takes about 15 ms for one, or about 5 ms if it's refused.
-It takes about 10 ms to end a breakdown.
+a year of hourly outages, bench/moves_and_repairs.stet takes about 15 ms for one, or about 5 ms if
+it's refused. It takes about 10 ms to end a breakdown.
 
-With 30,000 jobs, the example's `promise_short_work` takes about 1 ms, and 1 to 3 ms more for each
+With 30,000 jobs, the loop's `promise_short_work` takes about 1 ms, and 1 to 3 ms more for each
 job that it changes. So if thousands lose their whole promise at once, it holds the worker up for
 seconds, which is a stall to report.
+
+## Where things are
+
+- deadlines.stet is what you import. It has the types, and its parts in queue/ have the rest of the
+  calls. Each call's claims are at the top of its body, and proved.stet has the laws about several.
+- downtime.stet has the rules for outages and breakdowns. admission.stet decides whether work fits,
+  dispatch.stet picks the next step, and recovery.stet cuts promises and gives work back. The other
+  modules beside them are their tools, and each begins by saying what it's for.
+- proofs/ has the lemmas. Stet saves any proof that took a long search in proofs/found/, so that
+  other machines get the same answer sooner. Commit those files, and don't edit them. They aren't
+  trusted, and are safe to delete.
+- tests/ has the tests of the calls, and the model. tests/readme/ has those of the loop.
+- test/ has the scripts that `stet test --scripts` runs. test/readme.sh builds and tests this file's
+  examples in a new project, and the others run the benchmarks in bench/.
+- SPEC.md is the brief, and NOTES.md lists the rules that must always hold.

@@ -13,7 +13,21 @@ stet new . tool empty >/dev/null
 stet add "$package" team/deadlines >added 2>&1 || { cat added; exit 1; }
 grep -F 'has 1 unproved guard that could panic.' added || { cat added; exit 1; }
 
-awk '/^```/ { inside = ($0 == "```stet"); next } inside' "$package/README.md" >src/main.stet
+# Prints the README's blocks in one language, from one number through another, or to the last.
+blocks() {
+  awk -v fence='```'"$1" -v first="$2" -v last="${3:-}" '
+    /^```/ { inside = ($0 == fence); number += inside; next }
+    inside && number >= first && (last == "" || number <= last)
+  ' "$package/README.md"
+}
+
+# The first example is a program by itself, and has to print what's shown below it.
+blocks stet 1 1 >src/main.stet
+stet run src/main.stet >printed
+blocks text 1 1 | diff - printed
+
+# The rest make one program.
+blocks stet 2 >src/main.stet
 cp "$package/tests/readme/main.tests" src/
 stet test
 
