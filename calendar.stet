@@ -133,12 +133,7 @@ fn recount(edit uptimes: List<Uptime>, down: TimeSet) {
 
   uptimes.clear()
   var uptime = 0, back = beginning_of_time
-  for done, outage in down.intervals {
-    invariant uptimes.size == done and are_uptimes(uptimes, down.intervals)
-    invariant done == 0 or (uptime == uptimes[done - 1] and back == down.intervals[done - 1].to)
-    invariant done > 0 or (uptime == 0 and back == beginning_of_time)
-    invariant 0 <= uptime <= (back - beginning_of_time).micros()
-
+  for outage in down.intervals {
     uptime += (outage.from - back).micros()
     uptimes.push(uptime)
     back = outage.to

@@ -288,7 +288,6 @@ pub fn cut_for_breakdown(
   var shortfalls = List<Shortfall>(), kept = Load.new(promises, calendar, now)
   proof uptime_never_falls(calendar)
   for done in 0..promises.size {
-    invariant is_cut_from(promises, old promises)
     invariant kept.added == promises[..done] and fits(promises[..done], calendar, now)
 
     // A job that was cut has all that fits beside those before it.

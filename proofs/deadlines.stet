@@ -158,6 +158,7 @@ proof fn fits_after_lateness(queue: Queue, after: [Promise], later: Moment) {
       }
     }
   } by {
+    // An interval that begins later has all the time that it had, and no more work.
     demand_shrinks(queue.promises, after, queue.now, later, from, to)
   }
 }

@@ -127,7 +127,6 @@ proof fn full_after_lateness(queue: Queue, after: [Promise], later: Moment) {
     begun = max(from, later)
     only_prefix_is_due(queue.promises, count, queue.now, from, to)
     backlog_after_lateness(queue, after, later, count, from)
-    calendar.uptime_never_falls(queue.downtime.calendar)
     full_when_busy(after, count, queue.downtime.calendar, later, begun, to)
   }
 }
@@ -157,7 +156,6 @@ proof fn backlog_after_lateness(
     >= work_ends(queue.promises[..count], queue.downtime.calendar, queue.now, from)
       - queue.downtime.calendar.counted(begun)
 
-  busy_never_falls(after[..count], queue.downtime.calendar, later)
   if count > 0 {
     promise = queue.promises[count - 1]
     if after[count - 1].left == promise.left {

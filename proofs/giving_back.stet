@@ -49,8 +49,6 @@ proof fn due_load_is_bounded(
 
   uptime_never_falls(calendar)
   postponing.no_more_is_brought_forward(promises, count, calendar, now, now)
-  to = postponing.tightest_end(promises, count, calendar, now, now)
-  demand_is_at_most(promises, now, now, to, now, end_of_time)
 }
 
 // The room that the load leaves in a job's window is the room that all the promises leave there.

@@ -211,7 +211,6 @@ proof fn all_leave_more_free(
     one_more_leaves_more_free(more, ample, less, tight, now, count - 1)
   } else {
     idle_without_work(more[..count], ample, now)
-    idle_without_work(less[..count], tight, now)
     prove every from: Moment {
       every to: Moment {
         if from <= to {
